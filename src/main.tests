@@ -1,0 +1,64 @@
+// These tests run the real main on a simulated network and clock.
+import server/scenarios { checkpoint, send_sigterm, write_bytes }
+
+fn with_server(scenario: fn()) {
+  scenarios.run(main, settings: ["--listen", "127.0.0.1:8090"], scenario)
+}
+
+// Sends a line on the named connection, which stays open, and returns what arrives within a second.
+fn call(connection: Str, line: Str) -> Text {
+  write_bytes(connection, "{line}\n", 1s).bytes().utf8_lossy().trim()
+}
+
+// Sends a line that should close its connection, and returns the last words.
+fn refusal(line: Str) -> Text {
+  reply = write_bytes("refused", "{line}\n", 1s)
+  expect reply.is_closed()
+  scenarios.close("refused")
+  reply.bytes().utf8_lossy().trim()
+}
+
+const quarry: Text = [
+  `{"call":"site","limit":55,"period":10,"sources":[`,
+  `{"name":"drill","at":{"x":0,"y":100},"power":100,"hours":5},`,
+  `{"name":"crusher","at":{"x":0,"y":0},"power":110,"hours":10}]}`,
+].join("")
+
+test "a site is accepted" with scenarios {
+  with_server(() => { expect call("a", quarry) == `{"reply":"site","sources":2}` })
+}
+
+test "a bad site is refused with the reason, and closes the connection" with scenarios {
+  with_server(() => {
+    for (good, bad, reason) in [
+      (`"power":110`, `"power":161`, "sources[1].power"),
+      (`"power":110`, `"power":110.001`, "sources[1].power"),
+      (`"power":110`, `"power":110,"pwoer":1`, "pwoer"),
+      (`"y":100`, `"y":10000001`, "sources[0].at.y"),
+      (`"period":10`, `"period":0`, "period"),
+      (`"period":10`, `"period":9.99`, "runs longer than the period"),
+      (`"drill"`, `"crusher"`, "the same name"),
+    ] {
+      expect refusal(quarry.replace(good, bad)).contains(reason)
+    }
+  })
+}
+
+test "a line that isn't a call closes the connection" with scenarios {
+  with_server(() => {
+    expect refusal("hello").starts_with(`{"reply":"error",`)
+    expect refusal(`{"call":"dance"}`).starts_with(`{"reply":"error",`)
+    expect refusal(" ".repeat(300_000)).contains("at most 262144 bytes")
+  })
+}
+
+test "a shutdown doesn't wait for an idle client" with scenarios {
+  with_server(() => {
+    _ = call("a", quarry)
+    since = checkpoint()
+    send_sigterm()
+    expect since.exit_codes() == [0]
+    elapsed_ms = checkpoint().at - since.at
+    expect elapsed_ms < 1000
+  })
+}

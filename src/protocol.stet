@@ -1,0 +1,21 @@
+// The messages on the wire. Each is one line of JSON.
+import json { Json }
+import ./site { Site }
+
+pub const max_line_size = 1 << 18
+
+pub type Call = site(Site)
+pub Call is Json { tag = :member("call") }
+
+pub type Reply = site(Accepted) | error(Problem)
+pub Reply is Json { tag = :member("reply") }
+
+pub data Accepted { sources: Int }
+pub data Problem { message: Text }
+
+// Unknown fields are refused, since a misspelled one would silently change a prediction.
+pub fn parse_call(line: [u8]) -> Call { json.decode_strict<Call>(line) }
+
+pub fn problem(message: Str) -> Reply { :error(Problem { message }) }
+
+pub fn Reply.line(self) -> Text { "{json.encode(self)}\n" }

@@ -1,0 +1,31 @@
+// A proposed layout, as a client describes it. These types refuse anything out of range as it's
+// read.
+import json { Json }
+import ./units { Decibels, Hours, Point }
+
+pub const max_sources = 200
+
+pub type Name = Text where 1 <= it.size <= 100
+pub type Level = Decibels where 0 <= it <= 160
+pub type WorkingHours = Hours where 0 <= it <= 24
+pub type Period = Hours where 0 < it <= 24
+
+pub data Source is Json {
+  name: Name,
+  at: Point,
+  power: Level,         // its sound power level while it runs
+  hours: WorkingHours,  // how long it runs in each period
+}
+
+pub data Site is Json {
+  limit: Level,
+  period: Period,  // the time over which levels are averaged
+  sources: List<Source>,
+}
+  where sources.size <= max_sources, "can have at most 200 sources",
+    sources.all(source => source.hours <= period), "has a source that runs longer than the period",
+    has_distinct_names(sources), "has two sources with the same name"
+
+fn has_distinct_names(sources: [Source]) -> Bool {
+  Set.of(sources.map(source => source.name)).size == sources.size
+}

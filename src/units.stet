@@ -1,0 +1,12 @@
+// The quantities that clients send. Each is exact to two decimal places, so no answer depends on
+// the order in which floats were added.
+import json { Json }
+
+pub type Decibels = Decimal(2)
+pub type Meters = Decimal(2)
+pub type Hours = Decimal(2)
+
+// Wide enough for national grid and UTM coordinates.
+pub type Coordinate = Meters where -10_000_000 <= it <= 10_000_000
+
+pub data Point is Json { x: Coordinate, y: Coordinate }
