@@ -1,0 +1,63 @@
+// Converts between decibels and energy. Sounds are added as whole numbers of energy, so a total is
+// exact and doesn't depend on the order of its parts.
+import ./units { Decibels, Hours }
+
+// The scale has a step for each hundredth of a decibel. Its top leaves room for the most sources
+// that a site can have, all at the greatest power.
+const quietest: Decibels = -60
+const loudest: Decibels = 190
+
+// 2^104 is over 10^31, which is the top of the scale.
+pub type Energy = i128 where 0 < it <= 1 << 104
+
+const step_count = (loudest - quietest).units + 1
+
+type Scale { steps: List<Energy> } where steps.size == step_count, steps.is_sorted()
+
+// The energy of each step, which is a million at the bottom and ten times more for each 10 dB.
+const scale: Scale = Scale { steps: List.filled_by(step_count, step => step_energy(step)) }
+
+fn step_energy(step: Int) -> Energy {
+  digits =
+    F64(10).pow(6.0 + F64(step % 1000) / 1000.0).round().to_int() else panic("it has 7 digits")
+  var energy = i128(digits)
+  for _ in 0..step / 1000 { energy *= 10 }
+  energy
+}
+
+// A sound that's below the scale counts as its bottom, which is too faint to change any level.
+pub fn at_level(level: Decibels) -> Energy {
+  require level <= loudest
+
+  if level < quietest { scale.steps[0] } else { scale.steps[(level - quietest).units] }
+}
+
+// A dose is an energy times the hundredths of an hour that it lasts.
+pub fn dose(energy: Energy, time: Hours) -> i128 {
+  require 0 <= time <= 24
+
+  energy * time.units
+}
+
+// Returns the steady level that gives this dose over the period. It's rounded up, so that a level
+// which reads as the limit never exceeds it. Silence, and anything else below 0 dB, reads as 0 dB.
+pub fn average_level(total: i128, period: Hours) -> Decibels {
+  require 0 < period <= 24, total <= dose(at_level(loudest), period)
+  claim 0 <= result <= loudest
+  claim every level: Decibels {
+    if 0 <= level <= loudest {
+      (result <= level) == (total <= dose(at_level(level), period))
+    }
+  }
+
+  step = scale.first_step_to_reach(total, period)
+  Decibels.units(max(step + quietest.units, 0))
+}
+
+fn Scale.first_step_to_reach(self, total: i128, period: Hours) -> Int {
+  require 0 < period <= 24
+  claim 0 <= result <= step_count
+  claim every step in 0..step_count { (result <= step) == (total <= dose(@steps[step], period)) }
+
+  @steps.partition_point(energy => dose(energy, period) < total)
+}
