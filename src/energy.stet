@@ -32,8 +32,10 @@ pub fn at_level(level: Decibels) -> Energy {
   if level < quietest { scale.steps[0] } else { scale.steps[(level - quietest).units] }
 }
 
-// A dose is an energy times the hundredths of an hour that it lasts.
-pub fn dose(energy: Energy, time: Hours) -> i128 {
+// An energy times the hundredths of an hour that it lasts.
+pub type Dose = i128 where 0 <= it <= 1 << 116
+
+pub fn dose(energy: Energy, time: Hours) -> Dose {
   require 0 <= time <= 24
 
   energy * time.units
@@ -60,4 +62,11 @@ fn Scale.first_step_to_reach(self, total: i128, period: Hours) -> Int {
   claim every step in 0..step_count { (result <= step) == (total <= dose(@steps[step], period)) }
 
   @steps.partition_point(energy => dose(energy, period) < total)
+}
+
+pub proof fn more_dose_is_never_quieter(less: i128, more: i128, period: Hours) {
+  require 0 < period <= 24, less <= more
+  claim if more <= dose(at_level(loudest), period) {
+    average_level(less, period) <= average_level(more, period)
+  }
 }

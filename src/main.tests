@@ -1,4 +1,5 @@
 // These tests run the real main on a simulated network and clock.
+import tasks
 import server/scenarios { checkpoint, send_sigterm, write_bytes }
 
 fn with_server(scenario: fn()) {
@@ -21,11 +22,39 @@ fn refusal(line: Str) -> Text {
 const quarry: Text = [
   `{"call":"site","limit":55,"period":10,"sources":[`,
   `{"name":"drill","at":{"x":0,"y":100},"power":100,"hours":5},`,
-  `{"name":"crusher","at":{"x":0,"y":0},"power":110,"hours":10}]}`,
+  `{"name":"crusher","at":{"x":0,"y":0},"power":110,"hours":10}],`,
+  `"losses":{"distance":[{"m":10,"db":28},{"m":100,"db":48},{"m":1000,"db":68}]}}`,
 ].join("")
+
+const farm = `{"call":"home","name":"farm","at":{"x":0,"y":-100}}`
 
 test "a site is accepted" with scenarios {
   with_server(() => { expect call("a", quarry) == `{"reply":"site","sources":2}` })
+}
+
+test "a home gets its level, its verdict and each machine's contribution" with scenarios {
+  with_server(() => {
+    expect call("a", farm) == `{"reply":"error","message":"send a site first"}`
+    _ = call("a", quarry)
+    expect call("a", farm)
+      == [
+        `{"reply":"home","name":"farm","level":62.13,"limit":55.00,"verdict":"exceeds",`,
+        `"contributions":[`,
+        `{"source":"crusher","level":62.00,"distance":100.00,"distance_loss":48.00},`,
+        `{"source":"drill","level":46.77,"distance":200.00,"distance_loss":50.22}]}`,
+      ].join("")
+  })
+}
+
+test "clients that call at once each get answers for their own site" with scenarios {
+  with_server(() => {
+    replies = simulate(only: [], () => tasks.map_index(3, i => {
+      _ = call("client-{i}", quarry.replace(`"power":110`, `"power":11` + "{i}"))
+      call("client-{i}", farm)
+    }))
+
+    for i, reply in replies { expect reply.contains(`"crusher","level":` + "{62 + i}.00") }
+  })
 }
 
 test "a bad site is refused with the reason, and closes the connection" with scenarios {
@@ -38,6 +67,8 @@ test "a bad site is refused with the reason, and closes the connection" with sce
       (`"period":10`, `"period":0`, "period"),
       (`"period":10`, `"period":9.99`, "runs longer than the period"),
       (`"drill"`, `"crusher"`, "the same name"),
+      (`"m":100,`, `"m":10,`, "m rises"),
+      (`"db":68`, `"db":47`, "db never falls"),
     ] {
       expect refusal(quarry.replace(good, bad)).contains(reason)
     }

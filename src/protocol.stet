@@ -1,16 +1,27 @@
 // The messages on the wire. Each is one line of JSON.
 import json { Json }
-import ./site { Site }
+import ./predict { Contribution, Verdict }
+import ./site { Home, Level, Name, Site }
+import ./units { Decibels }
 
 pub const max_line_size = 1 << 18
 
-pub type Call = site(Site)
+pub type Call = site(Site) | home(Home)
 pub Call is Json { tag = :member("call") }
 
-pub type Reply = site(Accepted) | error(Problem)
+pub type Reply = site(Accepted) | home(HomeReport) | error(Problem)
 pub Reply is Json { tag = :member("reply") }
 
 pub data Accepted { sources: Int }
+
+pub data HomeReport {
+  name: Name,
+  level: Decibels,
+  limit: Level,
+  verdict: Verdict,
+  contributions: List<Contribution>,
+}
+
 pub data Problem { message: Text }
 
 // Unknown fields are refused, since a misspelled one would silently change a prediction.

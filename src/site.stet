@@ -1,6 +1,7 @@
 // A proposed layout, as a client describes it. These types refuse anything out of range as it's
 // read.
 import json { Json }
+import ./losses { Losses }
 import ./units { Decibels, Hours, Point }
 
 pub const max_sources = 200
@@ -21,10 +22,13 @@ pub data Site is Json {
   limit: Level,
   period: Period,  // the time over which levels are averaged
   sources: List<Source>,
+  losses: Losses,
 }
   where sources.size <= max_sources, "can have at most 200 sources",
     sources.all(source => source.hours <= period), "has a source that runs longer than the period",
     has_distinct_names(sources), "has two sources with the same name"
+
+pub data Home is Json { name: Name, at: Point }
 
 fn has_distinct_names(sources: [Source]) -> Bool {
   Set.of(sources.map(source => source.name)).size == sources.size

@@ -2,8 +2,9 @@
 import net
 import tasks
 import server/listener
-import ./protocol { Accepted, Call, Reply, max_line_size, problem }
-import ./site { Site }
+import ./predict
+import ./protocol { Accepted, Call, HomeReport, Reply, max_line_size, problem }
+import ./site { Home, Site }
 
 pub const options: listener.Options = listener.Options {
   idle_timeout: 30m,  // A consultant may study one answer for a while before the next call.
@@ -30,12 +31,35 @@ pub fn handle_connection(edit connection: listener.Connection) {
 }
 
 fn Session.answer(edit self, take call: Call) -> Reply {
+  // A home's level and verdict come from the latest site and the home's own position alone.
+  claim if call is :home(home) and old @site is some(layout) {
+    result is :home(report)
+      and report.level == predict.level_at(layout, home.at)
+      and (report.verdict is :meets) == (report.level <= layout.limit)
+  }
+
+  claim @site == if call is :site(layout) { some(layout) } else { old @site }
+
   match take call {
     :site(layout) => {
       accepted = Accepted { sources: layout.sources.size }
       @site = layout
       :site(accepted)
     }
+    :home(home) => :home(report_home(@site else return no_site(), home))
+  }
+}
+
+fn no_site() -> Reply { problem("send a site first") }
+
+fn report_home(layout: Site, home: Home) -> HomeReport {
+  assessment = predict.assess(layout, home)
+  HomeReport {
+    name: home.name,
+    level: assessment.level,
+    limit: layout.limit,
+    verdict: assessment.verdict,
+    contributions: predict.contributions(layout, home.at),
   }
 }
 

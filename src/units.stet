@@ -6,7 +6,18 @@ pub type Decibels = Decimal(2)
 pub type Meters = Decimal(2)
 pub type Hours = Decimal(2)
 
+pub type Length = Meters where 0 <= it <= 1_000_000
+
 // Wide enough for national grid and UTM coordinates.
 pub type Coordinate = Meters where -10_000_000 <= it <= 10_000_000
 
 pub data Point is Json { x: Coordinate, y: Coordinate }
+
+// It's rounded down to a centimeter.
+pub fn Point.distance_to(self, other: Point) -> Meters {
+  claim result >= 0
+
+  east = (other.x - @x).units
+  north = (other.y - @y).units
+  Meters.units((east * east + north * north).isqrt())
+}

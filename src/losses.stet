@@ -1,0 +1,31 @@
+// The client's table of sound losses.
+import json { Json }
+import ./units { Decibels, Length, Meters }
+
+pub type Loss = Decibels where 0 <= it <= 200
+
+pub data Row is Json { m: Length, db: Loss }
+
+// A loss that grows with a length, in straight lines between its rows.
+pub type Curve = List<Row>
+  where it.size <= 200, "can have at most 200 rows",
+    is_rising(it), "needs rows in which m rises and db never falls"
+
+pub data Losses is Json { distance: Curve }
+  where not distance.is_empty(), "needs at least one row for distance"
+
+fn is_rising(rows: [Row]) -> Bool {
+  every i in 1..rows.size { rows[i - 1].m < rows[i].m and rows[i - 1].db <= rows[i].db }
+}
+
+// A curve starts from no loss at 0 m, stays level after its last row, and is rounded down. None of
+// those can credit a site with more loss than its table gives.
+pub fn loss_at(curve: Curve, length: Meters) -> Loss {
+  require length >= 0
+
+  next = curve.partition_point(row => row.m <= length)
+  before = if next == 0 { Row { m: 0, db: 0 } } else { curve[next - 1] }
+  after = curve.get(next) else return before.db
+  rise = (after.db - before.db).units * (length - before.m).units / (after.m - before.m).units
+  before.db + Decibels.units(rise)
+}

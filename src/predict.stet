@@ -1,0 +1,92 @@
+// Predicts the level at one point.
+import ./energy { Dose, Energy }
+import ./losses { Loss, Losses, loss_at }
+import ./site { Home, Level, Name, Site, Source, WorkingHours }
+import ./units { Decibels, Meters, Point }
+
+// What a sound loses on its way from a source to a point.
+data Route { distance: Meters, distance_loss: Loss }
+
+fn route(site_losses: Losses, from: Point, to: Point) -> Route {
+  distance = from.distance_to(to)
+  Route { distance, distance_loss: loss_at(site_losses.distance, distance) }
+}
+
+// Returns the energy that reaches a point while a source is running.
+fn energy_at(site_losses: Losses, source: Source, point: Point) -> Energy {
+  energy.at_level(source.power - route(site_losses, source.at, point).distance_loss)
+}
+
+fn dose_at(site_losses: Losses, source: Source, point: Point) -> Dose {
+  energy.dose(energy_at(site_losses, source, point), source.hours)
+}
+
+fn total_dose(layout: Site, point: Point) -> i128 {
+  claim result == layout.sources.sum(source => dose_at(layout.losses, source, point))
+
+  layout.sources.sum(source => dose_at(layout.losses, source, point))
+}
+
+// Returns the level of all the sources together, averaged over the site's period.
+pub fn level_at(layout: Site, point: Point) -> Decibels {
+  energy.average_level(total_dose(layout, point), layout.period)
+}
+
+// This is proved for a source that's added anywhere in the list.
+pub proof fn adding_a_source_never_lowers_a_level(
+  before: Site,
+  after: Site,
+  added: Size,
+  point: Point,
+) {
+  require added < after.sources.size, before.sources == after.sources.without(added)
+  require before.period == after.period, before.losses == after.losses
+  claim if level_at(before, point) returns without and level_at(after, point) returns with_added {
+    without <= with_added
+  }
+
+  sum_without(after.sources, added, source => dose_at(after.losses, source, point))
+  prove dose_at(after.losses, after.sources[added], point) >= 0
+  prove before.sources.sum(source => dose_at(before.losses, source, point))
+    == before.sources.sum(source => dose_at(after.losses, source, point))
+  prove total_dose(before, point) <= total_dose(after, point)
+  energy.more_dose_is_never_quieter(
+    total_dose(before, point),
+    total_dose(after, point),
+    after.period,
+  )
+}
+
+pub type Verdict = meets | exceeds
+
+pub data Assessment { name: Name, level: Decibels, verdict: Verdict }
+
+pub fn assess(layout: Site, home: Home) -> Assessment {
+  claim result.name == home.name, result.level == level_at(layout, home.at)
+  claim (result.verdict is :meets) == (level_at(layout, home.at) <= layout.limit)
+
+  level = level_at(layout, home.at)
+  Assessment {
+    name: home.name,
+    level,
+    verdict: if level <= layout.limit { :meets } else { :exceeds },
+  }
+}
+
+pub data Contribution {
+  source: Name,
+  level: Decibels,  // what the point would hear from this source alone
+  distance: Meters,
+  distance_loss: Loss,
+}
+
+// Returns every source's contribution, loudest first.
+pub fn contributions(layout: Site, point: Point) -> List<Contribution> {
+  parts = layout.sources.map(source => {
+    Route { distance, distance_loss } = route(layout.losses, source.at, point)
+    level = energy.average_level(dose_at(layout.losses, source, point), layout.period)
+    Contribution { source: source.name, level, distance, distance_loss }
+  })
+
+  parts.sorted_by(part => -part.level)
+}
