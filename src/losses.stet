@@ -11,8 +11,10 @@ pub type Curve = List<Row>
   where it.size <= 200, "can have at most 200 rows",
     is_rising(it), "needs rows in which m rises and db never falls"
 
-pub data Losses is Json { distance: Curve }
-  where not distance.is_empty(), "needs at least one row for distance"
+pub data Losses is Json {
+  distance: Curve,
+  barrier: Curve = [],  // by the height of the wall in the way
+} where not distance.is_empty(), "needs at least one row for distance"
 
 fn is_rising(rows: [Row]) -> Bool {
   every i in 1..rows.size { rows[i - 1].m < rows[i].m and rows[i - 1].db <= rows[i].db }
@@ -28,4 +30,9 @@ pub fn loss_at(curve: Curve, length: Meters) -> Loss {
   after = curve.get(next) else return before.db
   rise = (after.db - before.db).units * (length - before.m).units / (after.m - before.m).units
   before.db + Decibels.units(rise)
+}
+
+// A height of 0 means that no wall is in the way.
+pub fn Losses.behind_wall(self, height: Length) -> Loss {
+  if height == 0 { 0 } else { loss_at(@barrier, height) }
 }

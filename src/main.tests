@@ -23,13 +23,17 @@ const quarry: Text = [
   `{"call":"site","limit":55,"period":10,"sources":[`,
   `{"name":"drill","at":{"x":0,"y":100},"power":100,"hours":5},`,
   `{"name":"crusher","at":{"x":0,"y":0},"power":110,"hours":10}],`,
-  `"losses":{"distance":[{"m":10,"db":28},{"m":100,"db":48},{"m":1000,"db":68}]}}`,
+  `"barriers":[{"from":{"x":-50,"y":50},"to":{"x":50,"y":50},"height":4}],`,
+  `"losses":{"distance":[{"m":10,"db":28},{"m":100,"db":48},{"m":1000,"db":68}],`,
+  `"barrier":[{"m":2,"db":5},{"m":6,"db":15}]}}`,
 ].join("")
 
 const farm = `{"call":"home","name":"farm","at":{"x":0,"y":-100}}`
 
 test "a site is accepted" with scenarios {
-  with_server(() => { expect call("a", quarry) == `{"reply":"site","sources":2}` })
+  with_server(() => {
+    expect call("a", quarry) == `{"reply":"site","sources":2,"barriers":1}`
+  })
 }
 
 test "a home gets its level, its verdict and each machine's contribution" with scenarios {
@@ -38,10 +42,12 @@ test "a home gets its level, its verdict and each machine's contribution" with s
     _ = call("a", quarry)
     expect call("a", farm)
       == [
-        `{"reply":"home","name":"farm","level":62.13,"limit":55.00,"verdict":"exceeds",`,
+        `{"reply":"home","name":"farm","level":62.02,"limit":55.00,"verdict":"exceeds",`,
         `"contributions":[`,
-        `{"source":"crusher","level":62.00,"distance":100.00,"distance_loss":48.00},`,
-        `{"source":"drill","level":46.77,"distance":200.00,"distance_loss":50.22}]}`,
+        `{"source":"crusher","level":62.00,"distance":100.00,"distance_loss":48.00,`,
+        `"barrier_loss":0.00},`,
+        `{"source":"drill","level":36.77,"distance":200.00,"distance_loss":50.22,`,
+        `"barrier_loss":10.00}]}`,
       ].join("")
   })
 }
@@ -69,6 +75,9 @@ test "a bad site is refused with the reason, and closes the connection" with sce
       (`"drill"`, `"crusher"`, "the same name"),
       (`"m":100,`, `"m":10,`, "m rises"),
       (`"db":68`, `"db":47`, "db never falls"),
+      (`"x":-50`, `"x":50`, "two different ends"),
+      (`"height":4`, `"height":0`, "a height above 0"),
+      (`{"m":2,"db":5},{"m":6,"db":15}`, "", "no losses for them"),
     ] {
       expect refusal(quarry.replace(good, bad)).contains(reason)
     }

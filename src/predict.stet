@@ -1,30 +1,36 @@
 // Predicts the level at one point.
+import ./barriers { Barrier, screening_height }
 import ./energy { Dose, Energy }
 import ./losses { Loss, Losses, loss_at }
 import ./site { Home, Level, Name, Site, Source, WorkingHours }
 import ./units { Decibels, Meters, Point }
 
 // What a sound loses on its way from a source to a point.
-data Route { distance: Meters, distance_loss: Loss }
+data Route { distance: Meters, distance_loss: Loss, barrier_loss: Loss }
 
-fn route(site_losses: Losses, from: Point, to: Point) -> Route {
+fn route(site_losses: Losses, walls: [Barrier], from: Point, to: Point) -> Route {
   distance = from.distance_to(to)
-  Route { distance, distance_loss: loss_at(site_losses.distance, distance) }
+  Route {
+    distance,
+    distance_loss: loss_at(site_losses.distance, distance),
+    barrier_loss: site_losses.behind_wall(screening_height(walls, from, to)),
+  }
 }
 
-// Returns the energy that reaches a point while a source is running.
-fn energy_at(site_losses: Losses, source: Source, point: Point) -> Energy {
-  energy.at_level(source.power - route(site_losses, source.at, point).distance_loss)
+// Returns the energy that reaches the end of this route while the source is running.
+fn Route.energy_from(self, source: Source) -> Energy {
+  energy.at_level(source.power - @distance_loss - @barrier_loss)
 }
 
-fn dose_at(site_losses: Losses, source: Source, point: Point) -> Dose {
-  energy.dose(energy_at(site_losses, source, point), source.hours)
+fn dose_at(site_losses: Losses, walls: [Barrier], source: Source, point: Point) -> Dose {
+  energy.dose(route(site_losses, walls, source.at, point).energy_from(source), source.hours)
 }
 
 fn total_dose(layout: Site, point: Point) -> i128 {
-  claim result == layout.sources.sum(source => dose_at(layout.losses, source, point))
+  claim result
+    == layout.sources.sum(source => dose_at(layout.losses, layout.barriers, source, point))
 
-  layout.sources.sum(source => dose_at(layout.losses, source, point))
+  layout.sources.sum(source => dose_at(layout.losses, layout.barriers, source, point))
 }
 
 // Returns the level of all the sources together, averaged over the site's period.
@@ -41,14 +47,15 @@ pub proof fn adding_a_source_never_lowers_a_level(
 ) {
   require added < after.sources.size, before.sources == after.sources.without(added)
   require before.period == after.period, before.losses == after.losses
+  require before.barriers == after.barriers
   claim if level_at(before, point) returns without and level_at(after, point) returns with_added {
     without <= with_added
   }
 
-  sum_without(after.sources, added, source => dose_at(after.losses, source, point))
-  prove dose_at(after.losses, after.sources[added], point) >= 0
-  prove before.sources.sum(source => dose_at(before.losses, source, point))
-    == before.sources.sum(source => dose_at(after.losses, source, point))
+  sum_without(after.sources, added, source => dose_at(after.losses, after.barriers, source, point))
+  prove dose_at(after.losses, after.barriers, after.sources[added], point) >= 0
+  prove before.sources.sum(source => dose_at(before.losses, before.barriers, source, point))
+    == before.sources.sum(source => dose_at(after.losses, after.barriers, source, point))
   prove total_dose(before, point) <= total_dose(after, point)
   energy.more_dose_is_never_quieter(
     total_dose(before, point),
@@ -78,14 +85,23 @@ pub data Contribution {
   level: Decibels,  // what the point would hear from this source alone
   distance: Meters,
   distance_loss: Loss,
+  barrier_loss: Loss,
 }
 
 // Returns every source's contribution, loudest first.
 pub fn contributions(layout: Site, point: Point) -> List<Contribution> {
   parts = layout.sources.map(source => {
-    Route { distance, distance_loss } = route(layout.losses, source.at, point)
-    level = energy.average_level(dose_at(layout.losses, source, point), layout.period)
-    Contribution { source: source.name, level, distance, distance_loss }
+    way = route(layout.losses, layout.barriers, source.at, point)
+    Contribution {
+      source: source.name,
+      level: energy.average_level(
+        energy.dose(way.energy_from(source), source.hours),
+        layout.period,
+      ),
+      distance: way.distance,
+      distance_loss: way.distance_loss,
+      barrier_loss: way.barrier_loss,
+    }
   })
 
   parts.sorted_by(part => -part.level)

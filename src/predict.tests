@@ -43,7 +43,9 @@ test "a level is never below the formula in floats, or far above it" (sketch: Sk
   var total = 0.0
   for source in layout.sources {
     loss = plain_distance_loss(F64(source.at.x - point.x).hypot(F64(source.at.y - point.y)))
-    total += F64(10).pow((F64(source.power) - loss) / 10.0) * F64(source.hours) / 10.0
+    wall_loss = 2.5 * F64(screening_height(layout.barriers, source.at, point))
+    heard = F64(source.power) - loss - wall_loss
+    total += F64(10).pow(heard / 10.0) * F64(source.hours) / 10.0
   }
 
   rounding = F64(level_at(layout, point)) - 10.0 * max(total, 1.0).log10()

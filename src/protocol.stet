@@ -12,7 +12,7 @@ pub Call is Json { tag = :member("call") }
 pub type Reply = site(Accepted) | home(HomeReport) | error(Problem)
 pub Reply is Json { tag = :member("reply") }
 
-pub data Accepted { sources: Int }
+pub data Accepted { sources: Int, barriers: Int }
 
 pub data HomeReport {
   name: Name,

@@ -1,10 +1,12 @@
 // A proposed layout, as a client describes it. These types refuse anything out of range as it's
 // read.
 import json { Json }
+import ./barriers { Barrier }
 import ./losses { Losses }
 import ./units { Decibels, Hours, Point }
 
 pub const max_sources = 200
+pub const max_barriers = 500
 
 pub type Name = Text where 1 <= it.size <= 100
 pub type Level = Decibels where 0 <= it <= 160
@@ -22,9 +24,12 @@ pub data Site is Json {
   limit: Level,
   period: Period,  // the time over which levels are averaged
   sources: List<Source>,
+  barriers: List<Barrier> = [],
   losses: Losses,
 }
   where sources.size <= max_sources, "can have at most 200 sources",
+    barriers.size <= max_barriers, "can have at most 500 barriers",
+    barriers.is_empty() or not losses.barrier.is_empty(), "has barriers, but no losses for them",
     sources.all(source => source.hours <= period), "has a source that runs longer than the period",
     has_distinct_names(sources), "has two sources with the same name"
 

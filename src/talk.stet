@@ -42,7 +42,7 @@ fn Session.answer(edit self, take call: Call) -> Reply {
 
   match take call {
     :site(layout) => {
-      accepted = Accepted { sources: layout.sources.size }
+      accepted = Accepted { sources: layout.sources.size, barriers: layout.barriers.size }
       @site = layout
       :site(accepted)
     }
