@@ -31,3 +31,40 @@ pub fn screening_height(walls: [Barrier], source: Point, listener: Point) -> Len
 
   tallest
 }
+
+// Returns a height that's at least the screening at every point of the square with these corners.
+pub fn greatest_screening(walls: [Barrier], source: Point, corners: [Point; 4]) -> Length {
+  var tallest: Length = 0
+  for wall in walls {
+    if wall.height > tallest and wall.may_screen(source, corners) { tallest = wall.height }
+  }
+
+  tallest
+}
+
+// A wall's shadow has three straight edges. A square misses it if it's all outside one of them.
+fn Barrier.may_screen(self, source: Point, corners: [Point; 4]) -> Bool {
+  if not corners.any(corner => @separates(source, corner)) { return false }
+
+  (right, left) = @ends_seen_from(source)
+  corners.any(corner => turn(source, right, corner) >= 0)
+    and corners.any(corner => turn(source, left, corner) <= 0)
+}
+
+// Returns the right end, and then the left one.
+fn Barrier.ends_seen_from(self, source: Point) -> (Point, Point) {
+  if turn(source, @from, @to) > 0 { (@from, @to) } else { (@to, @from) }
+}
+
+// Returns a height that's at most the screening at every point of the square with these corners.
+// A shadow is convex, so one that holds the corners holds the whole square.
+pub fn least_screening(walls: [Barrier], source: Point, corners: [Point; 4]) -> Length {
+  var tallest: Length = 0
+  for wall in walls {
+    if wall.height > tallest and corners.all(corner => wall.screens(source, corner)) {
+      tallest = wall.height
+    }
+  }
+
+  tallest
+}

@@ -2,19 +2,24 @@
 import ./barriers { Barrier, screening_height }
 import ./energy { Dose, Energy }
 import ./losses { Loss, Losses, loss_at }
-import ./site { Home, Level, Name, Site, Source, WorkingHours }
-import ./units { Decibels, Meters, Point }
+import ./site { Home, Level, Name, Site, Source }
+import ./units { Decibels, Length, Meters, Point }
 
 // What a sound loses on its way from a source to a point.
-data Route { distance: Meters, distance_loss: Loss, barrier_loss: Loss }
+pub data Route { distance: Meters, distance_loss: Loss, barrier_loss: Loss }
 
-fn route(site_losses: Losses, walls: [Barrier], from: Point, to: Point) -> Route {
-  distance = from.distance_to(to)
+pub fn Route.new(site_losses: Losses, distance: Meters, wall_height: Length) -> Route {
+  require distance >= 0
+
   Route {
     distance,
     distance_loss: loss_at(site_losses.distance, distance),
-    barrier_loss: site_losses.behind_wall(screening_height(walls, from, to)),
+    barrier_loss: site_losses.behind_wall(wall_height),
   }
+}
+
+fn route(site_losses: Losses, walls: [Barrier], from: Point, to: Point) -> Route {
+  Route.new(site_losses, from.distance_to(to), screening_height(walls, from, to))
 }
 
 // Returns the energy that reaches the end of this route while the source is running.
@@ -22,8 +27,12 @@ fn Route.energy_from(self, source: Source) -> Energy {
   energy.at_level(source.power - @distance_loss - @barrier_loss)
 }
 
+pub fn Route.dose_from(self, source: Source) -> Dose {
+  energy.dose(@energy_from(source), source.hours)
+}
+
 fn dose_at(site_losses: Losses, walls: [Barrier], source: Source, point: Point) -> Dose {
-  energy.dose(route(site_losses, walls, source.at, point).energy_from(source), source.hours)
+  route(site_losses, walls, source.at, point).dose_from(source)
 }
 
 fn total_dose(layout: Site, point: Point) -> i128 {
@@ -94,10 +103,7 @@ pub fn contributions(layout: Site, point: Point) -> List<Contribution> {
     way = route(layout.losses, layout.barriers, source.at, point)
     Contribution {
       source: source.name,
-      level: energy.average_level(
-        energy.dose(way.energy_from(source), source.hours),
-        layout.period,
-      ),
+      level: energy.average_level(way.dose_from(source), layout.period),
       distance: way.distance,
       distance_loss: way.distance_loss,
       barrier_loss: way.barrier_loss,

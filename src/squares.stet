@@ -1,0 +1,42 @@
+// The squares that a map is made of.
+import ./units { Meters, Point }
+
+pub const world_edge = 10_000_000
+
+pub type GridLine = Int where -world_edge <= it <= world_edge
+pub type Side = Int where 1 <= it <= 2 * world_edge
+
+// It's in whole meters, and (x, y) is its southwest corner.
+pub data Square { x: GridLine, y: GridLine, side: Side }
+  where x + side <= world_edge, y + side <= world_edge
+
+pub fn Square.center(self) -> Point {
+  half = Meters(@side).div(2, :down)
+  Point { x: Meters(@x) + half, y: Meters(@y) + half }
+}
+
+pub fn Square.corners(self) -> [Point; 4] {
+  (west, east) = (Meters(@x), Meters(@x + @side))
+  (south, north) = (Meters(@y), Meters(@y + @side))
+  [
+    Point { x: west, y: south },
+    Point { x: east, y: south },
+    Point { x: west, y: north },
+    Point { x: east, y: north },
+  ]
+}
+
+pub fn Square.nearest_to(self, point: Point) -> Point {
+  Point {
+    x: point.x.clamp(Meters(@x), Meters(@x + @side)),
+    y: point.y.clamp(Meters(@y), Meters(@y + @side)),
+  }
+}
+
+pub fn Square.farthest_from(self, point: Point) -> Point {
+  center = @center()
+  Point {
+    x: Meters(if point.x < center.x { @x + @side } else { @x }),
+    y: Meters(if point.y < center.y { @y + @side } else { @y }),
+  }
+}

@@ -1,0 +1,43 @@
+import ./barriers { Barrier }
+import ./samples { Sketch, Spot, at, site_of }
+
+const crusher: Source = Source { name: "crusher", at: at(0, 0), power: 110, hours: 10 }
+
+fn levels(layout: Site, square: Square) -> [Decibels; 3] {
+  reading = read_square(layout, square)
+  [reading.low, reading.level, reading.high]
+}
+
+test "a machine in a corner is seen, though the center is quiet" {
+  reading = read_square(site_of([crusher]), Square { x: -1, y: -1, side: 2000 })
+  expect (reading.level, reading.high) == (42, 110)
+  expect reading.is_near(55, 0)
+}
+
+test "a square that's all in a shadow, or all outside it, has a narrow range" {
+  layout = site_of([crusher], [Barrier { from: at(-50, 50), to: at(50, 50), height: 4 }])
+  expect levels(layout, Square { x: -5, y: 100, side: 10 }) == [51.78, 51.89, 52]
+  expect levels(layout, Square { x: -5, y: -110, side: 10 }) == [61.78, 61.89, 62]
+  expect levels(layout, Square { x: 100, y: -5, side: 10 }) == [61.78, 61.89, 62]
+}
+
+test "near means within the margin, on either side of the limit" {
+  reading = Reading { square: Square { x: 0, y: 0, side: 1 }, level: 51, low: 50, high: 52 }
+  expect reading.is_near(49, 1) and reading.is_near(51, 0) and reading.is_near(53, 1)
+  expect not reading.is_near(48.99, 1) and not reading.is_near(53.01, 1)
+}
+
+type Span = Int where 1 <= it <= 40
+
+test "every point of a square is within its range" (sketch: Sketch, corner: Spot, span: Span) {
+  layout = sketch.site()
+  square = Square { x: corner.east * 20, y: corner.north * 20, side: span * 5 }
+  reading = read_square(layout, square)
+  for i in 0..=10 {
+    for j in 0..=10 {
+      step = Meters(square.side).div(10, :down)
+      point = at(Meters(square.x) + step * i, Meters(square.y) + step * j)
+      expect reading.low <= predict.level_at(layout, point) <= reading.high
+    }
+  }
+}
