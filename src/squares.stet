@@ -40,3 +40,25 @@ pub fn Square.farthest_from(self, point: Point) -> Point {
     y: Meters(if point.y < center.y { @y + @side } else { @y }),
   }
 }
+
+// Whether it holds the square meter whose southwest corner is (x, y).
+pub spec fn Square.covers(self, x: Int, y: Int) -> Bool {
+  @x <= x < @x + @side and @y <= y < @y + @side
+}
+
+pub fn Square.quarters(self) -> List<Square> {
+  require @side % 2 == 0
+  claim every x: Int {
+    every y: Int {
+      result.count(square => square.covers(x, y)) == if @covers(x, y) { 1 } else { 0 }
+    }
+  }
+
+  side = @side / 2
+  [
+    Square { x: @x, y: @y, side },
+    Square { x: @x + side, y: @y, side },
+    Square { x: @x, y: @y + side, side },
+    Square { x: @x + side, y: @y + side, side },
+  ]
+}

@@ -3,7 +3,7 @@
 import ./barriers
 import ./energy
 import ./predict
-import ./site { Site, Source }
+import ./site { Level, Site, Source }
 import ./squares { Square }
 import ./units { Decibels, Length, Meters }
 
@@ -42,6 +42,6 @@ fn dose_behind(layout: Site, source: Source, distance: Meters, height: Length) -
 }
 
 // Returns whether the square may have a level that's within the margin of the limit.
-pub fn Reading.is_near(self, limit: Decibels, margin: Decibels) -> Bool {
+pub fn Reading.is_near(self, limit: Level, margin: Level) -> Bool {
   @low <= limit + margin and @high >= limit - margin
 }

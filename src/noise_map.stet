@@ -1,0 +1,225 @@
+// A map that's being sharpened. It starts as a grid of coarse squares, and those that are near the
+// limit are split into quarters, largest first.
+import json { Json }
+import ./site { Level, Site }
+import ./squares { GridLine, Side, Square, world_edge }
+import ./survey { Reading, read_square }
+
+const most_squares = 250_000
+
+pub type GridSize = Int where 1 <= it <= 32
+pub type Quota = Int where 1 <= it <= most_squares
+
+// The map that a client asks for. (x, y) is its southwest corner.
+pub data Plan is Json {
+  x: GridLine,
+  y: GridLine,
+  columns: GridSize,
+  rows: GridSize,
+  side: Side,         // of a coarse square
+  finest: Side,       // the side of the smallest squares
+  margin: Level = 1,  // how close to the limit a level has to be to get more detail
+  max_squares: Quota = most_squares,
+}
+  where x + columns * side <= world_edge and y + rows * side <= world_edge,
+    "reaches past 10,000 km",
+    side % finest == 0 and u64(side / finest).count_ones() == 1,
+    "needs a side that's finest times a power of two",
+    columns * rows <= max_squares, "has more coarse squares than max_squares"
+
+pub spec fn Plan.covers(self, x: Int, y: Int) -> Bool {
+  @x <= x < @x + @columns * @side and @y <= y < @y + @rows * @side
+}
+
+pub spec fn times_covered(readings: [Reading], x: Int, y: Int) -> Int {
+  readings.count(reading => reading.square.covers(x, y))
+}
+
+// Every square meter of the plan is in exactly one of the squares, and nothing else is in any.
+spec fn covers_exactly_once(readings: [Reading], plan: Plan) -> Bool {
+  every x: Int {
+    every y: Int {
+      times_covered(readings, x, y) == if plan.covers(x, y) { 1 } else { 0 }
+    }
+  }
+}
+
+fn Plan.coarse_squares(self) -> List<Square> {
+  claim every x: Int {
+    every y: Int {
+      result.count(square => square.covers(x, y)) == if @covers(x, y) { 1 } else { 0 }
+    }
+  }
+
+  var grid = List<Square>()
+  for row in 0..@rows {
+    invariant every x: Int {
+      every y: Int {
+        grid.count(square => square.covers(x, y)) == if @is_before(x, y, row, 0) { 1 } else { 0 }
+      }
+    }
+
+    for column in 0..@columns {
+      invariant every x: Int {
+        every y: Int {
+          grid.count(square => square.covers(x, y))
+            == if @is_before(x, y, row, column) { 1 } else { 0 }
+        }
+      }
+
+      grid.push(Square { x: @x + column * @side, y: @y + row * @side, side: @side })
+    }
+  }
+
+  grid
+}
+
+// Whether (x, y) is in a coarse square that comes before the one at this row and column.
+spec fn Plan.is_before(self, x: Int, y: Int, row: Int, column: Int) -> Bool {
+  south = @y + row * @side
+  @covers(x, y) and (y < south or (y < south + @side and x < @x + column * @side))
+}
+
+fn Plan.needs_detail(self, reading: Reading, limit: Level) -> Bool {
+  reading.square.side > @finest and reading.is_near(limit, @margin)
+}
+
+// A step of the map, which replaces one square with its quarters.
+pub data Split { square: Square, into: List<Reading> }
+  where square.side % 2 == 0, into.map(reading => reading.square) == square.quarters()
+
+// The current squares.
+type Frontier {
+  pending: Deque<Reading> = Deque(),  // those that are still to be split, largest first
+  settled: ProofOnly<List<Reading>> = proof_only([]),  // the rest, which only the client keeps
+}
+
+spec fn Frontier.all(self) -> [Reading] { @settled + @pending.items() }
+
+// Detail is added wherever it's needed, and nowhere else.
+spec fn Frontier.is_sorted_out(self, plan: Plan, limit: Level) -> Bool {
+  @pending.items().all(reading => plan.needs_detail(reading, limit))
+    and @settled.all(reading => not plan.needs_detail(reading, limit))
+}
+
+fn Frontier.add(edit self, readings: [Reading], plan: Plan, limit: Level) {
+  claim is_permutation(@all(), (old self).all() + readings)
+  claim if (old self).is_sorted_out(plan, limit) { @is_sorted_out(plan, limit) }
+
+  for at, reading in readings {
+    invariant is_permutation(@all(), (old self).all() + readings[..at])
+    invariant if (old self).is_sorted_out(plan, limit) { @is_sorted_out(plan, limit) }
+
+    if plan.needs_detail(reading, limit) {
+      @pending.push_back(reading)
+    } else {
+      @settled = proof_only(@settled + [reading])
+    }
+  }
+}
+
+pub type NoiseMap {
+  layout: Site,
+  pub readonly plan: Plan,
+  pub readonly square_count: Int,
+  current: Frontier,
+}
+  claim covers_exactly_once(@current.all(), @plan)
+  claim @current.is_sorted_out(@plan, @layout.limit)
+
+// Returns a new map, and its coarse squares.
+pub fn start(layout: Site, plan: Plan) -> (NoiseMap, List<Reading>) {
+  claim result.0.plan == plan, is_permutation(result.0.current.all(), result.1)
+
+  grid = plan.coarse_squares()
+  coarse = grid.map(square => read_square(layout, square))
+  var current = Frontier {}
+  current.add(coarse, plan, layout.limit)
+  proof readings_cover_as_their_squares(coarse, grid)
+  proof order_is_ignored(current.all(), coarse)
+  (NoiseMap { layout, plan, square_count: coarse.size, current }, coarse)
+}
+
+// Works out at most `count` of the next splits, which is the slow part. Pass them to `apply` in
+// order.
+pub fn NoiseMap.next_splits(self, count: Size) -> List<Split> {
+  List.filled_by(min(count, @splits_ready()), i => {
+    square = @current.pending[i].square
+    Split { square, into: square.quarters().map(quarter => read_square(@layout, quarter)) }
+  })
+}
+
+fn NoiseMap.splits_ready(self) -> Int {
+  min(@current.pending.size, (@plan.max_squares - @square_count) / 3)
+}
+
+pub fn NoiseMap.apply(edit self, split: Split) {
+  require @current.pending.size > 0, @current.pending[0].square == split.square
+
+  // The map changes just as a client's copy does when it gets the split.
+  claim @plan == old @plan
+  claim is_permutation(
+    @current.all() + [(old @current.pending)[0]],
+    (old self).current.all() + split.into,
+  )
+
+  spec before = @current.all()
+  spec parent = @current.pending[0]
+  @current.pending.pop_front()
+  prove is_permutation(@current.all() + [parent], before)
+  @current.add(split.into, @plan, @layout.limit)
+  proof splitting_keeps_the_cover(before, @current.all(), parent, split)
+  @square_count += 3
+}
+
+pub type Ending = complete | max_squares
+
+// Returns none while there's more to split.
+pub fn NoiseMap.ending(self) -> Ending? {
+  claim if result is some(:complete) {
+    every reading in @current.all() { not @plan.needs_detail(reading, @layout.limit) }
+  }
+
+  if @current.pending.is_empty() {
+    :complete
+  } else if @splits_ready() == 0 {
+    :max_squares
+  } else {
+    none
+  }
+}
+
+proof fn order_is_ignored(a: [Reading], b: [Reading]) {
+  require is_permutation(a, b)
+  claim every x: Int {
+    every y: Int { times_covered(a, x, y) == times_covered(b, x, y) }
+  }
+}
+
+proof fn readings_cover_as_their_squares(readings: [Reading], grid: [Square]) {
+  require readings.size == grid.size, every i in 0..grid.size { readings[i].square == grid[i] }
+  claim every x: Int {
+    every y: Int {
+      times_covered(readings, x, y) == grid.count(square => square.covers(x, y))
+    }
+  }
+
+  if grid.size > 0 {
+    readings_cover_as_their_squares(readings[..grid.size - 1], grid[..grid.size - 1])
+  }
+}
+
+proof fn splitting_keeps_the_cover(
+  before: [Reading],
+  after: [Reading],
+  parent: Reading,
+  split: Split,
+) {
+  require parent.square == split.square, is_permutation(after + [parent], before + split.into)
+  claim every x: Int {
+    every y: Int { times_covered(after, x, y) == times_covered(before, x, y) }
+  }
+
+  order_is_ignored(after + [parent], before + split.into)
+  readings_cover_as_their_squares(split.into, split.square.quarters())
+}
