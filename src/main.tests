@@ -63,6 +63,47 @@ test "clients that call at once each get answers for their own site" with scenar
   })
 }
 
+const small_map = `{"call":"map","x":-64,"y":-600,"columns":1,"rows":2,"side":128,"finest":64}`
+
+test "a map starts coarse, and only splits the square that's near the limit" with scenarios {
+  with_server(() => {
+    expect call("a", small_map).contains("send a site first")
+    _ = call("a", quarry)
+    [coarse, split, end] = call("a", small_map).lines() else panic("there should be three lines")
+    expect coarse
+      == [
+        `{"reply":"map","limit":55.00,"squares":[`,
+        `{"square":{"x":-64,"y":-600,"side":128},"level":52.34,"low":50.84,"high":53.76},`,
+        `{"square":{"x":-64,"y":-472,"side":128},"level":55.18,"low":53.66,"high":56.60}]}`,
+      ].join("")
+    expect split
+      == [
+        `{"reply":"split","square":{"x":-64,"y":-472,"side":128},"into":[`,
+        `{"square":{"x":-64,"y":-472,"side":64},"level":54.44,"low":53.66,"high":55.18},`,
+        `{"square":{"x":0,"y":-472,"side":64},"level":54.44,"low":53.66,"high":55.18},`,
+        `{"square":{"x":-64,"y":-408,"side":64},"level":55.86,"low":55.07,"high":56.60},`,
+        `{"square":{"x":0,"y":-408,"side":64},"level":55.86,"low":55.07,"high":56.60}]}`,
+      ].join("")
+    expect end == `{"reply":"map_end","reason":"complete","squares":5}`
+  })
+}
+
+test "a bad map is refused with the reason" with scenarios {
+  with_server(() => {
+    for (good, bad, reason) in [
+      (`"finest":64`, `"finest":48`, "a power of two"),
+      (`"finest":64`, `"finest":256`, "a power of two"),
+      (`"side":128`, `"side":192`, "a power of two"),
+      (`"finest":64`, `"finest":0`, "finest"),
+      (`"columns":1`, `"columns":33`, "columns"),
+      (`"x":-64`, `"x":9999873`, "reaches past"),
+      (`"rows":2`, `"rows":2,"max_squares":1`, "more coarse squares than max_squares"),
+    ] {
+      expect refusal(small_map.replace(good, bad)).contains(reason)
+    }
+  })
+}
+
 test "a bad site is refused with the reason, and closes the connection" with scenarios {
   with_server(() => {
     for (good, bad, reason) in [

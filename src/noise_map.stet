@@ -149,6 +149,12 @@ pub fn NoiseMap.next_splits(self, count: Size) -> List<Split> {
   })
 }
 
+// Returns a number of splits that takes about 10 ms, so that a crowded site streams smoothly too.
+pub fn NoiseMap.batch_size(self) -> Size {
+  work_per_square = (@layout.sources.size + 1) * (@layout.barriers.size + 10)
+  (100_000 / work_per_square).clamp(1, 100)
+}
+
 fn NoiseMap.splits_ready(self) -> Int {
   min(@current.pending.size, (@plan.max_squares - @square_count) / 3)
 }

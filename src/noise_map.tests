@@ -1,7 +1,6 @@
 import ./predict { level_at }
 import ./samples { Sketch, at, site_of }
 import ./site { Source }
-import ./units { Meters }
 
 // Its level reaches the limit 100 m away.
 const crusher: Source = Source { name: "crusher", at: at(0, 0), power: 103, hours: 10 }

@@ -1,15 +1,25 @@
 // The messages on the wire. Each is one line of JSON.
 import json { Json }
+import ./noise_map { Ending, Plan, Split }
 import ./predict { Contribution, Verdict }
 import ./site { Home, Level, Name, Site }
+import ./survey { Reading }
 import ./units { Decibels }
 
 pub const max_line_size = 1 << 18
 
-pub type Call = site(Site) | home(Home)
+pub type Call = site(Site) | home(Home) | map(Plan)
 pub Call is Json { tag = :member("call") }
 
-pub type Reply = site(Accepted) | home(HomeReport) | error(Problem)
+// Each call gets one reply. A map's reply is followed by its splits, and then by its end.
+pub type Reply =
+  | site(Accepted)
+  | home(HomeReport)
+  | map(CoarseMap)
+  | split(Split)
+  | map_end(MapEnd)
+  | error(Problem)
+
 pub Reply is Json { tag = :member("reply") }
 
 pub data Accepted { sources: Int, barriers: Int }
@@ -22,6 +32,8 @@ pub data HomeReport {
   contributions: List<Contribution>,
 }
 
+pub data CoarseMap { limit: Level, squares: List<Reading> }
+pub data MapEnd { reason: Ending, squares: Int }
 pub data Problem { message: Text }
 
 // Unknown fields are refused, since a misspelled one would silently change a prediction.

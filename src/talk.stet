@@ -1,10 +1,9 @@
-// Handles one connection. Connections share nothing: each has its own site.
+// Handles one connection: it reads each call, and sends the replies.
 import net
 import tasks
 import server/listener
-import ./predict
-import ./protocol { Accepted, Call, HomeReport, Reply, max_line_size, problem }
-import ./site { Home, Site }
+import ./protocol { max_line_size, problem }
+import ./session { Session }
 
 pub const options: listener.Options = listener.Options {
   idle_timeout: 30m,  // A consultant may study one answer for a while before the next call.
@@ -15,10 +14,12 @@ pub const options: listener.Options = listener.Options {
   limits: tasks.Limits { cpu: :per_slice(10s), memory: 64 << 20 },
 }
 
-type Session { site: Site? = none }
-
 pub fn handle_connection(edit connection: listener.Connection) {
-  var session = Session {}
+  converse(edit connection) catch session.Canceled(_) { fail listener.EndReason.aborted }
+}
+
+fn converse(edit connection: listener.Connection) {
+  var client = Session.new()
   loop {
     connection.mark_idle()  // A shutdown doesn't wait for a connection that is between calls.
     line = connection.read_line(max_line_size)
@@ -26,41 +27,15 @@ pub fn handle_connection(edit connection: listener.Connection) {
     // A bad line closes the connection. Otherwise the calls behind a refused site would be answered
     // for the site before it.
     call = protocol.parse_call(line) catch e { return connection.send(problem("{e}").line()) }
-    connection.send(session.answer(call).line())
+    connection.send(client.answer(call).line())
+    while client.is_streaming() { send_splits(edit connection, edit client) }
   }
 }
 
-fn Session.answer(edit self, take call: Call) -> Reply {
-  // A home's level and verdict come from the latest site and the home's own position alone.
-  claim if call is :home(home) and old @site is some(layout) {
-    result is :home(report)
-      and report.level == predict.level_at(layout, home.at)
-      and (report.verdict is :meets) == (report.level <= layout.limit)
-  }
-
-  claim @site == if call is :site(layout) { some(layout) } else { old @site }
-
-  match take call {
-    :site(layout) => {
-      accepted = Accepted { sources: layout.sources.size, barriers: layout.barriers.size }
-      @site = layout
-      :site(accepted)
-    }
-    :home(home) => :home(report_home(@site else return no_site(), home))
-  }
-}
-
-fn no_site() -> Reply { problem("send a site first") }
-
-fn report_home(layout: Site, home: Home) -> HomeReport {
-  assessment = predict.assess(layout, home)
-  HomeReport {
-    name: home.name,
-    level: assessment.level,
-    limit: layout.limit,
-    verdict: assessment.verdict,
-    contributions: predict.contributions(layout, home.at),
-  }
+// Sending waits for a client that reads slowly, so a map is never worked out far ahead of it.
+fn send_splits(edit connection: listener.Connection, edit client: Session) {
+  connection.flush()
+  connection.send(client.sharpen().map(reply => reply.line()).join(""))
 }
 
 // The listener calls this whenever a connection ends, unless handle_connection returned normally.
