@@ -1,6 +1,6 @@
 // These tests run the real main on a simulated network and clock.
 import tasks
-import server/scenarios { checkpoint, send_sigterm, write_bytes }
+import server/scenarios { checkpoint, send_sigterm, wait, write_bytes, write_bytes_until }
 
 fn with_server(scenario: fn()) {
   scenarios.run(main, settings: ["--listen", "127.0.0.1:8090"], scenario)
@@ -85,6 +85,92 @@ test "a map starts coarse, and only splits the square that's near the limit" wit
         `{"square":{"x":0,"y":-408,"side":64},"level":55.86,"low":55.07,"high":56.60}]}`,
       ].join("")
     expect end == `{"reply":"map_end","reason":"complete","squares":5}`
+  })
+}
+
+// It's several times what the network holds.
+const large_map =
+  `{"call":"map","x":-512,"y":-512,"columns":2,"rows":2,"side":512,"finest":16,"margin":1}`
+
+// Sends some lines, and reads until a reply has this text in it.
+fn call_until(connection: Str, lines: Str, wanted: Str) -> Text {
+  reply = write_bytes_until(connection, lines, 5s, so_far => so_far.bytes().contains(wanted))
+  reply.bytes().utf8_lossy()
+}
+
+// Asks for the map and reads none of it, so the server has to stop partway.
+fn start_large_map(connection: Str) {
+  _ = write_bytes_until(connection, "{quarry}\n{large_map}\n", 0s, _ => true)
+  wait(1s)
+}
+
+fn lines_of_kind(text: Str, kind: Str) -> List<Text> {
+  text.lines().filter(line => line.contains("\"reply\":\"{kind}\"")).map(line => Text(line))
+}
+
+test "a home is answered in the middle of a map, just as it is without one" with scenarios {
+  with_server(() => {
+    _ = call("other", quarry)
+    alone = call("other", farm)
+
+    start_large_map("a")
+    expect call("other", farm) == alone
+    stream = call_until("a", "{farm}\n", "complete")
+    expect lines_of_kind(stream, "home") == [alone]
+    expect lines_of_kind(stream.cut_text(alone).1 else "", "split").size > 100
+  })
+}
+
+test "a map keeps its site when another is sent, and a home doesn't" with scenarios {
+  with_server(() => {
+    undisturbed = call("other", "{quarry}\n{large_map}")
+    louder = quarry.replace(`"power":110`, `"power":120`)
+    start_large_map("a")
+    stream = call_until("a", "{louder}\n{farm}\n", "complete")
+    expect lines_of_kind(stream, "split") == lines_of_kind(undisturbed, "split")
+    expect lines_of_kind(stream, "home")[0].contains(`"level":72.01`)
+  })
+}
+
+test "one map streams at a time, until it's stopped" with scenarios {
+  with_server(() => {
+    stop = `{"call":"stop"}`
+    start_large_map("a")
+    stream = call("a", "{small_map}\n{stop}")
+    expect lines_of_kind(stream, "error")[0].contains("a map is still streaming")
+    squares = 4 + 3 * lines_of_kind(stream, "split").size
+    expect stream.ends_with(`{"reply":"map_end","reason":"stopped","squares":` + "{squares}}")
+
+    expect call("a", stop) == `{"reply":"error","message":"no map is streaming"}`
+    expect call("a", small_map).ends_with(`"reason":"complete","squares":5}`)
+  })
+}
+
+test "half of a call doesn't hold up a map" with scenarios {
+  with_server(() => {
+    start_large_map("a")
+    expect call_until("a", farm[..20], "complete").contains("complete")
+    expect call("a", farm[20..]).contains(`"level":62.02`)
+  })
+}
+
+test "clients that stream at once each get the whole map" with scenarios {
+  with_server(() => {
+    alone = call("alone", "{quarry}\n{small_map}")
+    streams =
+      simulate(only: [], () => tasks.map_index(3, i => call("client-{i}", "{quarry}\n{small_map}")))
+    expect streams.all(stream => stream == alone)
+  })
+}
+
+test "a shutdown ends a map between lines, and doesn't call it complete" with scenarios {
+  with_server(() => {
+    start_large_map("a")
+    (_, stream) = tasks.all(() => send_sigterm(), () => call_until("a", "", "shutting down"))
+    expect stream.ends_with(
+      "]}\n" + `{"reply":"error","message":"the server is shutting down"}` + "\n"
+    )
+    expect lines_of_kind(stream, "map_end").is_empty()
   })
 }
 

@@ -178,7 +178,7 @@ pub fn NoiseMap.apply(edit self, split: Split) {
   @square_count += 3
 }
 
-pub type Ending = complete | max_squares
+pub type Ending = complete | max_squares | stopped
 
 // Returns none while there's more to split.
 pub fn NoiseMap.ending(self) -> Ending? {

@@ -8,10 +8,10 @@ import ./units { Decibels }
 
 pub const max_line_size = 1 << 18
 
-pub type Call = site(Site) | home(Home) | map(Plan)
+pub type Call = site(Site) | home(Home) | map(Plan) | stop
 pub Call is Json { tag = :member("call") }
 
-// Each call gets one reply. A map's reply is followed by its splits, and then by its end.
+// Each call gets one reply, in order. A map's splits and its end come later, among other replies.
 pub type Reply =
   | site(Accepted)
   | home(HomeReport)

@@ -39,10 +39,18 @@ pub fn Session.answer(edit self, take call: Call) -> Reply {
     }
     :home(home) => :home(report_home(@site else return no_site(), home))
     :map(plan) => {
+      if @is_streaming() {
+        return problem("a map is still streaming, so wait for it or stop it")
+      }
+
       layout = @site else return no_site()
       (map, squares) = in_background(() => noise_map.start(layout, plan))
       @map = map
       :map(CoarseMap { limit: layout.limit, squares })
+    }
+    :stop => {
+      map = @map.take() else return problem("no map is streaming")
+      :map_end(MapEnd { reason: :stopped, squares: map.square_count })
     }
   }
 }

@@ -21,20 +21,51 @@ pub fn handle_connection(edit connection: listener.Connection) {
 fn converse(edit connection: listener.Connection) {
   var client = Session.new()
   loop {
-    connection.mark_idle()  // A shutdown doesn't wait for a connection that is between calls.
-    line = connection.read_line(max_line_size)
+    line = next_line(edit connection, edit client)
 
     // A bad line closes the connection. Otherwise the calls behind a refused site would be answered
     // for the site before it.
     call = protocol.parse_call(line) catch e { return connection.send(problem("{e}").line()) }
     connection.send(client.answer(call).line())
-    while client.is_streaming() { send_splits(edit connection, edit client) }
   }
+}
+
+// Waits for the next call, and streams the client's map in the meantime.
+fn next_line(edit connection: listener.Connection, edit client: Session) -> List<u8> {
+  connection.idle_timeout = forever  // A client that's only listening to its map isn't idle.
+  while client.is_streaming() {
+    arrived = poll_line(edit connection) catch :closed {
+      // It may have closed just its sending side, as a script does after its last call.
+      while client.is_streaming() { send_splits(edit connection, edit client) }
+      fail listener.EndReason.closed
+    }
+
+    if arrived is some(line) { return line }
+    send_splits(edit connection, edit client)
+  }
+
+  connection.idle_timeout = options.idle_timeout
+  connection.mark_idle()  // A shutdown doesn't wait for a connection that is between calls.
+  connection.read_line(max_line_size)
+}
+
+// Returns a line if all of it has arrived, and doesn't wait for one.
+fn poll_line(edit connection: listener.Connection) -> List<u8>? {
+  unused = tasks.Notify.new()
+
+  // read_line_or doesn't read the socket when its test is already true, and nor does a wait of 0s.
+  _ = connection.wait_for_more_input_or(unused, 50us, () => false)
+  connection.read_line_or(max_line_size, unused, () => true)
 }
 
 // Sending waits for a client that reads slowly, so a map is never worked out far ahead of it.
 fn send_splits(edit connection: listener.Connection, edit client: Session) {
   connection.flush()
+  if listener.is_draining() {
+    connection.mark_idle()
+    fail listener.EndReason.draining
+  }
+
   connection.send(client.sharpen().map(reply => reply.line()).join(""))
 }
 
