@@ -190,6 +190,34 @@ test "a bad map is refused with the reason" with scenarios {
   })
 }
 
+const schedule_call = `{"call":"schedule","homes":[{"name":"farm","at":{"x":0,"y":-100}}]}`
+
+test "a schedule cuts the loudest machine, and leaves the site as it was" with scenarios {
+  with_server(() => {
+    expect call("a", schedule_call).contains("send a site first")
+    _ = call("a", quarry)
+    expect call("a", schedule_call)
+      == [
+        `{"reply":"schedule","limit":55.00,"sources":[{"name":"drill","hours":5.00,"cut":0.00},`,
+        `{"name":"crusher","hours":1.75,"cut":8.25}],`,
+        `"homes":[{"name":"farm","level":54.51,"verdict":"meets"}]}`,
+      ].join("")
+    expect call("a", farm).contains(`"level":62.02`)
+  })
+}
+
+test "with no schedule, a client is told the quietest that its homes can be" with scenarios {
+  with_server(() => {
+    _ = call("a", quarry.replace(`"hours":10`, `"hours":10,"min_hours":5`))
+    expect call("a", schedule_call)
+      == [
+        `{"reply":"no_schedule","limit":55.00,`,
+        `"homes":[{"name":"farm","level":58.99,"verdict":"exceeds"}]}`,
+      ].join("")
+    expect refusal(`{"call":"schedule","homes":[]}`).contains("needs 1 to 500 homes")
+  })
+}
+
 test "a bad site is refused with the reason, and closes the connection" with scenarios {
   with_server(() => {
     for (good, bad, reason) in [
@@ -200,6 +228,7 @@ test "a bad site is refused with the reason, and closes the connection" with sce
       (`"period":10`, `"period":0`, "period"),
       (`"period":10`, `"period":9.99`, "runs longer than the period"),
       (`"drill"`, `"crusher"`, "the same name"),
+      (`"hours":5`, `"hours":5,"min_hours":6`, "more min_hours than hours"),
       (`"m":100,`, `"m":10,`, "m rises"),
       (`"db":68`, `"db":47`, "db never falls"),
       (`"x":-50`, `"x":50`, "two different ends"),

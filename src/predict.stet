@@ -35,7 +35,14 @@ fn dose_at(site_losses: Losses, walls: [Barrier], source: Source, point: Point) 
   route(site_losses, walls, source.at, point).dose_from(source)
 }
 
-fn total_dose(layout: Site, point: Point) -> i128 {
+// Returns the energy that reaches the point from each source while it's running.
+pub fn running_energies(layout: Site, point: Point) -> List<Energy> {
+  layout.sources.map(
+    source => route(layout.losses, layout.barriers, source.at, point).energy_from(source)
+  )
+}
+
+pub fn total_dose(layout: Site, point: Point) -> i128 {
   claim result
     == layout.sources.sum(source => dose_at(layout.losses, layout.barriers, source, point))
 

@@ -1,15 +1,17 @@
 // The messages on the wire. Each is one line of JSON.
 import json { Json }
 import ./noise_map { Ending, Plan, Split }
-import ./predict { Contribution, Verdict }
+import ./predict { Assessment, Contribution, Verdict }
 import ./site { Home, Level, Name, Site }
 import ./survey { Reading }
-import ./units { Decibels }
+import ./units { Decibels, Hours }
 
 pub const max_line_size = 1 << 18
 
-pub type Call = site(Site) | home(Home) | map(Plan) | stop
+pub type Call = site(Site) | home(Home) | map(Plan) | stop | schedule(Neighbors)
 pub Call is Json { tag = :member("call") }
+
+pub data Neighbors { homes: List<Home> } where 1 <= homes.size <= 500, "needs 1 to 500 homes"
 
 // Each call gets one reply, in order. A map's splits and its end come later, among other replies.
 pub type Reply =
@@ -18,6 +20,8 @@ pub type Reply =
   | map(CoarseMap)
   | split(Split)
   | map_end(MapEnd)
+  | schedule(Schedule)
+  | no_schedule(NoSchedule)
   | error(Problem)
 
 pub Reply is Json { tag = :member("reply") }
@@ -34,6 +38,9 @@ pub data HomeReport {
 
 pub data CoarseMap { limit: Level, squares: List<Reading> }
 pub data MapEnd { reason: Ending, squares: Int }
+pub data Shift { name: Name, hours: Hours, cut: Hours }
+pub data Schedule { limit: Level, sources: List<Shift>, homes: List<Assessment> }
+pub data NoSchedule { limit: Level, homes: List<Assessment> }
 pub data Problem { message: Text }
 
 // Unknown fields are refused, since a misspelled one would silently change a prediction.

@@ -12,7 +12,7 @@ pub fn Spot.point(self) -> Point { Point { x: Meters(@east * 20), y: Meters(@nor
 
 pub type Loudness = Int where 0 <= it <= 30
 pub type Tenths = Int where 0 <= it <= 100
-pub data Machine { spot: Spot, loudness: Loudness, tenths_of_hours: Tenths }
+pub data Machine { spot: Spot, loudness: Loudness, tenths_of_hours: Tenths, spare_tenths: Tenths }
 
 pub type Height = Int where 1 <= it <= 6
 pub data Wall { from: Spot, to: Spot, height: Height }
@@ -33,6 +33,7 @@ pub fn Sketch.site(self) -> Site {
       at: machine.spot.point(),
       power: Decibels(85 + machine.loudness),
       hours: Hours.units(machine.tenths_of_hours * 10),
+      min_hours: Hours.units(max(machine.tenths_of_hours - machine.spare_tenths, 0) * 10),
     })
   }
 

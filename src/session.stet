@@ -2,7 +2,10 @@
 import cores
 import ./noise_map { NoiseMap }
 import ./predict
-import ./protocol { Accepted, Call, CoarseMap, HomeReport, MapEnd, Reply, problem }
+import ./protocol {
+  Accepted, Call, CoarseMap, HomeReport, MapEnd, NoSchedule, Reply, Schedule, Shift, problem,
+}
+import ./schedule
 import ./site { Home, Site }
 
 pub type Session {
@@ -52,6 +55,10 @@ pub fn Session.answer(edit self, take call: Call) -> Reply {
       map = @map.take() else return problem("no map is streaming")
       :map_end(MapEnd { reason: :stopped, squares: map.square_count })
     }
+    :schedule(neighbors) => {
+      layout = @site else return no_site()
+      in_background(() => report_schedule(layout, neighbors.homes))
+    }
   }
 }
 
@@ -65,6 +72,24 @@ fn report_home(layout: Site, home: Home) -> HomeReport {
     limit: layout.limit,
     verdict: assessment.verdict,
     contributions: predict.contributions(layout, home.at),
+  }
+}
+
+fn report_schedule(layout: Site, homes: [Home]) -> Reply {
+  match schedule.find(layout, homes) {
+    :found(changed, assessments) => {
+      sources = List.filled_by(changed.sources.size, i => {
+        source = changed.sources[i]
+        Shift {
+          name: source.name,
+          hours: source.hours,
+          cut: layout.sources[i].hours - source.hours,
+        }
+      })
+
+      :schedule(Schedule { limit: layout.limit, sources, homes: assessments })
+    }
+    :impossible(assessments) => :no_schedule(NoSchedule { limit: layout.limit, homes: assessments })
   }
 }
 

@@ -16,9 +16,10 @@ pub type Period = Hours where 0 < it <= 24
 pub data Source is Json {
   name: Name,
   at: Point,
-  power: Level,         // its sound power level while it runs
-  hours: WorkingHours,  // how long it runs in each period
-}
+  power: Level,                 // its sound power level while it runs
+  hours: WorkingHours,          // how long it runs in each period
+  min_hours: WorkingHours = 0,  // the least that a schedule may leave it
+} where min_hours <= hours, "has more min_hours than hours"
 
 pub data Site is Json {
   limit: Level,

@@ -1,0 +1,55 @@
+import ./samples { Sketch, Spot, at, site_of }
+
+// Each is 100 m from the farm, where 48 dB has been lost.
+const crusher: Source = Source { name: "crusher", at: at(0, 100), power: 106, hours: 10 }
+const pump: Source = Source { name: "pump", at: at(0, -100), power: 90, hours: 9.9 }
+const farm: Home = Home { name: "farm", at: at(0, 0) }
+
+fn hours_for(sources: [Source], homes: [Home] = [farm]) -> List<Hours>? {
+  :found(changed, _) = find(site_of(sources), homes) else return none
+  changed.sources.map(source => Hours(source.hours))
+}
+
+expect hours_for([]) == []
+expect hours_for([pump]) == [9.9]
+expect hours_for([crusher], []) == [10]
+expect hours_for([crusher]) == [5]  // It's 3 dB over, and half the time is 3.01 dB less.
+expect hours_for([pump, crusher]) == [9.9, 4.75]
+expect hours_for([Source { ..crusher, power: 160 }]) == [0]
+expect hours_for([Source { ..crusher, min_hours: 5.01 }]) == [5.01]
+expect hours_for([Source { ..crusher, min_hours: 5.02 }]) is none
+
+test "a quieter machine is cut once the loudest is at its minimum" {
+  expect hours_for([pump, Source { ..crusher, min_hours: 4.9 }]) == [4.25, 4.9]
+}
+
+test "machines that are equally loud share the cut" {
+  expect hours_for([crusher, Source { ..crusher, name: "twin" }]) == [2.5, 2.5]
+}
+
+test "a schedule meets the limit, and no machine could run a step longer" (
+  sketch: Sketch,
+  spots: List<Spot>,
+) {
+  layout = sketch.site()
+  homes = spots.first_items(6).map(spot => Home { name: "home", at: spot.point() })
+  :found(changed, assessments) = find(layout, homes) else {
+    expect not meets_limit(layout, layout.sources.map(source => source.min_hours), homes)
+    return
+  }
+
+  hours = changed.sources.map(source => source.hours)
+  expect meets_limit(layout, hours, homes)
+  expect assessments.map(home => home.level) == homes.map(home => level_at(changed, home.at))
+  for i, source in layout.sources {
+    if hours[i] == source.hours { continue }
+    expect hours[i] == source.min_hours or hours[i] % step == 0
+    var longer = copy hours
+    longer[i] = min(hours[i] + step, source.hours)
+    expect not meets_limit(layout, longer, homes)
+  }
+}
+
+fn meets_limit(layout: Site, hours: [WorkingHours], homes: [Home]) -> Bool {
+  homes.all(home => level_at(with_hours(layout, hours), home.at) <= layout.limit)
+}
