@@ -80,6 +80,54 @@ pub proof fn adding_a_source_never_lowers_a_level(
   )
 }
 
+// Whether these are the same machines, each running no longer in `shorter` than in `longer`.
+pub spec fn run_no_longer(shorter: [Source], longer: [Source]) -> Bool {
+  shorter.size == longer.size and every i in 0..longer.size {
+    shorter[i].at == longer[i].at
+      and shorter[i].power == longer[i].power
+      and shorter[i].hours <= longer[i].hours
+  }
+}
+
+pub proof fn shorter_hours_never_raise_a_level(shorter: Site, longer: Site, point: Point) {
+  require run_no_longer(shorter.sources, longer.sources)
+  require shorter.period == longer.period, shorter.losses == longer.losses
+  require shorter.barriers == longer.barriers
+  claim if level_at(shorter, point) returns less and level_at(longer, point) returns more {
+    less <= more
+  }
+
+  shorter_hours_give_less_dose(
+    longer.losses, longer.barriers, shorter.sources, longer.sources, point,
+  )
+  prove shorter.sources.sum(source => dose_at(shorter.losses, shorter.barriers, source, point))
+    == shorter.sources.sum(source => dose_at(longer.losses, longer.barriers, source, point))
+  energy.more_dose_is_never_quieter(
+    total_dose(shorter, point),
+    total_dose(longer, point),
+    longer.period,
+  )
+}
+
+proof fn shorter_hours_give_less_dose(
+  site_losses: Losses,
+  walls: [Barrier],
+  shorter: [Source],
+  longer: [Source],
+  point: Point,
+) {
+  require run_no_longer(shorter, longer), walls.size <= site.max_barriers
+  claim shorter.sum(source => dose_at(site_losses, walls, source, point))
+    <= longer.sum(source => dose_at(site_losses, walls, source, point))
+
+  if longer.size > 0 {
+    last = longer.size - 1
+    shorter_hours_give_less_dose(site_losses, walls, shorter[..last], longer[..last], point)
+    prove dose_at(site_losses, walls, shorter[last], point)
+      <= dose_at(site_losses, walls, longer[last], point)
+  }
+}
+
 pub type Verdict = meets | exceeds
 
 pub data Assessment { name: Name, level: Decibels, verdict: Verdict }

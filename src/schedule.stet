@@ -33,7 +33,11 @@ pub fn find(layout: Site, homes: [Home]) -> Outcome {
       and every home in homes { level_at(changed, home.at) <= layout.limit }
   }
 
-  at_least = assess_all(with_hours(layout, layout.sources.map(source => source.min_hours)), homes)
+  claim if result is :impossible(_) {
+    any home in homes { level_at(at_minimums(layout), home.at) > layout.limit }
+  }
+
+  at_least = assess_all(at_minimums(layout), homes)
   if not all_meet(at_least) { return :impossible(at_least) }
 
   // The search keeps running totals of its own, so its answer is checked as a home call would be.
@@ -41,6 +45,27 @@ pub fn find(layout: Site, homes: [Home]) -> Outcome {
   assessments = assess_all(changed, homes)
   if not all_meet(assessments) { panic("the search left a home over the limit") }
   :found(changed, assessments)
+}
+
+// When `find` gives up, any other schedule leaves a home over the limit too.
+pub proof fn no_schedule_is_missed(layout: Site, homes: [Home], other: Site) {
+  require is_schedule_for(other, layout)
+  require every home in homes {
+    level_at(other, home.at) returns _ and level_at(other, home.at) <= layout.limit
+  }
+
+  claim if find(layout, homes) returns outcome { outcome is :found(_, _) }
+
+  prove predict.run_no_longer(at_minimums(layout).sources, other.sources)
+  prove every home in homes {
+    if level_at(at_minimums(layout), home.at) returns level { level <= layout.limit }
+  } by {
+    predict.shorter_hours_never_raise_a_level(at_minimums(layout), other, home.at)
+  }
+}
+
+fn at_minimums(layout: Site) -> Site {
+  with_hours(layout, layout.sources.map(source => source.min_hours))
 }
 
 fn with_hours(layout: Site, hours: [WorkingHours]) -> Site {
