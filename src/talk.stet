@@ -37,7 +37,7 @@ fn next_line(edit connection: listener.Connection, edit client: Session) -> List
     arrived = poll_line(edit connection) catch :closed {
       // It may have closed just its sending side, as a script does after its last call.
       while client.is_streaming() { send_splits(edit connection, edit client) }
-      fail listener.EndReason.closed
+      end_cleanly(edit connection, :closed)
     }
 
     if arrived is some(line) { return line }
@@ -61,12 +61,15 @@ fn poll_line(edit connection: listener.Connection) -> List<u8>? {
 // Sending waits for a client that reads slowly, so a map is never worked out far ahead of it.
 fn send_splits(edit connection: listener.Connection, edit client: Session) {
   connection.flush()
-  if listener.is_draining() {
-    connection.mark_idle()
-    fail listener.EndReason.draining
-  }
-
+  if listener.is_draining() { end_cleanly(edit connection, :draining) }
   connection.send(client.sharpen().map(reply => reply.line()).join(""))
+}
+
+// A failure straight after a send would reset the connection, and lose what the client hasn't read.
+fn end_cleanly(edit connection: listener.Connection, reason: listener.EndReason) -> never {
+  connection.flush()
+  connection.mark_idle()
+  fail reason
 }
 
 // The listener calls this whenever a connection ends, unless handle_connection returned normally.

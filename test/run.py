@@ -1,0 +1,163 @@
+#!/usr/bin/env python3
+"""Tries the built server on real sockets: half-closed clients, the largest inputs, and load."""
+import json
+import math
+import os
+import socket
+import subprocess
+import time
+
+PORT = int(os.environ["PORT"])
+LIMIT = 55
+
+
+def point(x, y):
+    return {"x": round(x, 2), "y": round(y, 2)}
+
+
+def on_circle(i, count, radius):
+    angle = 2 * math.pi * (i % count) / count
+    return point(radius * math.cos(angle), radius * math.sin(angle))
+
+
+def site(source_count, barrier_count):
+    """Machines in a spiral, inside a ring of walls, with the longest names and tables."""
+    sources = [
+        {"name": str(i).ljust(100, "x"), "at": on_circle(7 * i, 200, i / 2), "power": 110, "hours": 24}
+        for i in range(source_count)
+    ]
+    barriers = [
+        {
+            "from": on_circle(i, barrier_count, 150),
+            "to": on_circle(i + 1, barrier_count, 150),
+            "height": (200 + i) / 100,
+        }
+        for i in range(barrier_count)
+    ]
+    losses = {
+        "distance": [{"m": 20 * i, "db": round(20 * math.log10(20 * i) + 8, 2)} for i in range(1, 201)],
+        "barrier": [{"m": i / 10, "db": i / 5} for i in range(1, 201)],
+    }
+    layout = {"sources": sources, "barriers": barriers, "losses": losses}
+    return {"call": "site", "limit": LIMIT, "period": 24, **layout}
+
+
+def grid(across, side, finest, **more):
+    corner = -across * side // 2
+    area = {"x": corner, "y": corner, "columns": across, "rows": across}
+    return {"call": "map", **area, "side": side, "finest": finest, **more}
+
+
+HOME = {"call": "home", "name": "farm", "at": point(400, 300)}
+
+
+class Client:
+    def __init__(self, layout):
+        self.socket = socket.create_connection(("127.0.0.1", PORT), timeout=120)
+        self.lines = self.socket.makefile()
+        self.call(layout, "site")
+
+    def send(self, call):
+        self.socket.sendall(json.dumps(call).encode() + b"\n")
+
+    def read(self):
+        return json.loads(self.lines.readline())
+
+    def call(self, call, kind):
+        """Returns the reply, and skips any splits before it."""
+        self.send(call)
+        while (reply := self.read())["reply"] == "split":
+            pass
+        assert reply["reply"] == kind, reply
+        return reply
+
+    def follow_map(self, coarse):
+        """Applies each split to the coarse squares, and returns the reason that the map ended."""
+        place = lambda square: (square["x"], square["y"], square["side"])
+        current = {place(reading["square"]) for reading in coarse["squares"]}
+        while (reply := self.read())["reply"] == "split":
+            x, y, side = place(reply["square"])
+            half = side // 2
+            quarters = {place(reading["square"]) for reading in reply["into"]}
+            assert quarters == {(x + east, y + north, half) for east in (0, half) for north in (0, half)}
+            current.remove((x, y, side))
+            current |= quarters
+        assert reply["squares"] == len(current), reply
+        return reply["reason"]
+
+
+def a_client_that_has_finished_sending_gets_its_whole_map():
+    client = Client(site(3, 8))
+    client.send(grid(4, 256, 2))
+    client.socket.shutdown(socket.SHUT_WR)
+    time.sleep(0.5)  # The server gets ahead, so a reset would lose some of the map.
+    assert client.follow_map(client.read()) == "complete"
+    assert client.lines.readline() == ""
+
+
+def the_largest_map_stops_at_its_quota():
+    client = Client(site(3, 8))
+    assert client.follow_map(client.call(grid(32, 1024, 1, margin=160), "map")) == "max_squares"
+
+
+def the_largest_schedule_holds_for_home_calls():
+    layout = site(200, 500)
+    client = Client(layout)
+    homes = [{"name": str(i).ljust(100, "x"), "at": on_circle(i, 500, 300)} for i in range(500)]
+    schedule = client.call({"call": "schedule", "homes": homes}, "schedule")
+    assert any(shift["cut"] > 0 for shift in schedule["sources"])
+    for source, shift in zip(layout["sources"], schedule["sources"], strict=True):
+        source["hours"] = shift["hours"]
+    client.call(layout, "site")
+    for home, promised in zip(homes, schedule["homes"], strict=True):
+        assert client.call({"call": "home", **home}, "home")["level"] == promised["level"] <= LIMIT
+
+
+def homes_are_quick_while_the_largest_site_is_mapped():
+    layout = site(200, 500)
+    mappers = [Client(layout) for _ in range(4)]
+    for mapper in mappers:
+        mapper.send(grid(32, 128, 1))  # Each would take minutes to finish.
+    expect_quick_homes("another client", Client(layout))
+    for mapper in mappers:
+        assert len(mapper.read()["squares"]) == 1024
+    expect_quick_homes("a mapping client", mappers[0])
+    for mapper in mappers:
+        assert mapper.call({"call": "stop"}, "map_end")["reason"] == "stopped"
+
+
+def expect_quick_homes(who, client):
+    times = []
+    for _ in range(21):
+        start = time.monotonic()
+        client.call(HOME, "home")
+        times.append(time.monotonic() - start)
+    median = sorted(times)[10]
+    print(f"a home call from {who}: {median * 1000:.0f} ms")
+    assert median < 0.5
+
+
+def many_clients_are_served_at_once():
+    clients = [Client(site(3, 8)) for _ in range(100)]
+    for client in clients:
+        client.send(grid(4, 256, 16))
+    assert all(client.follow_map(client.read()) == "complete" for client in clients)
+
+
+server = subprocess.Popen([os.environ["PROGRAM"], "--listen", f"127.0.0.1:{PORT}"], stdout=subprocess.PIPE)
+try:
+    assert server.stdout.readline().startswith(b"listening")
+    for check in [
+        a_client_that_has_finished_sending_gets_its_whole_map,
+        the_largest_map_stops_at_its_quota,
+        the_largest_schedule_holds_for_home_calls,
+        homes_are_quick_while_the_largest_site_is_mapped,
+        many_clients_are_served_at_once,
+    ]:
+        start = time.monotonic()
+        check()
+        print(f"{check.__name__}: {time.monotonic() - start:.1f} s", flush=True)
+    server.terminate()
+    assert server.wait(10) == 0
+finally:
+    server.kill()
