@@ -56,15 +56,50 @@ fn Barrier.ends_seen_from(self, source: Point) -> (Point, Point) {
   if turn(source, @from, @to) > 0 { (@from, @to) } else { (@to, @from) }
 }
 
+// The directions from a source in which a wall hides a square, each given by a point on its ray.
+type Arc { right: Point, left: Point, height: Length }
+
 // Returns a height that's at most the screening at every point of the square with these corners.
-// A shadow is convex, so one that holds the corners holds the whole square.
+// Several walls may share the job, as those of a bent wall do, so this sweeps across the square
+// from right to left as the source sees it, and finds the lowest point of their skyline.
 pub fn least_screening(walls: [Barrier], source: Point, corners: [Point; 4]) -> Length {
-  var tallest: Length = 0
+  var right = corners[0], left = corners[0]
+  for corner in corners {
+    if turn(source, right, corner) < 0 { right = corner }
+    if turn(source, left, corner) > 0 { left = corner }
+  }
+
+  arcs = arcs_in_front(walls, source, corners, right)
+  var direction = right, reached = 0, lowest: Length? = none
+  var in_the_way = List<Arc>()
+  loop {
+    while arcs.get(reached) is some(arc) and turn(source, arc.right, direction) >= 0 {
+      in_the_way.push(arc)
+      reached += 1
+    }
+
+    in_the_way.retain(arc => turn(source, direction, arc.left) > 0)
+    tallest = in_the_way.max_by(arc => arc.height) else return 0
+    height = min(tallest.height, lowest else tallest.height)
+    if turn(source, left, tallest.left) >= 0 { return height }
+    lowest = height
+    direction = tallest.left
+  }
+}
+
+// Returns the arcs of the walls that the whole square lies beyond, in order of their right ends.
+// Those are cut off at the square's own right edge, which keeps them within half a turn of each
+// other, where `turn` can order them.
+fn arcs_in_front(walls: [Barrier], source: Point, corners: [Point; 4], edge: Point) -> List<Arc> {
+  var arcs = List<Arc>()
   for wall in walls {
-    if wall.height > tallest and corners.all(corner => wall.screens(source, corner)) {
-      tallest = wall.height
+    if corners.all(corner => wall.separates(source, corner)) and wall.may_screen(source, corners) {
+      (right, left) = wall.ends_seen_from(source)
+      start = if turn(source, edge, right) > 0 { right } else { edge }
+      arcs.push(Arc { right: start, left, height: wall.height })
     }
   }
 
-  tallest
+  arcs.sort_with((a, b) => turn(source, a.right, b.right) > 0)
+  arcs
 }

@@ -1,4 +1,6 @@
-import ./samples { Spot, Wall, at }
+import ./samples { Height, Spot, Wall, at }
+import ./squares { Square }
+import ./units { Meters }
 
 const north_wall: Barrier = Barrier { from: at(-10, 10), to: at(10, 10), height: 3 }
 
@@ -38,4 +40,41 @@ test "screening agrees with solving for where the lines cross" (wall: Wall, a: S
   along_wall = F64(gap_x * path_y - gap_y * path_x) / determinant
   crosses = 0.0 < along_path < 1.0 and 0.0 <= along_wall <= 1.0
   expect barrier.screens(a.point(), b.point()) == crosses
+}
+
+fn least_behind(walls: [Barrier]) -> Length {
+  least_screening(walls, at(0, 0), Square { x: -5, y: 30, side: 10 }.corners())
+}
+
+test "walls that meet hide a square together, but not if there's a gap between them" {
+  west = Barrier { from: at(-10, 10), to: at(0, 12), height: 3 }
+  east = Barrier { from: at(10, 10), to: at(0, 12), height: 4 }
+  expect least_behind([west, east]) == 3
+  expect least_behind([east, west]) == 3
+  expect least_behind([west]) == 0
+  expect least_behind([east]) == 0
+  expect least_behind([west, Barrier { ..east, to: at(0.01, 12) }]) == 0
+  expect least_behind([west, east, Barrier { from: at(-9, 20), to: at(1, 20), height: 9 }]) == 4
+}
+
+test "the screening in a square behind a bent wall is within its range" (
+  joints: List<(Spot, Height)>,
+  others: List<Wall>,
+  source: Spot,
+  corner: Spot,
+) {
+  var walls = others.filter_map(wall => wall.barrier())
+  for i in 1..joints.size {
+    wall = Wall { from: joints[i - 1].0, to: joints[i].0, height: joints[i].1 }
+    if wall.barrier() is some(barrier) { walls.push(barrier) }
+  }
+
+  square = Square { x: corner.east * 40, y: corner.north * 40, side: 120 }
+  least = least_screening(walls, source.point(), square.corners())
+  greatest = greatest_screening(walls, source.point(), square.corners())
+  for x in square.x..=square.x + 120 by 10 {
+    for y in square.y..=square.y + 120 by 10 {
+      expect least <= screening_height(walls, source.point(), at(Meters(x), Meters(y))) <= greatest
+    }
+  }
 }
