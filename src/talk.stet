@@ -11,7 +11,9 @@ pub const options: listener.Options = listener.Options {
   shutdown_timeout: 4s,
   files_per_connection: 0,
   memory_per_connection: 1 << 20,
-  limits: tasks.Limits { cpu: :per_slice(10s), memory: 64 << 20 },
+
+  // The slowest coarse map takes about 4 s, on a helper thread.
+  limits: tasks.Limits { cpu: :per_slice(60s), memory: 64 << 20 },
 }
 
 pub fn handle_connection(edit connection: listener.Connection) {

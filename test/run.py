@@ -113,6 +113,15 @@ def the_largest_schedule_holds_for_home_calls():
         assert client.call({"call": "home", **home}, "home")["level"] == promised["level"] <= LIMIT
 
 
+def the_slowest_coarse_map_is_served():
+    layout = site(200, 500)
+    for i, barrier in enumerate(layout["barriers"]):  # Every wall hides every square.
+        barrier["from"] = point(-9000 + i * 37 % 500, 200 + i)
+        barrier["to"] = point(9000 - i * 91 % 500, 200 + i)
+    client = Client(layout)
+    assert client.follow_map(client.call({**grid(32, 64, 64), "y": 1000}, "map")) == "complete"
+
+
 def homes_are_quick_while_the_largest_site_is_mapped():
     layout = site(200, 500)
     mappers = [Client(layout) for _ in range(4)]
@@ -151,6 +160,7 @@ try:
         a_client_that_has_finished_sending_gets_its_whole_map,
         the_largest_map_stops_at_its_quota,
         the_largest_schedule_holds_for_home_calls,
+        the_slowest_coarse_map_is_served,
         homes_are_quick_while_the_largest_site_is_mapped,
         many_clients_are_served_at_once,
     ]:
