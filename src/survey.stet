@@ -15,7 +15,7 @@ pub data Reading {
 }
 
 pub fn read_square(layout: Site, square: Square) -> Reading {
-  claim result.square == square
+  claim result.square == square, result.level == predict.level_at(layout, square.center())
 
   corners = square.corners()
   var least: i128 = 0, most: i128 = 0

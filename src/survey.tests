@@ -41,3 +41,15 @@ test "every point of a square is within its range" (sketch: Sketch, corner: Spot
     }
   }
 }
+
+test "adding a source never lowers a square's level or its range" (sketch: Sketch, corner: Spot) {
+  layout = sketch.site()
+  square = Square { x: corner.east * 20, y: corner.north * 20, side: 50 }
+  after = levels(layout, square)
+  for added in 0..layout.sources.size {
+    var others = layout.sources
+    others.remove(added)
+    before = levels(Site { ..layout, sources: others }, square)
+    for i in 0..3 { expect before[i] <= after[i] }
+  }
+}
