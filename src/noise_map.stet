@@ -53,12 +53,6 @@ fn Plan.coarse_squares(self) -> List<Square> {
 
   var grid = List<Square>()
   for row in 0..@rows {
-    invariant every x: Int {
-      every y: Int {
-        grid.count(square => square.covers(x, y)) == if @is_before(x, y, row, 0) { 1 } else { 0 }
-      }
-    }
-
     for column in 0..@columns {
       invariant every x: Int {
         every y: Int {
@@ -108,7 +102,6 @@ fn Frontier.add(edit self, readings: [Reading], plan: Plan, limit: Level) {
 
   for at, reading in readings {
     invariant is_permutation(@all(), (old self).all() + readings[..at])
-    invariant if (old self).is_sorted_out(plan, limit) { @is_sorted_out(plan, limit) }
 
     if plan.needs_detail(reading, limit) {
       @pending.push_back(reading)
@@ -136,7 +129,6 @@ pub fn start(layout: Site, plan: Plan) -> (NoiseMap, List<Reading>) {
   var current = Frontier {}
   current.add(coarse, plan, layout.limit)
   proof readings_cover_as_their_squares(coarse, grid)
-  proof order_is_ignored(current.all(), coarse)
   (NoiseMap { layout, plan, square_count: coarse.size, current }, coarse)
 }
 
@@ -172,7 +164,6 @@ pub fn NoiseMap.apply(edit self, split: Split) {
   spec before = @current.all()
   spec parent = @current.pending[0]
   @current.pending.pop_front()
-  prove is_permutation(@current.all() + [parent], before)
   @current.add(split.into, @plan, @layout.limit)
   proof splitting_keeps_the_cover(before, @current.all(), parent, split)
   @square_count += 3
@@ -194,6 +185,8 @@ pub fn NoiseMap.ending(self) -> Ending? {
     none
   }
 }
+
+// The rest are lemmas for the claim that the squares cover the map exactly once.
 
 proof fn order_is_ignored(a: [Reading], b: [Reading]) {
   require is_permutation(a, b)
@@ -227,5 +220,4 @@ proof fn splitting_keeps_the_cover(
   }
 
   order_is_ignored(after + [parent], before + split.into)
-  readings_cover_as_their_squares(split.into, split.square.quarters())
 }

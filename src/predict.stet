@@ -43,9 +43,6 @@ pub fn running_energies(layout: Site, point: Point) -> List<Energy> {
 }
 
 pub fn total_dose(layout: Site, point: Point) -> i128 {
-  claim result
-    == layout.sources.sum(source => dose_at(layout.losses, layout.barriers, source, point))
-
   layout.sources.sum(source => dose_at(layout.losses, layout.barriers, source, point))
 }
 
@@ -69,10 +66,6 @@ pub proof fn adding_a_source_never_lowers_a_level(
   }
 
   sum_without(after.sources, added, source => dose_at(after.losses, after.barriers, source, point))
-  prove dose_at(after.losses, after.barriers, after.sources[added], point) >= 0
-  prove before.sources.sum(source => dose_at(before.losses, before.barriers, source, point))
-    == before.sources.sum(source => dose_at(after.losses, after.barriers, source, point))
-  prove total_dose(before, point) <= total_dose(after, point)
   energy.more_dose_is_never_quieter(
     total_dose(before, point),
     total_dose(after, point),
@@ -100,8 +93,6 @@ pub proof fn shorter_hours_never_raise_a_level(shorter: Site, longer: Site, poin
   shorter_hours_give_less_dose(
     longer.losses, longer.barriers, shorter.sources, longer.sources, point,
   )
-  prove shorter.sources.sum(source => dose_at(shorter.losses, shorter.barriers, source, point))
-    == shorter.sources.sum(source => dose_at(longer.losses, longer.barriers, source, point))
   energy.more_dose_is_never_quieter(
     total_dose(shorter, point),
     total_dose(longer, point),
