@@ -97,6 +97,8 @@ pub fn Session.is_streaming(self) -> Bool { @map is not none }
 
 // Returns the map's next splits, followed by its end if there are no more.
 pub fn Session.sharpen(edit self) -> List<Reply> {
+  claim @site == old @site
+
   edit map = @map else return []
   var replies = List<Reply>()
   for split in take in_background(() => map.next_splits(map.batch_size())) {
