@@ -19,3 +19,21 @@
    between its minimum hours and the hours that I asked for.
 6. I'm only told that no schedule exists if none does.
 7. A home's answer doesn't wait for a map to finish, whether the map is mine or someone else's.
+
+## Other rules
+
+- A barrier screens a source when the straight line to the listener crosses it, which includes its
+  ends. A source or a listener that stands exactly on a barrier's line isn't screened by it.
+- A site is refused if two sources share a name, if one runs longer than the period or for less than
+  its minimum, if a barrier has no length or height, or if it has barriers and no losses for them.
+- In a list of losses, `m` has to rise from row to row, and `db` may never fall.
+- Hours that a schedule cuts become a multiple of a quarter of an hour, or else the source's minimum.
+  That may be 0, which shuts the machine down. Spare time goes back to sources in the order listed.
+- A map keeps the site that it began with, even if another is sent while it streams.
+- A square's range may be wider than its true levels, so some squares beside the margin are split too.
+- A call waits for the reply before it on the same connection, which may be a schedule or a map's
+  coarse squares. On the largest sites, those take a few seconds.
+- A client that closes only its sending side still gets the rest of its map.
+- A connection is closed after 30 minutes of silence with no map streaming, or if it reads nothing of
+  what's waiting for a minute.
+- A shutdown ends a map with an error, and no `map_end`.
