@@ -52,6 +52,42 @@ test "a home gets its level, its verdict and each machine's contribution" with s
   })
 }
 
+const farm_map = `{"call":"map","x":-1,"y":-101,"columns":1,"rows":1,"side":2,"finest":2}`
+
+test "every reply uses the site's own limit, period and losses" with scenarios {
+  night = [
+    `{"call":"site","limit":60,"period":1,`,
+    `"sources":[{"name":"pump","at":{"x":0,"y":0},"power":103,"hours":1}],`,
+    `"losses":{"distance":[{"m":200,"db":80}]}}`,
+  ].join("")
+  with_server(() => {
+    _ = call("a", night)
+    expect call("a", farm)
+      == [
+        `{"reply":"home","name":"farm","level":63.00,"limit":60.00,"verdict":"exceeds",`,
+        `"contributions":[{"source":"pump","level":63.00,"distance":100.00,`,
+        `"distance_loss":40.00,"barrier_loss":0.00}]}`,
+      ].join("")
+    expect call("a", farm_map).lines()[0]
+      == [
+        `{"reply":"map","limit":60.00,"squares":[`,
+        `{"square":{"x":-1,"y":-101,"side":2},"level":63.00,"low":62.60,"high":63.40}]}`,
+      ].join("")
+    expect call("a", schedule_call)
+      == [
+        `{"reply":"schedule","limit":60.00,"sources":[{"name":"pump","hours":0.50,"cut":0.50}],`,
+        `"homes":[{"name":"farm","level":59.99,"verdict":"meets"}]}`,
+      ].join("")
+
+    _ = call("a", night.replace(`"hours":1`, `"hours":1,"min_hours":1`))
+    expect call("a", schedule_call)
+      == [
+        `{"reply":"no_schedule","limit":60.00,`,
+        `"homes":[{"name":"farm","level":63.00,"verdict":"exceeds"}]}`,
+      ].join("")
+  })
+}
+
 test "clients that call at once each get answers for their own site" with scenarios {
   with_server(() => {
     replies = simulate(only: [], () => tasks.map_index(3, i => {

@@ -47,7 +47,8 @@ test "every stage covers the map once, and no coarse square is near the limit" (
   for Reading { square, .. } in shown {
     if square.side == plan.finest { continue }
     levels = square.corners().map(corner => level_at(layout, corner))
-    expect levels.all(level => level < 54) or levels.all(level => level > 56)
+    expect levels.all(level => level < layout.limit - 1)
+      or levels.all(level => level > layout.limit + 1)
   }
 }
 

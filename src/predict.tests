@@ -1,3 +1,4 @@
+import ./losses { Row }
 import ./samples { Sketch, Spot, at, site_of }
 
 fn verdict_for(power: Level) -> Verdict {
@@ -30,24 +31,53 @@ fn added_up(parts: [Contribution]) -> F64 {
   10.0 * max(parts.sum(part => F64(10).pow(F64(part.level) / 10.0)), 1.0).log10()
 }
 
-// The samples' table of losses, written out in floats.
-fn plain_distance_loss(meters: F64) -> F64 {
-  if meters < 10.0 { return 2.8 * meters }
-  if meters < 100.0 { return 28.0 + (meters - 10.0) * 20.0 / 90.0 }
-  48.0 + (meters - 100.0) * 20.0 / 900.0
+// A list of losses as README.md describes it, in floats.
+fn plain_loss(rows: [Row], meters: F64) -> F64 {
+  var m = 0.0, db = 0.0
+  for row in rows {
+    if meters < F64(row.m) {
+      return db + (F64(row.db) - db) * (meters - m) / (F64(row.m) - m)
+    }
+
+    (m, db) = (F64(row.m), F64(row.db))
+  }
+
+  db
+}
+
+// `round` is applied to each distance and each loss.
+fn plain_level(layout: Site, sources: [Source], point: Point, round: fn(F64) -> F64) -> F64 {
+  var total = 0.0
+  for source in sources {
+    distance = round(F64(source.at.x - point.x).hypot(F64(source.at.y - point.y)))
+    height = F64(screening_height(layout.barriers, source.at, point))
+    wall_loss = if height == 0.0 { 0.0 } else { plain_loss(layout.losses.barrier, height) }
+    loss = round(plain_loss(layout.losses.distance, distance)) + round(wall_loss)
+    share = F64(source.hours) / F64(layout.period)
+    total += F64(10).pow((F64(source.power) - loss) / 10.0) * share
+  }
+
+  10.0 * max(total, 1.0).log10()
+}
+
+fn to_hundredths(x: F64) -> F64 { (x * 100.0 + 0.0000001).floor() / 100.0 }
+
+fn expect_formula(level: Decibels, layout: Site, sources: [Source], point: Point) {
+  expect F64(level) > plain_level(layout, sources, point, x => x) - 0.00001
+  rounding = F64(level) - plain_level(layout, sources, point, to_hundredths)
+  expect -0.00001 < rounding < 0.01001
 }
 
 test "a level is never below the formula in floats, or far above it" (sketch: Sketch, spot: Spot) {
   layout = sketch.site()
-  point = spot.point()
-  var total = 0.0
-  for source in layout.sources {
-    loss = plain_distance_loss(F64(source.at.x - point.x).hypot(F64(source.at.y - point.y)))
-    wall_loss = 2.5 * F64(screening_height(layout.barriers, source.at, point))
-    heard = F64(source.power) - loss - wall_loss
-    total += F64(10).pow(heard / 10.0) * F64(source.hours) / 10.0
-  }
+  point = sketch.place(spot)
+  expect_formula(level_at(layout, point), layout, layout.sources, point)
+}
 
-  rounding = F64(level_at(layout, point)) - 10.0 * max(total, 1.0).log10()
-  expect -0.00001 < rounding < 0.025
+test "a contribution is the formula for its source alone" (sketch: Sketch, spot: Spot) {
+  layout = sketch.site()
+  point = sketch.place(spot)
+  for part in contributions(layout, point) {
+    expect_formula(part.level, layout, layout.sources.filter(s => s.name == part.source), point)
+  }
 }

@@ -1,7 +1,8 @@
 // Sites for the tests to share.
+import random
 import ./barriers { Barrier }
 import ./losses { Losses, Row }
-import ./site { Site, Source }
+import ./site { Level, Period, Site, Source }
 import ./units { Decibels, Hours, Meters, Point }
 
 // A small grid, so that generated things often coincide or line up.
@@ -11,8 +12,11 @@ pub data Spot { east: Step, north: Step }
 pub fn Spot.point(self) -> Point { Point { x: Meters(@east * 20), y: Meters(@north * 20) } }
 
 pub type Loudness = Int where 0 <= it <= 30
-pub type Tenths = Int where 0 <= it <= 100
-pub data Machine { spot: Spot, loudness: Loudness, tenths_of_hours: Tenths, spare_tenths: Tenths }
+pub type Percent = Int where 0 <= it <= 100
+
+// Its power is set from the site's limit, and its hours from the period, so that any site has
+// places near its limit.
+pub data Machine { spot: Spot, loudness: Loudness, working: Percent, spare: Percent }
 
 pub type Height = Int where 1 <= it <= 6
 pub data Wall { from: Spot, to: Spot, height: Height }
@@ -23,27 +27,78 @@ pub fn Wall.barrier(self) -> Barrier? {
 }
 
 // A generated site.
-pub data Sketch { machines: List<Machine>, walls: List<Wall> }
+pub data Sketch {
+  limit: Level,
+  period: Period,
+  machines: List<Machine>,
+  walls: List<Wall>,
+  losses_seed: u16?,   // With one, the site has a table of its own.
+  scatter_seed: u16?,  // With one, things are moved off the grid, to any centimeter.
+}
 
 pub fn Sketch.site(self) -> Site {
   var sources = List<Source>()
   for i, machine in @machines.first_items(12) {
     sources.push(Source {
       name: "machine {i}",
-      at: machine.spot.point(),
-      power: Decibels(85 + machine.loudness),
-      hours: Hours.units(machine.tenths_of_hours * 10),
-      min_hours: Hours.units(max(machine.tenths_of_hours - machine.spare_tenths, 0) * 10),
+      at: @place(machine.spot),
+      power: min(@limit + Decibels(30 + machine.loudness), 160),
+      hours: @share_of_period(machine.working),
+      min_hours: @share_of_period(max(machine.working - machine.spare, 0)),
     })
   }
 
-  site_of(sources, @walls.first_items(12).filter_map(wall => wall.barrier()))
+  walls = @walls.first_items(12).filter_map(wall => {
+    barrier = try wall.barrier()
+    Barrier { ..barrier, from: @place(wall.from), to: @place(wall.to) }
+  })
+
+  losses = @losses_seed.map(seed => own_losses(seed)) else usual_losses()
+  Site { limit: @limit, period: @period, sources, barriers: walls, losses }
+}
+
+// A spot always moves to the same place, so walls that shared an end still do.
+pub fn Sketch.place(self, spot: Spot) -> Point {
+  seed = @scatter_seed else return spot.point()
+  var rng = random.new(u64(Int(seed) * 400 + (spot.east + 8) * 20 + spot.north + 8))
+  Point {
+    x: spot.point().x + Meters.units(rng.below(2000)),
+    y: spot.point().y + Meters.units(rng.below(2000)),
+  }
+}
+
+fn Sketch.share_of_period(self, share: Percent) -> Hours {
+  Hours.units((@period.units * share).ceil_div(100))
+}
+
+fn own_losses(seed: u16) -> Losses {
+  var rng = random.new(seed)
+  distance = rising_rows(edit rng, 150, 30)
+  Losses { distance, barrier: rising_rows(edit rng, 4, 8) }
+}
+
+// Some curves have a row at 0 m, and some have level stretches.
+fn rising_rows(edit rng: random.Rng, longest_run: Meters, steepest_rise: Decibels) -> List<Row> {
+  var rows = List<Row>(), row = Row { m: 0, db: 0 }
+  for i in 0..rng.between(1, 6) {
+    run = if i == 0 and rng.chance(0.25) { 0 } else { rng.between(1, longest_run.units) }
+    rise = if rng.chance(0.15) { 0 } else { rng.between(1, steepest_rise.units) }
+    row = Row { m: row.m + Meters.units(run), db: row.db + Decibels.units(rise) }
+    rows.push(row)
+  }
+
+  rows
+}
+
+fn usual_losses() -> Losses {
+  Losses {
+    distance: [Row { m: 10, db: 28 }, Row { m: 100, db: 48 }, Row { m: 1000, db: 68 }],
+    barrier: [Row { m: 2, db: 5 }, Row { m: 6, db: 15 }],
+  }
 }
 
 pub fn site_of(sources: [Source], walls: [Barrier] = []) -> Site {
-  distance = [Row { m: 10, db: 28 }, Row { m: 100, db: 48 }, Row { m: 1000, db: 68 }]
-  barrier = [Row { m: 2, db: 5 }, Row { m: 6, db: 15 }]
-  Site { limit: 55, period: 10, sources, barriers: walls, losses: Losses { distance, barrier } }
+  Site { limit: 55, period: 10, sources, barriers: walls, losses: usual_losses() }
 }
 
 pub fn at(x: Meters, y: Meters) -> Point { Point { x, y } }

@@ -6,7 +6,11 @@ const pump: Source = Source { name: "pump", at: at(0, -100), power: 90, hours: 9
 const farm: Home = Home { name: "farm", at: at(0, 0) }
 
 fn hours_for(sources: [Source], homes: [Home] = [farm]) -> List<Hours>? {
-  :found(changed, _) = find(site_of(sources), homes) else return none
+  hours_on(site_of(sources), homes)
+}
+
+fn hours_on(layout: Site, homes: [Home] = [farm]) -> List<Hours>? {
+  :found(changed, _) = find(layout, homes) else return none
   changed.sources.map(source => Hours(source.hours))
 }
 
@@ -25,6 +29,14 @@ test "a quieter machine is cut once the loudest is at its minimum" {
 
 test "machines that are equally loud share the cut" {
   expect hours_for([crusher, Source { ..crusher, name: "twin" }]) == [2.5, 2.5]
+}
+
+test "hours are cut to the site's own limit and period" {
+  layout = Site { ..site_of([Source { ..crusher, power: 111, hours: 1 }]), limit: 60, period: 1 }
+  expect hours_on(layout) == [0.5]
+  expect hours_on(Site { ..layout, limit: 63 }) == [1]
+  expect hours_on(Site { ..layout, limit: 50 }) == [0]
+  expect hours_on(Site { ..layout, limit: 50, period: 16 }) == [0.75]
 }
 
 test "a schedule meets the limit, and no machine could run a step longer" (

@@ -42,6 +42,23 @@ test "every point of a square is within its range" (sketch: Sketch, corner: Spot
   }
 }
 
+// A range that's too wide is still true, but it spends a map's squares far from the limit.
+test "in the open, a machine's range is just that of the square's points" (
+  sketch: Sketch,
+  corner: Spot,
+  span: Span,
+) {
+  whole = sketch.site()
+  square = Square { x: corner.east * 20, y: corner.north * 20, side: span * 5 }
+  for source in whole.sources {
+    layout = Site { ..whole, sources: [source], barriers: [] }
+    points = [square.nearest_to(source.at)] + square.corners().map(point => point)
+    heard = points.map(point => predict.level_at(layout, point))
+    reading = read_square(layout, square)
+    expect heard.min() == reading.low and heard.max() == reading.high
+  }
+}
+
 test "adding a source never lowers a square's level or its range" (sketch: Sketch, corner: Spot) {
   layout = sketch.site()
   square = Square { x: corner.east * 20, y: corner.north * 20, side: 50 }
