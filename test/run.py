@@ -3,6 +3,7 @@
 import json
 import math
 import os
+import select
 import socket
 import subprocess
 import time
@@ -49,6 +50,7 @@ def grid(across, side, finest, **more):
 
 
 HOME = {"call": "home", "name": "farm", "at": point(400, 300)}
+MOST_HOMES = [{"name": str(i).ljust(100, "x"), "at": on_circle(i, 500, 300)} for i in range(500)]
 
 
 class Client:
@@ -103,13 +105,12 @@ def the_largest_map_stops_at_its_quota():
 def the_largest_schedule_holds_for_home_calls():
     layout = site(200, 500)
     client = Client(layout)
-    homes = [{"name": str(i).ljust(100, "x"), "at": on_circle(i, 500, 300)} for i in range(500)]
-    schedule = client.call({"call": "schedule", "homes": homes}, "schedule")
+    schedule = client.call({"call": "schedule", "homes": MOST_HOMES}, "schedule")
     assert any(shift["cut"] > 0 for shift in schedule["sources"])
     for source, shift in zip(layout["sources"], schedule["sources"], strict=True):
         source["hours"] = shift["hours"]
     client.call(layout, "site")
-    for home, promised in zip(homes, schedule["homes"], strict=True):
+    for home, promised in zip(MOST_HOMES, schedule["homes"], strict=True):
         assert client.call({"call": "home", **home}, "home")["level"] == promised["level"] <= LIMIT
 
 
@@ -133,6 +134,23 @@ def homes_are_quick_while_the_largest_site_is_mapped():
     expect_quick_homes("a mapping client", mappers[0])
     for mapper in mappers:
         assert mapper.call({"call": "stop"}, "map_end")["reason"] == "stopped"
+
+
+def homes_are_answered_during_slow_calls():
+    """It counts answers, so that a slow machine passes, and a server that's held up doesn't."""
+    layout = site(200, 500)
+    neighbor = Client(layout)
+    for slow_call in [{"call": "schedule", "homes": MOST_HOMES}, grid(32, 64, 64)]:
+        callers = [Client(layout) for _ in range(2)]
+        for caller in callers:
+            caller.send(slow_call)
+        answered = 0
+        while not select.select([caller.socket for caller in callers], [], [], 0)[0]:
+            neighbor.call(HOME, "home")
+            answered += 1
+        print(f"homes answered during a {slow_call['call']} call: {answered}")
+        assert answered >= 20
+        assert all(caller.read()["reply"] == slow_call["call"] for caller in callers)
 
 
 def expect_quick_homes(who, client):
@@ -162,6 +180,7 @@ try:
         the_largest_schedule_holds_for_home_calls,
         the_slowest_coarse_map_is_served,
         homes_are_quick_while_the_largest_site_is_mapped,
+        homes_are_answered_during_slow_calls,
         many_clients_are_served_at_once,
     ]:
         start = time.monotonic()
