@@ -1,4 +1,6 @@
 // Finds the screening walls that stand between a source and a listener.
+part proofs/barriers
+
 import json { Json }
 import ./units { Length, Point }
 
@@ -6,9 +8,19 @@ import ./units { Length, Point }
 pub data Barrier is Json { from: Point, to: Point, height: Length }
   where from != to, "needs two different ends", height > 0, "needs a height above 0"
 
+// Twice the area of the triangle, which is negative if it runs clockwise.
+spec fn sweep(eye: Point, a: Point, b: Point) -> Int {
+  opaque
+
+  (a.x.units - eye.x.units) * (b.y.units - eye.y.units)
+    - (a.y.units - eye.y.units) * (b.x.units - eye.x.units)
+}
+
 // Seen from the eye, this is 1 if `b` is to the left of `a`, -1 if it's to the right, and 0 if the
 // three are in line. It's exact.
 fn turn(eye: Point, a: Point, b: Point) -> Int {
+  claim result == if sweep(eye, a, b) > 0 { 1 } else if sweep(eye, a, b) < 0 { -1 } else { 0 }
+
   ((a.x - eye.x).units * (b.y - eye.y).units - (a.y - eye.y).units * (b.x - eye.x).units).sign()
 }
 
@@ -24,6 +36,13 @@ fn Barrier.screens(self, source: Point, listener: Point) -> Bool {
 
 // Returns the height of the tallest wall in the way, or 0 if the view is clear.
 pub fn screening_height(walls: [Barrier], source: Point, listener: Point) -> Length {
+  claim every wall in walls {
+    if wall.screens(source, listener) { wall.height <= result }
+  }
+
+  claim result == 0
+    or any wall in walls { wall.screens(source, listener) and wall.height == result }
+
   var tallest: Length = 0
   for wall in walls {
     if wall.height > tallest and wall.screens(source, listener) { tallest = wall.height }
@@ -32,11 +51,30 @@ pub fn screening_height(walls: [Barrier], source: Point, listener: Point) -> Len
   tallest
 }
 
+// Whether these are a square's corners, in their usual order, and the point is in it or on its
+// edge.
+pub spec fn is_within(point: Point, corners: [Point; 4]) -> Bool {
+  corners[0].x == corners[2].x <= point.x <= corners[1].x == corners[3].x
+    and corners[0].y == corners[1].y <= point.y <= corners[2].y == corners[3].y
+}
+
 // Returns a height that's at least the screening at every point of the square with these corners.
 pub fn greatest_screening(walls: [Barrier], source: Point, corners: [Point; 4]) -> Length {
+  claim every point: Point {
+    if is_within(point, corners) { screening_height(walls, source, point) <= result }
+  }
+
   var tallest: Length = 0
   for wall in walls {
     if wall.height > tallest and wall.may_screen(source, corners) { tallest = wall.height }
+  }
+
+  prove every wall in walls {
+    every point: Point {
+      if is_within(point, corners) and wall.screens(source, point) { wall.height <= tallest }
+    }
+  } by {
+    no_shadow_is_missed(wall, source, corners, point)
   }
 
   tallest

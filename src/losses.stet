@@ -36,3 +36,16 @@ pub fn loss_at(curve: Curve, length: Meters) -> Loss {
 pub fn Losses.behind_wall(self, height: Length) -> Loss {
   if height == 0 { 0 } else { loss_at(@barrier, height) }
 }
+
+pub proof fn longer_never_loses_less(curve: Curve, shorter: Meters, longer: Meters) {
+  require 0 <= shorter <= longer
+  claim loss_at(curve, shorter) <= loss_at(curve, longer)
+
+  rows_rise(curve)
+}
+
+proof fn rows_rise(curve: Curve) {
+  claim every j in 0..curve.size {
+    every i in 0..j { curve[i].m < curve[j].m and curve[i].db <= curve[j].db }
+  }
+}

@@ -41,6 +41,21 @@ pub fn Square.farthest_from(self, point: Point) -> Point {
   }
 }
 
+// Whether the point is inside it, or on its edge.
+pub spec fn Square.holds(self, point: Point) -> Bool {
+  100 * @x <= point.x.units <= 100 * (@x + @side)
+    and 100 * @y <= point.y.units <= 100 * (@y + @side)
+}
+
+pub proof fn distance_is_in_range(square: Square, from: Point, point: Point) {
+  require square.holds(point)
+  claim from.distance_to(square.nearest_to(from)) <= from.distance_to(point)
+  claim from.distance_to(point) <= from.distance_to(square.farthest_from(from))
+
+  units.nearer_is_shorter(from, square.nearest_to(from), point)
+  units.nearer_is_shorter(from, point, square.farthest_from(from))
+}
+
 // Whether it holds the square meter whose southwest corner is (x, y).
 pub spec fn Square.covers(self, x: Int, y: Int) -> Bool {
   @x <= x < @x + @side and @y <= y < @y + @side

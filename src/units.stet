@@ -16,8 +16,23 @@ pub data Point is Json { x: Coordinate, y: Coordinate }
 // It's rounded down to a centimeter.
 pub fn Point.distance_to(self, other: Point) -> Meters {
   claim result >= 0
+  claim result.units * result.units <= @squared_distance_to(other)
+  claim @squared_distance_to(other) < (result.units + 1) * (result.units + 1)
 
   east = (other.x - @x).units
   north = (other.y - @y).units
   Meters.units((east * east + north * north).isqrt())
+}
+
+// It's in square centimeters.
+pub spec fn Point.squared_distance_to(self, other: Point) -> Int {
+  east = other.x.units - @x.units
+  north = other.y.units - @y.units
+  east * east + north * north
+}
+
+pub proof fn nearer_is_shorter(from: Point, near: Point, far: Point) {
+  require (near.x - from.x).abs() <= (far.x - from.x).abs()
+  require (near.y - from.y).abs() <= (far.y - from.y).abs()
+  claim from.distance_to(near) <= from.distance_to(far)
 }
