@@ -95,23 +95,38 @@ fn Barrier.ends_seen_from(self, source: Point) -> (Point, Point) {
 }
 
 // The directions from a source in which a wall hides a square, each given by a point on its ray.
-type Arc { right: Point, left: Point, height: Length }
+type Arc { right: Point, left: Point, height: Length, wall: ProofOnly<Barrier> }
 
 // Returns a height that's at most the screening at every point of the square with these corners.
 // Several walls may share the job, as those of a bent wall do, so this sweeps across the square
 // from right to left as the source sees it, and finds the lowest point of their skyline.
 pub fn least_screening(walls: [Barrier], source: Point, corners: [Point; 4]) -> Length {
-  var right = corners[0], left = corners[0]
-  for corner in corners {
-    if turn(source, right, corner) < 0 { right = corner }
-    if turn(source, left, corner) > 0 { left = corner }
+  claim every point: Point {
+    if is_within(point, corners) { result <= screening_height(walls, source, point) }
   }
 
+  (right, left) = edges_seen_from(source, corners)
   arcs = arcs_in_front(walls, source, corners, right)
+  spec view = View { walls, source, corners, right, left }
   var direction = right, reached = 0, lowest: Length? = none
   var in_the_way = List<Arc>()
   loop {
+    invariant view.includes(direction)
+    invariant every arc in in_the_way {
+      view.has_arc(arc) and sweep(source, arc.right, direction) >= 0
+    }
+
+    invariant if lowest is some(height) {
+      view.is_screened_before(direction, height)
+    } else {
+      direction == right
+    }
+
     while arcs.get(reached) is some(arc) and turn(source, arc.right, direction) >= 0 {
+      invariant every arc in in_the_way {
+        view.has_arc(arc) and sweep(source, arc.right, direction) >= 0
+      }
+
       in_the_way.push(arc)
       reached += 1
     }
@@ -119,22 +134,49 @@ pub fn least_screening(walls: [Barrier], source: Point, corners: [Point; 4]) -> 
     in_the_way.retain(arc => turn(source, direction, arc.left) > 0)
     tallest = in_the_way.max_by(arc => arc.height) else return 0
     height = min(tallest.height, lowest else tallest.height)
+    proof arc_screens_its_stretch(view, tallest, direction, height)
     if turn(source, left, tallest.left) >= 0 { return height }
+    prove every arc in in_the_way { sweep(source, arc.right, tallest.left) >= 0 } by {
+      arc_stays_begun(view, arc, direction, tallest.left)
+    }
+
     lowest = height
     direction = tallest.left
   }
+}
+
+// Returns the corner that's furthest to the right, and then the one that's furthest to the left.
+fn edges_seen_from(source: Point, corners: [Point; 4]) -> (Point, Point) {
+  claim are_edges(result.0, result.1, source, corners)
+
+  var right = corners[0], left = corners[0]
+  for at, corner in corners {
+    invariant corners.has(right) and corners.has(left)
+    invariant if have_an_order(source, corners) {
+      (at > 0 or (right == corners[0] and left == corners[0])) and every i in 0..at {
+        sweep(source, right, corners[i]) >= 0 and sweep(source, corners[i], left) >= 0
+      }
+    }
+
+    if turn(source, right, corner) < 0 { right = corner }
+    if turn(source, left, corner) > 0 { left = corner }
+  }
+
+  (right, left)
 }
 
 // Returns the arcs of the walls that the whole square lies beyond, in order of their right ends.
 // Those are cut off at the square's own right edge, which keeps them within half a turn of each
 // other, where `turn` can order them.
 fn arcs_in_front(walls: [Barrier], source: Point, corners: [Point; 4], edge: Point) -> List<Arc> {
+  claim every arc in result { arc.is_in_front(walls, source, corners, edge) }
+
   var arcs = List<Arc>()
   for wall in walls {
     if corners.all(corner => wall.separates(source, corner)) and wall.may_screen(source, corners) {
       (right, left) = wall.ends_seen_from(source)
       start = if turn(source, edge, right) > 0 { right } else { edge }
-      arcs.push(Arc { right: start, left, height: wall.height })
+      arcs.push(Arc { right: start, left, height: wall.height, wall: proof_only(wall) })
     }
   }
 
