@@ -70,3 +70,22 @@ pub proof fn more_dose_is_never_quieter(less: i128, more: i128, period: Hours) {
     average_level(less, period) <= average_level(more, period)
   }
 }
+
+pub proof fn louder_is_more_energy(quieter: Decibels, louder: Decibels) {
+  require quieter <= louder <= loudest
+  claim at_level(quieter) <= at_level(louder)
+}
+
+const has_headroom: Bool = 200 * at_level(160) <= at_level(loudest)
+
+// The most sources that a site can have, all at the greatest power, are still on the scale.
+pub proof fn loudest_site_fits(total: i128, period: Hours) {
+  require 0 < period <= 24, total <= 200 * dose(at_level(160), period)
+  claim is_on_scale(total, period)
+
+  prove has_headroom
+}
+
+pub spec fn is_on_scale(total: Int, period: Hours) -> Bool {
+  0 < period <= 24 and total <= dose(at_level(loudest), period)
+}

@@ -43,12 +43,48 @@ pub fn running_energies(layout: Site, point: Point) -> List<Energy> {
 }
 
 pub fn total_dose(layout: Site, point: Point) -> i128 {
-  layout.sources.sum(source => dose_at(layout.losses, layout.barriers, source, point))
+  claim never panics
+  claim result
+    == layout.sources.sum(source => dose_at(layout.losses, layout.barriers, source, point))
+
+  var total: i128 = 0
+  for i, source in layout.sources {
+    invariant 0 <= total <= i * (1 << 116)  // A plain `sum` can't be proved not to overflow.
+
+    total += dose_at(layout.losses, layout.barriers, source, point)
+  }
+
+  total
 }
 
 // Returns the level of all the sources together, averaged over the site's period.
 pub fn level_at(layout: Site, point: Point) -> Decibels {
+  claim never panics
+  claim terminates
+
+  proof total_is_on_scale(layout, point)
   energy.average_level(total_dose(layout, point), layout.period)
+}
+
+pub proof fn total_is_on_scale(layout: Site, point: Point) {
+  claim energy.is_on_scale(total_dose(layout, point), layout.period)
+
+  most = energy.dose(energy.at_level(160), layout.period)
+  prove every source in layout.sources {
+    dose_at(layout.losses, layout.barriers, source, point) <= most
+  } by {
+    way = route(layout.losses, layout.barriers, source.at, point)
+    energy.louder_is_more_energy(source.power - way.distance_loss - way.barrier_loss, 160)
+  }
+
+  sum_bounds(
+    layout.sources,
+    source => dose_at(layout.losses, layout.barriers, source, point),
+    0,
+    most,
+  )
+  mul_monotonic(layout.sources.size, 200, most)
+  energy.loudest_site_fits(total_dose(layout, point), layout.period)
 }
 
 // This is proved for a source that's added anywhere in the list.
@@ -61,9 +97,7 @@ pub proof fn adding_a_source_never_lowers_a_level(
   require added < after.sources.size, before.sources == after.sources.without(added)
   require before.period == after.period, before.losses == after.losses
   require before.barriers == after.barriers
-  claim if level_at(before, point) returns without and level_at(after, point) returns with_added {
-    without <= with_added
-  }
+  claim level_at(before, point) <= level_at(after, point)
 
   sum_without(after.sources, added, source => dose_at(after.losses, after.barriers, source, point))
   energy.more_dose_is_never_quieter(
@@ -86,9 +120,7 @@ pub proof fn shorter_hours_never_raise_a_level(shorter: Site, longer: Site, poin
   require run_no_longer(shorter.sources, longer.sources)
   require shorter.period == longer.period, shorter.losses == longer.losses
   require shorter.barriers == longer.barriers
-  claim if level_at(shorter, point) returns less and level_at(longer, point) returns more {
-    less <= more
-  }
+  claim level_at(shorter, point) <= level_at(longer, point)
 
   shorter_hours_give_less_dose(
     longer.losses, longer.barriers, shorter.sources, longer.sources, point,

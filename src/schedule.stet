@@ -50,16 +50,11 @@ pub fn find(layout: Site, homes: [Home]) -> Outcome {
 // When `find` gives up, any other schedule leaves a home over the limit too.
 pub proof fn no_schedule_is_missed(layout: Site, homes: [Home], other: Site) {
   require is_schedule_for(other, layout)
-  require every home in homes {
-    level_at(other, home.at) returns _ and level_at(other, home.at) <= layout.limit
-  }
-
+  require every home in homes { level_at(other, home.at) <= layout.limit }
   claim if find(layout, homes) returns outcome { outcome is :found(_, _) }
 
   prove predict.run_no_longer(at_minimums(layout).sources, other.sources)
-  prove every home in homes {
-    if level_at(at_minimums(layout), home.at) returns level { level <= layout.limit }
-  } by {
+  prove every home in homes { level_at(at_minimums(layout), home.at) <= layout.limit } by {
     predict.shorter_hours_never_raise_a_level(at_minimums(layout), other, home.at)
   }
 }
