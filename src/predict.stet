@@ -31,7 +31,17 @@ pub fn Route.dose_from(self, source: Source) -> Dose {
   energy.dose(@energy_from(source), source.hours)
 }
 
-fn dose_at(site_losses: Losses, walls: [Barrier], source: Source, point: Point) -> Dose {
+pub proof fn more_loss_gives_less_dose(source: Source, clear: Route, lossy: Route) {
+  require clear.distance_loss <= lossy.distance_loss, clear.barrier_loss <= lossy.barrier_loss
+  claim lossy.dose_from(source) <= clear.dose_from(source)
+
+  energy.louder_is_more_energy(
+    source.power - lossy.distance_loss - lossy.barrier_loss,
+    source.power - clear.distance_loss - clear.barrier_loss,
+  )
+}
+
+pub fn dose_at(site_losses: Losses, walls: [Barrier], source: Source, point: Point) -> Dose {
   route(site_losses, walls, source.at, point).dose_from(source)
 }
 

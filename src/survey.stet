@@ -2,10 +2,11 @@
 // corner or a gap between two walls, so the range covers every point, including the edges.
 import ./barriers
 import ./energy
+import ./losses
 import ./predict
 import ./site { Level, Site, Source }
 import ./squares { Square }
-import ./units { Decibels, Length, Meters }
+import ./units { Decibels, Length, Meters, Point }
 
 pub data Reading {
   square: Square,
@@ -14,12 +15,29 @@ pub data Reading {
   high: Decibels,   // or louder than this.
 }
 
+// Whether its numbers are the site's, as the comments above describe them.
+pub spec fn Reading.is_true_of(self, layout: Site) -> Bool {
+  @level == predict.level_at(layout, @square.center()) and every point: Point {
+    if @square.holds(point) { @low <= predict.level_at(layout, point) <= @high }
+  }
+}
+
 pub fn read_square(layout: Site, square: Square) -> Reading {
-  claim result.square == square, result.level == predict.level_at(layout, square.center())
+  claim result.square == square, result.is_true_of(layout)
 
   corners = square.corners()
   var least: i128 = 0, most: i128 = 0
-  for source in layout.sources {
+  for i, source in layout.sources {
+    invariant every point: Point {
+      if square.holds(point) {
+        least
+          <= layout.sources[..i].sum(
+            each => predict.dose_at(layout.losses, layout.barriers, each, point)
+          )
+          <= most
+      }
+    }
+
     farthest = source.at.distance_to(square.farthest_from(source.at))
     tallest = barriers.greatest_screening(layout.barriers, source.at, corners)
     least += dose_behind(layout, source, farthest, tallest)
@@ -27,6 +45,21 @@ pub fn read_square(layout: Site, square: Square) -> Reading {
     nearest = source.at.distance_to(square.nearest_to(source.at))
     lowest = barriers.least_screening(layout.barriers, source.at, corners)
     most += dose_behind(layout, source, nearest, lowest)
+
+    prove every point: Point {
+      if square.holds(point) {
+        dose_behind(layout, source, farthest, tallest)
+          <= predict.dose_at(layout.losses, layout.barriers, source, point)
+          <= dose_behind(layout, source, nearest, lowest)
+      }
+    } by {
+      distance = source.at.distance_to(point)
+      height = barriers.screening_height(layout.barriers, source.at, point)
+      prove barriers.is_within(point, corners)
+      squares.distance_is_in_range(square, source.at, point)
+      farther_and_taller_is_quieter(layout, source, nearest, lowest, distance, height)
+      farther_and_taller_is_quieter(layout, source, distance, height, farthest, tallest)
+    }
   }
 
   Reading {
@@ -41,7 +74,37 @@ fn dose_behind(layout: Site, source: Source, distance: Meters, height: Length) -
   predict.Route.new(layout.losses, distance, height).dose_from(source)
 }
 
+proof fn farther_and_taller_is_quieter(
+  layout: Site,
+  source: Source,
+  near: Meters,
+  low: Length,
+  far: Meters,
+  tall: Length,
+) {
+  require 0 <= near <= far, low <= tall
+  claim dose_behind(layout, source, far, tall) <= dose_behind(layout, source, near, low)
+
+  losses.longer_never_loses_less(layout.losses.distance, near, far)
+  losses.longer_never_loses_less(layout.losses.barrier, low, tall)
+  predict.more_loss_gives_less_dose(
+    source,
+    predict.Route.new(layout.losses, near, low),
+    predict.Route.new(layout.losses, far, tall),
+  )
+}
+
 // Returns whether the square may have a level that's within the margin of the limit.
 pub fn Reading.is_near(self, limit: Level, margin: Level) -> Bool {
+  claim if @low <= @high {
+    result == any level: Decibels {
+      @low <= level <= @high and limit - margin <= level <= limit + margin
+    }
+  }
+
+  prove if @low <= @high and @low <= limit + margin and @high >= limit - margin {
+    @low <= max(@low, limit - margin) <= @high
+  }
+
   @low <= limit + margin and @high >= limit - margin
 }
