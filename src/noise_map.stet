@@ -1,9 +1,11 @@
 // A map that's being sharpened. It starts as a grid of coarse squares, and those that are near the
 // limit are split into quarters, largest first.
 import json { Json }
+import ./predict { level_at }
 import ./site { Level, Site }
 import ./squares { GridLine, Side, Square, world_edge }
 import ./survey { Reading, read_square }
+import ./units { Point }
 
 const most_squares = 250_000
 
@@ -40,6 +42,19 @@ spec fn covers_exactly_once(readings: [Reading], plan: Plan) -> Bool {
   every x: Int {
     every y: Int {
       times_covered(readings, x, y) == if plan.covers(x, y) { 1 } else { 0 }
+    }
+  }
+}
+
+// Any point whose own level is within the margin of the limit is only in squares of the finest
+// size.
+pub spec fn hides_nothing_near(readings: [Reading], layout: Site, plan: Plan) -> Bool {
+  every reading in readings {
+    every point: Point {
+      if reading.square.holds(point)
+          and layout.limit - plan.margin <= level_at(layout, point) <= layout.limit + plan.margin {
+        reading.square.side <= plan.finest
+      }
     }
   }
 }
@@ -82,6 +97,10 @@ fn Plan.needs_detail(self, reading: Reading, limit: Level) -> Bool {
 pub data Split { square: Square, into: List<Reading> }
   where square.side % 2 == 0, into.map(reading => reading.square) == square.quarters()
 
+pub spec fn Split.is_true_of(self, layout: Site) -> Bool {
+  every reading in @into { reading.is_true_of(layout) }
+}
+
 // The current squares.
 type Frontier {
   pending: Deque<Reading> = Deque(),  // those that are still to be split, largest first
@@ -112,17 +131,19 @@ fn Frontier.add(edit self, readings: [Reading], plan: Plan, limit: Level) {
 }
 
 pub type NoiseMap {
-  layout: Site,
+  pub readonly layout: Site,
   pub readonly plan: Plan,
   pub readonly square_count: Int,
   current: Frontier,
 }
   claim covers_exactly_once(@current.all(), @plan)
   claim @current.is_sorted_out(@plan, @layout.limit)
+  claim every reading in @current.all() { reading.is_true_of(@layout) }
 
 // Returns a new map, and its coarse squares.
 pub fn start(layout: Site, plan: Plan) -> (NoiseMap, List<Reading>) {
-  claim result.0.plan == plan, is_permutation(result.0.current.all(), result.1)
+  claim result.0.layout == layout, result.0.plan == plan
+  claim is_permutation(result.0.current.all(), result.1)
 
   grid = plan.coarse_squares()
   coarse = grid.map(square => read_square(layout, square))
@@ -135,6 +156,8 @@ pub fn start(layout: Site, plan: Plan) -> (NoiseMap, List<Reading>) {
 // Works out at most `count` of the next splits, which is the slow part. Pass them to `apply` in
 // order.
 pub fn NoiseMap.next_splits(self, count: Size) -> List<Split> {
+  claim every split in result { split.is_true_of(@layout) }
+
   List.filled_by(min(count, @splits_ready()), i => {
     square = @current.pending[i].square
     Split { square, into: square.quarters().map(quarter => read_square(@layout, quarter)) }
@@ -153,9 +176,10 @@ fn NoiseMap.splits_ready(self) -> Int {
 
 pub fn NoiseMap.apply(edit self, split: Split) {
   require @current.pending.size > 0, @current.pending[0].square == split.square
+  proved require split.is_true_of(@layout)
+  claim @layout == old @layout, @plan == old @plan
 
   // The map changes just as a client's copy does when it gets the split.
-  claim @plan == old @plan
   claim is_permutation(
     @current.all() + [(old @current.pending)[0]],
     (old self).current.all() + split.into,
@@ -176,6 +200,8 @@ pub fn NoiseMap.ending(self) -> Ending? {
   claim if result is some(:complete) {
     every reading in @current.all() { not @plan.needs_detail(reading, @layout.limit) }
   }
+
+  claim if result is some(:complete) { hides_nothing_near(@current.all(), @layout, @plan) }
 
   if @current.pending.is_empty() {
     :complete

@@ -101,7 +101,12 @@ pub fn Session.sharpen(edit self) -> List<Reply> {
 
   edit map = @map else return []
   var replies = List<Reply>()
-  for split in take in_background(() => map.next_splits(map.batch_size())) {
+  spec layout = map.layout
+  splits = in_background(() => map.next_splits(map.batch_size()))
+  prove every split in splits { split.is_true_of(layout) }
+  for split in take splits {
+    invariant map.layout == layout
+
     map.apply(split)
     replies.push(:split(split))
   }

@@ -17,6 +17,8 @@ pub data Reading {
 
 // Whether its numbers are the site's, as the comments above describe them.
 pub spec fn Reading.is_true_of(self, layout: Site) -> Bool {
+  opaque
+
   @level == predict.level_at(layout, @square.center()) and every point: Point {
     if @square.holds(point) { @low <= predict.level_at(layout, point) <= @high }
   }
