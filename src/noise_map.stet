@@ -46,9 +46,18 @@ spec fn covers_exactly_once(readings: [Reading], plan: Plan) -> Bool {
   }
 }
 
+// The squares cover the plan exactly once, and each has the site's levels.
+pub spec fn is_map_of(readings: [Reading], layout: Site, plan: Plan) -> Bool {
+  opaque
+
+  covers_exactly_once(readings, plan) and every reading in readings { reading.is_true_of(layout) }
+}
+
 // Any point whose own level is within the margin of the limit is only in squares of the finest
 // size.
 pub spec fn hides_nothing_near(readings: [Reading], layout: Site, plan: Plan) -> Bool {
+  opaque
+
   every reading in readings {
     every point: Point {
       if reading.square.holds(point)
@@ -98,7 +107,17 @@ pub data Split { square: Square, into: List<Reading> }
   where square.side % 2 == 0, into.map(reading => reading.square) == square.quarters()
 
 pub spec fn Split.is_true_of(self, layout: Site) -> Bool {
+  opaque
+
   every reading in @into { reading.is_true_of(layout) }
+}
+
+// What a client does with a split. If it didn't have the square, it would be left with an overlap.
+pub spec fn Split.applied_to(self, shown: [Reading]) -> [Reading] {
+  opaque
+
+  at = shown.find_where(reading => reading.square == @square) else return shown + @into
+  shown.without(at) + @into
 }
 
 // The current squares.
@@ -135,22 +154,22 @@ pub type NoiseMap {
   pub readonly plan: Plan,
   pub readonly square_count: Int,
   current: Frontier,
+  pub readonly shown: ProofOnly<List<Reading>>,  // a client's copy of the current squares
 }
-  claim covers_exactly_once(@current.all(), @plan)
+  claim is_map_of(@shown, @layout, @plan)
+  claim is_permutation(@shown, @current.all()), @square_count == @shown.size
   claim @current.is_sorted_out(@plan, @layout.limit)
-  claim every reading in @current.all() { reading.is_true_of(@layout) }
 
 // Returns a new map, and its coarse squares.
 pub fn start(layout: Site, plan: Plan) -> (NoiseMap, List<Reading>) {
-  claim result.0.layout == layout, result.0.plan == plan
-  claim is_permutation(result.0.current.all(), result.1)
+  claim result.0.layout == layout, result.0.plan == plan, result.0.shown == result.1
 
   grid = plan.coarse_squares()
   coarse = grid.map(square => read_square(layout, square))
   var current = Frontier {}
   current.add(coarse, plan, layout.limit)
   proof readings_cover_as_their_squares(coarse, grid)
-  (NoiseMap { layout, plan, square_count: coarse.size, current }, coarse)
+  (NoiseMap { layout, plan, square_count: coarse.size, current, shown: proof_only(coarse) }, coarse)
 }
 
 // Works out at most `count` of the next splits, which is the slow part. Pass them to `apply` in
@@ -177,31 +196,26 @@ fn NoiseMap.splits_ready(self) -> Int {
 pub fn NoiseMap.apply(edit self, split: Split) {
   require @current.pending.size > 0, @current.pending[0].square == split.square
   proved require split.is_true_of(@layout)
-  claim @layout == old @layout, @plan == old @plan
+  claim @layout == old @layout, @plan == old @plan, @shown == split.applied_to(old @shown)
 
-  // The map changes just as a client's copy does when it gets the split.
-  claim is_permutation(
-    @current.all() + [(old @current.pending)[0]],
-    (old self).current.all() + split.into,
-  )
-
-  spec before = @current.all()
+  spec before = @shown
   spec parent = @current.pending[0]
+  proof splitting_keeps_the_map(before, parent, split, @layout, @plan)
   @current.pending.pop_front()
   @current.add(split.into, @plan, @layout.limit)
-  proof splitting_keeps_the_cover(before, @current.all(), parent, split)
   @square_count += 3
+  @shown = proof_only(split.applied_to(before))
 }
 
 pub type Ending = complete | max_squares | stopped
 
 // Returns none while there's more to split.
 pub fn NoiseMap.ending(self) -> Ending? {
-  claim if result is some(:complete) {
-    every reading in @current.all() { not @plan.needs_detail(reading, @layout.limit) }
-  }
-
-  claim if result is some(:complete) { hides_nothing_near(@current.all(), @layout, @plan) }
+  claim result != some(:stopped)
+  claim (result is some(:complete))
+    == every reading in @shown { not @plan.needs_detail(reading, @layout.limit) }
+  claim if result is some(:complete) { hides_nothing_near(@shown, @layout, @plan) }
+  claim if result is some(:max_squares) { @shown.size + 3 > @plan.max_squares }
 
   if @current.pending.is_empty() {
     :complete
@@ -234,16 +248,25 @@ proof fn readings_cover_as_their_squares(readings: [Reading], grid: [Square]) {
   }
 }
 
-proof fn splitting_keeps_the_cover(
-  before: [Reading],
-  after: [Reading],
+proof fn splitting_keeps_the_map(
+  shown: [Reading],
   parent: Reading,
   split: Split,
+  layout: Site,
+  plan: Plan,
 ) {
-  require parent.square == split.square, is_permutation(after + [parent], before + split.into)
-  claim every x: Int {
-    every y: Int { times_covered(after, x, y) == times_covered(before, x, y) }
-  }
+  require is_map_of(shown, layout, plan), split.is_true_of(layout)
+  require shown.has(parent), parent.square == split.square
+  claim is_permutation(split.applied_to(shown) + [parent], shown + split.into)
+  claim is_map_of(split.applied_to(shown), layout, plan), split.into.size == 4
 
-  order_is_ignored(after + [parent], before + split.into)
+  // No other reading has the parent's square, since its corner is only covered once.
+  at = shown.find_where(reading => reading.square == split.square) else 0
+  prove times_covered(shown, split.square.x, split.square.y) <= 1
+  prove times_covered(shown.without(at), split.square.x, split.square.y) == 0
+  prove shown[at] == parent
+  after = split.applied_to(shown)
+  prove after == shown.without(at) + split.into
+  readings_cover_as_their_squares(split.into, split.square.quarters())
+  order_is_ignored(after + [parent], shown + split.into)
 }

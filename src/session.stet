@@ -1,12 +1,13 @@
 // What one connection remembers, and the replies to its calls. Connections share nothing.
 import cores
-import ./noise_map { NoiseMap }
+import ./noise_map { NoiseMap, hides_nothing_near, is_map_of }
 import ./predict
 import ./protocol {
   Accepted, Call, CoarseMap, HomeReport, MapEnd, NoSchedule, Reply, Schedule, Shift, problem,
 }
 import ./schedule
 import ./site { Home, Site }
+import ./survey { Reading }
 
 pub type Session {
   site: Site? = none,
@@ -30,6 +31,26 @@ pub fn Session.answer(edit self, take call: Call) -> Reply {
       and result is :home(report)
       and report.level == predict.level_at(layout, home.at)
       and (report.verdict is :meets) == (report.level <= layout.limit)
+  }
+
+  // A map begins whenever one can, and its reply has the very squares that are then sharpened.
+  claim if succeeds {
+    if call is :map(plan) and old @site is some(layout) and old @map is none {
+      result is :map(coarse)
+        and coarse.limit == layout.limit
+        and is_map_of(coarse.squares, layout, plan)
+        and @map is some(map)
+        and map.layout == layout
+        and map.plan == plan
+        and map.shown == coarse.squares
+    } else if call is :stop and old @map is some(map) {
+      result is :map_end(end)
+        and end.reason is :stopped
+        and end.squares == map.shown.size
+        and @map is none
+    } else {
+      identical(@map, old @map) and result is not (:map(_) | :split(_) | :map_end(_))
+    }
   }
 
   claim @site == if call is :site(layout) { some(layout) } else { old @site }
@@ -95,26 +116,78 @@ fn report_schedule(layout: Site, homes: [Home]) -> Reply {
 
 pub fn Session.is_streaming(self) -> Bool { @map is not none }
 
+// A client's copy of the squares, once it has read these replies.
+spec fn after_replies(shown: [Reading], replies: [Reply]) -> [Reading] {
+  last = replies.last() else return shown
+  before = after_replies(shown, replies[..replies.size - 1])
+  if last is :split(split) { split.applied_to(before) } else { before }
+}
+
+// Whether a client still has a true map after each one of the replies.
+spec fn keep_it_true(replies: [Reply], map: NoiseMap) -> Bool {
+  every n in 0..=replies.size {
+    is_map_of(after_replies(map.shown, replies[..n]), map.layout, map.plan)
+  }
+}
+
 // Returns the map's next splits, followed by its end if there are no more.
 pub fn Session.sharpen(edit self) -> List<Reply> {
   claim @site == old @site
+  claim if succeeds and old @map is some(was) {
+    shown = after_replies(was.shown, result)
+    keep_it_true(result, was)
+      and if @map is some(map) {
+        map.layout == was.layout
+          and map.plan == was.plan
+          and map.shown == shown
+          and result.all(reply => reply is :split(_))
+      } else {
+        result.last() is some(:map_end(end))
+          and result[..result.size - 1].all(reply => reply is :split(_))
+          and end.squares == shown.size
+          and match end.reason {
+            :complete => hides_nothing_near(shown, was.layout, was.plan)
+            :max_squares => shown.size + 3 > was.plan.max_squares
+            :stopped => false
+          }
+      }
+  }
 
   edit map = @map else return []
+  spec was = map
   var replies = List<Reply>()
-  spec layout = map.layout
   splits = in_background(() => map.next_splits(map.batch_size()))
-  prove every split in splits { split.is_true_of(layout) }
+  prove every split in splits { split.is_true_of(was.layout) }
   for split in take splits {
-    invariant map.layout == layout
+    invariant map.layout == was.layout and map.plan == was.plan
+    invariant map.shown == after_replies(was.shown, replies) and keep_it_true(replies, was)
+    invariant replies.all(reply => reply is :split(_))
 
     map.apply(split)
+    proof one_more_reply(replies, :split(split), was)
     replies.push(:split(split))
   }
 
   if map.ending() is some(reason) {
-    replies.push(:map_end(MapEnd { reason, squares: map.square_count }))
+    end = Reply.map_end(MapEnd { reason, squares: map.square_count })
+    proof one_more_reply(replies, end, was)
+    replies.push(end)
     @map = none
   }
 
   replies
+}
+
+proof fn one_more_reply(replies: [Reply], reply: Reply, map: NoiseMap) {
+  require keep_it_true(replies, map)
+  claim after_replies(map.shown, replies + [reply])
+    == if reply is :split(split) {
+      split.applied_to(after_replies(map.shown, replies))
+    } else {
+      after_replies(map.shown, replies)
+    }
+
+  claim if is_map_of(after_replies(map.shown, replies + [reply]), map.layout, map.plan) {
+    keep_it_true(replies + [reply], map)
+  }
 }
