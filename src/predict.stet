@@ -165,9 +165,15 @@ pub type Verdict = meets | exceeds
 
 pub data Assessment { name: Name, level: Decibels, verdict: Verdict }
 
+// Whether it has the level at the home's own position, and the verdict for that level.
+pub spec fn Assessment.is_for(self, layout: Site, home: Home) -> Bool {
+  @name == home.name
+    and @level == level_at(layout, home.at)
+    and (@verdict is :meets) == (@level <= layout.limit)
+}
+
 pub fn assess(layout: Site, home: Home) -> Assessment {
-  claim result.name == home.name, result.level == level_at(layout, home.at)
-  claim (result.verdict is :meets) == (level_at(layout, home.at) <= layout.limit)
+  claim result.is_for(layout, home)
 
   level = level_at(layout, home.at)
   Assessment {

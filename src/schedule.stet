@@ -27,18 +27,46 @@ pub spec fn is_schedule_for(changed: Site, layout: Site) -> Bool {
     }
 }
 
+// Whether every home is assessed, in order.
+pub spec fn are_for(assessments: [Assessment], layout: Site, homes: [Home]) -> Bool {
+  assessments.size == homes.size and every i, home in homes { assessments[i].is_for(layout, home) }
+}
+
+// Whether any hours that the sources may have would leave a home over the limit.
+pub spec fn has_no_schedule(layout: Site, homes: [Home]) -> Bool {
+  opaque
+
+  every other: Site {
+    if is_schedule_for(other, layout) {
+      any home in homes { level_at(other, home.at) > layout.limit }
+    }
+  }
+}
+
+pub spec fn is_at_minimums(changed: Site, layout: Site) -> Bool {
+  is_schedule_for(changed, layout)
+    and every i, source in layout.sources { changed.sources[i].hours == source.min_hours }
+}
+
 pub fn find(layout: Site, homes: [Home]) -> Outcome {
-  claim if result is :found(changed, _) {
+  claim if result is :found(changed, assessments) {
     is_schedule_for(changed, layout)
+      and are_for(assessments, changed, homes)
       and every home in homes { level_at(changed, home.at) <= layout.limit }
   }
 
-  claim if result is :impossible(_) {
-    any home in homes { level_at(at_minimums(layout), home.at) > layout.limit }
+  claim if result is :impossible(assessments) {
+    has_no_schedule(layout, homes) and any least: Site {
+      is_at_minimums(least, layout) and are_for(assessments, least, homes)
+    }
   }
 
-  at_least = assess_all(at_minimums(layout), homes)
-  if not all_meet(at_least) { return :impossible(at_least) }
+  quietest = at_minimums(layout)
+  at_least = assess_all(quietest, homes)
+  if not all_meet(at_least) {
+    proof no_schedule_is_missed(layout, homes, quietest)
+    return :impossible(at_least)
+  }
 
   // The search keeps running totals of its own, so its answer is checked as a home call would be.
   changed = with_hours(layout, search(layout, homes))
@@ -47,15 +75,18 @@ pub fn find(layout: Site, homes: [Home]) -> Outcome {
   :found(changed, assessments)
 }
 
-// When `find` gives up, any other schedule leaves a home over the limit too.
-pub proof fn no_schedule_is_missed(layout: Site, homes: [Home], other: Site) {
-  require is_schedule_for(other, layout)
-  require every home in homes { level_at(other, home.at) <= layout.limit }
-  claim if find(layout, homes) returns outcome { outcome is :found(_, _) }
+// If the minimums leave a home over the limit, so does any other schedule.
+proof fn no_schedule_is_missed(layout: Site, homes: [Home], quietest: Site) {
+  require is_at_minimums(quietest, layout)
+  require any home in homes { level_at(quietest, home.at) > layout.limit }
+  claim has_no_schedule(layout, homes)
 
-  prove predict.run_no_longer(at_minimums(layout).sources, other.sources)
-  prove every home in homes { level_at(at_minimums(layout), home.at) <= layout.limit } by {
-    predict.shorter_hours_never_raise_a_level(at_minimums(layout), other, home.at)
+  prove every other: Site {
+    every home in homes {
+      if is_schedule_for(other, layout) { level_at(quietest, home.at) <= level_at(other, home.at) }
+    }
+  } by {
+    predict.shorter_hours_never_raise_a_level(quietest, other, home.at)
   }
 }
 
@@ -76,6 +107,8 @@ fn with_hours(layout: Site, hours: [WorkingHours]) -> Site {
 }
 
 fn assess_all(layout: Site, homes: [Home]) -> List<Assessment> {
+  claim are_for(result, layout, homes)
+
   homes.map(home => assess(layout, home))
 }
 

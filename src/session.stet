@@ -29,8 +29,14 @@ pub fn Session.answer(edit self, take call: Call) -> Reply {
   claim if call is :home(home) and old @site is some(layout) {
     succeeds
       and result is :home(report)
+      and report.name == home.name
+      and report.limit == layout.limit
       and report.level == predict.level_at(layout, home.at)
       and (report.verdict is :meets) == (report.level <= layout.limit)
+  }
+
+  claim if succeeds and call is :schedule(neighbors) and old @site is some(layout) {
+    answers_schedule_call(result, layout, neighbors.homes)
   }
 
   // A map begins whenever one can, and its reply has the very squares that are then sharpened.
@@ -96,7 +102,37 @@ fn report_home(layout: Site, home: Home) -> HomeReport {
   }
 }
 
+// A schedule's hours are in range and meet the limit at every one of the homes, or else none could.
+spec fn answers_schedule_call(reply: Reply, layout: Site, homes: [Home]) -> Bool {
+  opaque
+
+  match reply {
+    :schedule(offer) => offer.limit == layout.limit and any changed: Site {
+      schedule.is_schedule_for(changed, layout)
+        and are_shifts_of(offer.sources, changed, layout)
+        and schedule.are_for(offer.homes, changed, homes)
+        and every home in homes { predict.level_at(changed, home.at) <= layout.limit }
+    }
+    :no_schedule(refusal) => refusal.limit == layout.limit
+      and schedule.has_no_schedule(layout, homes)
+      and any least: Site {
+        schedule.is_at_minimums(least, layout) and schedule.are_for(refusal.homes, least, homes)
+      }
+    else => false
+  }
+}
+
+spec fn are_shifts_of(shifts: [Shift], changed: Site, layout: Site) -> Bool {
+  shifts.size == changed.sources.size == layout.sources.size and every i, shift in shifts {
+    shift.name == layout.sources[i].name
+      and shift.hours == changed.sources[i].hours
+      and shift.hours + shift.cut == layout.sources[i].hours
+  }
+}
+
 fn report_schedule(layout: Site, homes: [Home]) -> Reply {
+  claim answers_schedule_call(result, layout, homes)
+
   match schedule.find(layout, homes) {
     :found(changed, assessments) => {
       sources = List.filled_by(changed.sources.size, i => {
