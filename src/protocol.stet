@@ -48,4 +48,18 @@ pub fn parse_call(line: [u8]) -> Call { json.decode_strict<Call>(line) }
 
 pub fn problem(message: Str) -> Reply { :error(Problem { message }) }
 
-pub fn Reply.line(self) -> Text { "{json.encode(self)}\n" }
+pub fn Reply.line(self) -> Text {
+  claim result.size > 0
+    and result[result.size - 1] == '\n'
+    and json.spells(result.bytes[..result.size - 1], self)
+
+  "{json.encode(self)}\n"
+}
+
+pub fn lines(replies: [Reply]) -> Text {
+  claim result.bytes == replies.flat_map(reply => reply.line().bytes)
+
+  var text = ""
+  for reply in replies { text.add(reply.line()) }
+  text
+}

@@ -2,7 +2,7 @@
 import net
 import tasks
 import server/listener
-import ./protocol { max_line_size, problem }
+import ./protocol { Call, max_line_size, problem }
 import ./session { Session }
 
 pub const options: listener.Options = listener.Options {
@@ -21,15 +21,46 @@ pub fn handle_connection(edit connection: listener.Connection) {
 }
 
 fn converse(edit connection: listener.Connection) {
+  // Nothing else changes the session, or adds to what its client reads.
+  claim never uses Session.answer except [answer_call]
+  claim never uses Session.sharpen except [send_splits]
+  claim never uses listener.Connection.send except [answer_call, send_splits, refuse]
+
+  // A client's copy of a map never has a gap, since no reply follows a send that failed.
+  claim before listener.Connection.send(_, _) { listener.Connection.send never failed }
+  claim before answer_call(_, _, call) {
+    last protocol.parse_call returned parsed and parsed == call
+  }
+
   var client = Session.new()
   loop {
     line = next_line(edit connection, edit client)
 
     // A bad line closes the connection. Otherwise the calls behind a refused site would be answered
     // for the site before it.
-    call = protocol.parse_call(line) catch e { return connection.send(problem("{e}").line()) }
-    connection.send(client.answer(call).line())
+    call = protocol.parse_call(line) catch e { return refuse(edit connection, "{e}") }
+    answer_call(edit connection, edit client, call)
   }
+}
+
+fn refuse(edit connection: listener.Connection, message: Str) {
+  connection.send(problem(message).line())
+}
+
+fn answer_call(edit connection: listener.Connection, edit client: Session, take call: Call) {
+  // It sends the session's reply to this call, and nothing else.
+  claim before Session.answer(_, asked) { asked == old call }
+  claim before listener.Connection.send(_, bytes) {
+    last Session.answer returned reply and bytes == reply.line().bytes
+  }
+
+  claim if succeeds {
+    Session.answer.calls.size == 1
+      and listener.Connection.send.calls.size == 1
+      and listener.Connection.send never failed
+  }
+
+  connection.send(client.answer(call).line())
 }
 
 // Waits for the next call, and streams the client's map in the meantime.
@@ -62,9 +93,20 @@ fn poll_line(edit connection: listener.Connection) -> List<u8>? {
 
 // Sending waits for a client that reads slowly, so a map is never worked out far ahead of it.
 fn send_splits(edit connection: listener.Connection, edit client: Session) {
+  // It sends all of the session's next replies, and nothing else.
+  claim before listener.Connection.send(_, bytes) {
+    last Session.sharpen returned replies and bytes == protocol.lines(replies).bytes
+  }
+
+  claim if succeeds {
+    Session.sharpen.calls.size == 1
+      and listener.Connection.send.calls.size == 1
+      and listener.Connection.send never failed
+  }
+
   connection.flush()
   if listener.is_draining() { end_cleanly(edit connection, :draining) }
-  connection.send(client.sharpen().map(reply => reply.line()).join(""))
+  connection.send(protocol.lines(client.sharpen()))
 }
 
 // A failure straight after a send would reset the connection, and lose what the client hasn't read.
