@@ -284,6 +284,29 @@ test "a line that isn't a call closes the connection" with scenarios {
   })
 }
 
+test "a connection is closed after 30 minutes of silence" with scenarios {
+  with_server(() => {
+    _ = call("a", "{quarry}\n{small_map}")
+    wait(29m)
+    expect call("a", farm).contains(`"level":62.02`)
+    wait(31m)
+    reply = write_bytes("a", "", 1s)
+    expect reply.is_closed() and reply.bytes().contains("the connection timed out")
+  })
+}
+
+test "a client may stop reading its map for up to a minute" with scenarios {
+  with_server(() => {
+    start_large_map("slow")
+    start_large_map("gone")
+    wait(50s)
+    expect call_until("slow", "", "map_end").contains("complete")
+    wait(15s)
+    reply = write_bytes_until("gone", "", 5s, _ => false)
+    expect reply.is_closed() and not reply.bytes().contains("map_end")
+  })
+}
+
 test "a shutdown doesn't wait for an idle client" with scenarios {
   with_server(() => {
     _ = call("a", quarry)

@@ -65,3 +65,49 @@ test "a schedule meets the limit, and no machine could run a step longer" (
 fn meets_limit(layout: Site, hours: [WorkingHours], homes: [Home]) -> Bool {
   homes.all(home => level_at(with_hours(layout, hours), home.at) <= layout.limit)
 }
+
+// The search as README.md describes it, with every total worked out afresh. Ties go to the first.
+fn plain_search(layout: Site, homes: [Home]) -> List<WorkingHours> {
+  var hours = layout.sources.map(source => source.hours)
+  while not meets_limit(layout, hours, homes) {
+    tried = with_hours(layout, hours)
+    worst = homes.sorted_by(home => -predict.total_dose(tried, home.at))[0]
+    ranked = List
+      .filled_by(hours.size, i => i)
+      .filter(i => hours[i] > layout.sources[i].min_hours)
+      .sorted_by(i => -predict.total_dose(Site { ..tried, sources: [tried.sources[i]] }, worst.at))
+    loudest = ranked[0]
+    hours[loudest] = choices(layout.sources[loudest]).last_where(time => time < hours[loudest])
+      else panic("it's above its minimum")
+  }
+
+  for i, source in layout.sources {
+    for time in choices(source) {
+      var longer = copy hours
+      longer[i] = time
+      if time > hours[i] and meets_limit(layout, longer, homes) { hours = longer }
+    }
+  }
+
+  hours
+}
+
+// The hours that a schedule may give a source, shortest first.
+fn choices(source: Source) -> List<WorkingHours> {
+  var times: List<WorkingHours> = [source.min_hours]
+  for hundredths in 0..source.hours.units by 25 {
+    if hundredths > source.min_hours.units { times.push(Hours.units(hundredths)) }
+  }
+
+  times + [source.hours]
+}
+
+test "the search cuts the loudest contributor at the worst home" (
+  sketch: Sketch,
+  spots: [Spot; 3],
+) {
+  layout = Sketch { ..sketch, machines: sketch.machines.first_items(4) }.site()
+  homes = spots.map(spot => Home { name: "home", at: spot.point() })
+  :found(changed, _) = find(layout, homes) else return
+  expect changed.sources.map(source => source.hours) == plain_search(layout, homes)
+}

@@ -11,6 +11,8 @@ pub data Square { x: GridLine, y: GridLine, side: Side }
   where x + side <= world_edge, y + side <= world_edge
 
 pub fn Square.center(self) -> Point {
+  claim result.x.units == 100 * @x + 50 * @side, result.y.units == 100 * @y + 50 * @side
+
   half = Meters(@side).div(2, :down)
   Point { x: Meters(@x) + half, y: Meters(@y) + half }
 }
