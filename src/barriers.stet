@@ -111,6 +111,8 @@ pub fn least_screening(walls: [Barrier], source: Point, corners: [Point; 4]) -> 
   var direction = right, reached = 0, lowest: Length? = none
   var in_the_way = List<Arc>()
   loop {
+    // The direction stays between the square's edges, each arc that's in the way has begun by then,
+    // and all that's been swept is screened by `lowest`.
     invariant view.includes(direction)
     invariant every arc in in_the_way {
       view.has_arc(arc) and sweep(source, arc.right, direction) >= 0

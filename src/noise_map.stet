@@ -228,13 +228,6 @@ pub fn NoiseMap.ending(self) -> Ending? {
 
 // The rest are lemmas for the claim that the squares cover the map exactly once.
 
-proof fn order_is_ignored(a: [Reading], b: [Reading]) {
-  require is_permutation(a, b)
-  claim every x: Int {
-    every y: Int { times_covered(a, x, y) == times_covered(b, x, y) }
-  }
-}
-
 proof fn readings_cover_as_their_squares(readings: [Reading], grid: [Square]) {
   require readings.size == grid.size, every i in 0..grid.size { readings[i].square == grid[i] }
   claim every x: Int {
@@ -262,11 +255,9 @@ proof fn splitting_keeps_the_map(
 
   // No other reading has the parent's square, since its corner is only covered once.
   at = shown.find_where(reading => reading.square == split.square) else 0
-  prove times_covered(shown, split.square.x, split.square.y) <= 1
   prove times_covered(shown.without(at), split.square.x, split.square.y) == 0
   prove shown[at] == parent
   after = split.applied_to(shown)
   prove after == shown.without(at) + split.into
   readings_cover_as_their_squares(split.into, split.square.quarters())
-  order_is_ignored(after + [parent], shown + split.into)
 }

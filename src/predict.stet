@@ -34,11 +34,6 @@ pub fn Route.dose_from(self, source: Source) -> Dose {
 pub proof fn more_loss_gives_less_dose(source: Source, clear: Route, lossy: Route) {
   require clear.distance_loss <= lossy.distance_loss, clear.barrier_loss <= lossy.barrier_loss
   claim lossy.dose_from(source) <= clear.dose_from(source)
-
-  energy.louder_is_more_energy(
-    source.power - lossy.distance_loss - lossy.barrier_loss,
-    source.power - clear.distance_loss - clear.barrier_loss,
-  )
 }
 
 pub fn dose_at(site_losses: Losses, walls: [Barrier], source: Source, point: Point) -> Dose {
@@ -93,7 +88,8 @@ pub proof fn total_is_on_scale(layout: Site, point: Point) {
     0,
     most,
   )
-  mul_monotonic(layout.sources.size, 200, most)
+
+  // This is where the limits on sources and their power meet the top of the scale.
   energy.loudest_site_fits(total_dose(layout, point), layout.period)
 }
 

@@ -197,7 +197,6 @@ pub fn Session.sharpen(edit self) -> List<Reply> {
   for split in take splits {
     invariant map.layout == was.layout and map.plan == was.plan
     invariant map.shown == after_replies(was.shown, replies) and keep_it_true(replies, was)
-    invariant replies.all(reply => reply is :split(_))
 
     map.apply(split)
     proof one_more_reply(replies, :split(split), was)
@@ -206,7 +205,6 @@ pub fn Session.sharpen(edit self) -> List<Reply> {
 
   if map.ending() is some(reason) {
     end = Reply.map_end(MapEnd { reason, squares: map.square_count })
-    proof one_more_reply(replies, end, was)
     replies.push(end)
     @map = none
   }

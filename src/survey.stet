@@ -104,9 +104,5 @@ pub fn Reading.is_near(self, limit: Level, margin: Level) -> Bool {
     }
   }
 
-  prove if @low <= @high and @low <= limit + margin and @high >= limit - margin {
-    @low <= max(@low, limit - margin) <= @high
-  }
-
   @low <= limit + margin and @high >= limit - margin
 }

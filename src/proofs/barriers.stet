@@ -10,7 +10,6 @@ proof fn corners_are_extreme(eye: Point, a: Point, corners: [Point; 4], point: P
 
   i = (if a.y < eye.y { 1 } else { 0 }) + (if a.x > eye.x { 2 } else { 0 })
   prove sweep(eye, a, corners[i]) >= sweep(eye, a, point)
-  prove sweep(eye, a, corners[3 - i]) <= sweep(eye, a, point)
 }
 
 // A wall's shadow is what lies beyond it, and between the rays through its ends.
@@ -19,14 +18,6 @@ proof fn shadow_is_between_ends(wall: Barrier, source: Point, point: Point) {
   claim wall.screens(source, point)
     == (sweep(source, wall.ends_seen_from(source).0, point) >= 0
       and sweep(source, wall.ends_seen_from(source).1, point) <= 0)
-
-  prove sweep(source, point, wall.from) == -sweep(source, wall.from, point)
-  prove sweep(source, point, wall.to) == -sweep(source, wall.to, point)
-  prove sweep(wall.from, wall.to, source) == sweep(source, wall.from, wall.to)
-  prove sweep(wall.from, wall.to, point)
-    == sweep(source, wall.from, wall.to)
-      + sweep(source, wall.to, point)
-      - sweep(source, wall.from, point)
 }
 
 proof fn no_shadow_is_missed(wall: Barrier, source: Point, corners: [Point; 4], point: Point) {
@@ -61,12 +52,6 @@ proof fn wall_faces_what_it_separates(wall: Barrier, source: Point, point: Point
   require wall.separates(source, point)
   claim wall.faces(source, point)
   claim wall.faces(source, wall.from) and wall.faces(source, wall.to)
-
-  prove sweep(wall.from, wall.to, source) == sweep(source, wall.from, wall.to)
-  prove sweep(wall.from, wall.to, point)
-    == sweep(source, wall.from, wall.to)
-      + sweep(source, wall.to, point)
-      - sweep(source, wall.from, point)
 }
 
 proof fn sweeps_add_up(wall: Barrier, source: Point, a: Point, b: Point, c: Point) {
@@ -220,7 +205,6 @@ proof fn arc_screens_point(view: View, arc: Arc, direction: Point, point: Point)
   View { source, right, left, .. } = view
   point_is_behind_arc(view, arc, point)
   wall_faces_the_sweep(view, arc, direction)
-  wall_faces_what_it_separates(arc.wall, source, point)
   order_carries_over(arc.wall, source, arc.right, direction, point)
   order_carries_over(arc.wall, source, arc.wall.ends_seen_from(source).0, right, point)
   order_carries_over(arc.wall, source, point, left, arc.left)
