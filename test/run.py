@@ -59,8 +59,8 @@ class Client:
         self.lines = self.socket.makefile()
         self.call(layout, "site")
 
-    def send(self, call):
-        self.socket.sendall(json.dumps(call).encode() + b"\n")
+    def send(self, *calls):
+        self.socket.sendall(b"".join(json.dumps(call).encode() + b"\n" for call in calls))
 
     def read(self):
         return json.loads(self.lines.readline())
@@ -153,6 +153,17 @@ def homes_are_answered_during_slow_calls():
         assert all(caller.read()["reply"] == slow_call["call"] for caller in callers)
 
 
+def a_home_does_not_wait_for_the_map_behind_it():
+    client = Client(site(200, 500))
+    start = time.monotonic()
+    client.send(HOME, grid(32, 64, 64))
+    assert client.read()["reply"] == "home"
+    home_time = time.monotonic() - start
+    assert client.read()["reply"] == "map"
+    map_time = time.monotonic() - start
+    assert home_time < map_time / 2, (home_time, map_time)
+
+
 def expect_quick_homes(who, client):
     times = []
     for _ in range(21):
@@ -181,6 +192,7 @@ try:
         the_slowest_coarse_map_is_served,
         homes_are_quick_while_the_largest_site_is_mapped,
         homes_are_answered_during_slow_calls,
+        a_home_does_not_wait_for_the_map_behind_it,
         many_clients_are_served_at_once,
     ]:
         start = time.monotonic()
