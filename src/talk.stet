@@ -32,6 +32,10 @@ fn converse(edit connection: listener.Connection) {
     last protocol.parse_call returned parsed and parsed == call
   }
 
+  // `send` may hold a reply back, and none is ever left waiting for later work.
+  claim before Session.answer(_, _) { is_all_flushed() }
+  claim before Session.sharpen(_) { is_all_flushed() }
+
   var client = Session.new()
   loop {
     line = next_line(edit connection, edit client)
@@ -41,6 +45,10 @@ fn converse(edit connection: listener.Connection) {
     call = protocol.parse_call(line) catch e { return refuse(edit connection, "{e}") }
     answer_call(edit connection, edit client, call)
   }
+}
+
+spec fn is_all_flushed() -> Bool {
+  after listener.Connection.send(_, _) returned _ { listener.Connection.flush returned _ }
 }
 
 fn refuse(edit connection: listener.Connection, message: Str) {
