@@ -66,9 +66,11 @@ fn answer_call(edit connection: listener.Connection, edit client: Session, take 
     Session.answer.calls.size == 1
       and listener.Connection.send.calls.size == 1
       and listener.Connection.send never failed
+      and is_all_flushed()
   }
 
   connection.send(client.answer(call).line())
+  connection.flush()
 }
 
 // Waits for the next call, and streams the client's map in the meantime.
@@ -110,16 +112,16 @@ fn send_splits(edit connection: listener.Connection, edit client: Session) {
     Session.sharpen.calls.size == 1
       and listener.Connection.send.calls.size == 1
       and listener.Connection.send never failed
+      and is_all_flushed()
   }
 
-  connection.flush()
   if listener.is_draining() { end_cleanly(edit connection, :draining) }
   connection.send(protocol.lines(client.sharpen()))
+  connection.flush()
 }
 
 // A failure straight after a send would reset the connection, and lose what the client hasn't read.
 fn end_cleanly(edit connection: listener.Connection, reason: listener.EndReason) -> never {
-  connection.flush()
   connection.mark_idle()
   fail reason
 }
