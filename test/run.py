@@ -43,6 +43,15 @@ def site(source_count, barrier_count):
     return {"call": "site", "limit": LIMIT, "period": 24, **layout}
 
 
+def slowest_site():
+    """Every wall hides every square that's north of y = 1000."""
+    layout = site(200, 500)
+    for i, barrier in enumerate(layout["barriers"]):
+        barrier["from"] = point(-9000 + i * 37 % 500, 200 + i)
+        barrier["to"] = point(9000 - i * 91 % 500, 200 + i)
+    return layout
+
+
 def grid(across, side, finest, **more):
     corner = -across * side // 2
     area = {"x": corner, "y": corner, "columns": across, "rows": across}
@@ -51,6 +60,8 @@ def grid(across, side, finest, **more):
 
 HOME = {"call": "home", "name": "farm", "at": point(400, 300)}
 MOST_HOMES = [{"name": str(i).ljust(100, "x"), "at": on_circle(i, 500, 300)} for i in range(500)]
+SLOWEST_COARSE_MAP = grid(32, 64, 64, y=1000)
+ENDLESS_MAP = grid(1, 2048, 1, y=1000, margin=160)  # It takes many minutes on the slowest site.
 
 
 class Client:
@@ -115,12 +126,8 @@ def the_largest_schedule_holds_for_home_calls():
 
 
 def the_slowest_coarse_map_is_served():
-    layout = site(200, 500)
-    for i, barrier in enumerate(layout["barriers"]):  # Every wall hides every square.
-        barrier["from"] = point(-9000 + i * 37 % 500, 200 + i)
-        barrier["to"] = point(9000 - i * 91 % 500, 200 + i)
-    client = Client(layout)
-    assert client.follow_map(client.call({**grid(32, 64, 64), "y": 1000}, "map")) == "complete"
+    client = Client(slowest_site())
+    assert client.follow_map(client.call(SLOWEST_COARSE_MAP, "map")) == "complete"
 
 
 def homes_are_quick_while_the_largest_site_is_mapped():
@@ -182,6 +189,25 @@ def many_clients_are_served_at_once():
     assert all(client.follow_map(client.read()) == "complete" for client in clients)
 
 
+def homes_during_a_map_do_not_wait_for_other_maps():
+    """Splits take turns with everyone's slow calls, so a home mustn't wait for the next split."""
+    mapper = Client(slowest_site())
+    mapper.call(ENDLESS_MAP, "map")
+    others = [Client(slowest_site()) for _ in range(16)]
+    for other in others:
+        other.send(SLOWEST_COARSE_MAP)
+    before_a_split = 0
+    for _ in range(40):
+        time.sleep(0.002)  # The server starts on a split, which takes much longer than this.
+        mapper.send(HOME)
+        reply = mapper.read()
+        before_a_split += reply["reply"] == "home"
+        while reply["reply"] == "split":
+            reply = mapper.read()
+        assert reply["reply"] == "home", reply
+    assert before_a_split >= 10, before_a_split
+
+
 server = subprocess.Popen([os.environ["PROGRAM"], "--listen", f"127.0.0.1:{PORT}"], stdout=subprocess.PIPE)
 try:
     assert server.stdout.readline().startswith(b"listening")
@@ -194,6 +220,7 @@ try:
         homes_are_answered_during_slow_calls,
         a_home_does_not_wait_for_the_map_behind_it,
         many_clients_are_served_at_once,
+        homes_during_a_map_do_not_wait_for_other_maps,
     ]:
         start = time.monotonic()
         check()
