@@ -59,6 +59,7 @@ def grid(across, side, finest, **more):
 
 
 HOME = {"call": "home", "name": "farm", "at": point(400, 300)}
+STOP = {"call": "stop"}
 MOST_HOMES = [{"name": str(i).ljust(100, "x"), "at": on_circle(i, 500, 300)} for i in range(500)]
 SLOWEST_COARSE_MAP = grid(32, 64, 64, y=1000)
 ENDLESS_MAP = grid(1, 2048, 1, y=1000, margin=160)  # It takes many minutes on the slowest site.
@@ -140,7 +141,7 @@ def homes_are_quick_while_the_largest_site_is_mapped():
         assert len(mapper.read()["squares"]) == 1024
     expect_quick_homes("a mapping client", mappers[0])
     for mapper in mappers:
-        assert mapper.call({"call": "stop"}, "map_end")["reason"] == "stopped"
+        assert mapper.call(STOP, "map_end")["reason"] == "stopped"
 
 
 def homes_are_answered_during_slow_calls():
@@ -189,23 +190,32 @@ def many_clients_are_served_at_once():
     assert all(client.follow_map(client.read()) == "complete" for client in clients)
 
 
-def homes_during_a_map_do_not_wait_for_other_maps():
-    """Splits take turns with everyone's slow calls, so a home mustn't wait for the next split."""
-    mapper = Client(slowest_site())
+def no_quick_call_waits_for_a_split():
+    """Splits take turns with everyone's slow calls, so the next one may be a long time coming."""
+    layout = slowest_site()
+    mapper = Client(layout)
     mapper.call(ENDLESS_MAP, "map")
-    others = [Client(slowest_site()) for _ in range(16)]
-    for other in others:
-        other.send(SLOWEST_COARSE_MAP)
-    before_a_split = 0
-    for _ in range(40):
-        time.sleep(0.002)  # The server starts on a split, which takes much longer than this.
-        mapper.send(HOME)
-        reply = mapper.read()
-        before_a_split += reply["reply"] == "home"
-        while reply["reply"] == "split":
-            reply = mapper.read()
-        assert reply["reply"] == "home", reply
-    assert before_a_split >= 10, before_a_split
+    others = []
+    for slow_call in [SLOWEST_COARSE_MAP, ENDLESS_MAP, {"call": "schedule", "homes": MOST_HOMES}] * 6:
+        others.append(Client(layout))
+        others[-1].send(slow_call)
+
+    prompt = {}
+    for call, kind in [(HOME, "home"), (site(3, 8), "site"), (ENDLESS_MAP, "error"), (STOP, "map_end")]:
+        prompt[kind] = 0
+        for _ in range(40):
+            time.sleep(0.002)  # The server starts on a split, which takes much longer than this.
+            mapper.send(call, HOME)
+            kinds = []
+            while len(answers := [each for each in kinds if each != "split"]) < 2:
+                kinds.append(mapper.read()["reply"])
+            assert answers == [kind, "home"], kinds
+            prompt[kind] += "split" not in kinds
+            if call is STOP:
+                mapper.call(layout, "site")
+                mapper.call(ENDLESS_MAP, "map")
+    print(f"of 40 calls, those answered before the next split: {prompt}")
+    assert min(prompt.values()) >= 15
 
 
 server = subprocess.Popen([os.environ["PROGRAM"], "--listen", f"127.0.0.1:{PORT}"], stdout=subprocess.PIPE)
@@ -220,7 +230,7 @@ try:
         homes_are_answered_during_slow_calls,
         a_home_does_not_wait_for_the_map_behind_it,
         many_clients_are_served_at_once,
-        homes_during_a_map_do_not_wait_for_other_maps,
+        no_quick_call_waits_for_a_split,
     ]:
         start = time.monotonic()
         check()
