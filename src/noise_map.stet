@@ -172,14 +172,25 @@ pub fn start(layout: Site, plan: Plan) -> (NoiseMap, List<Reading>) {
   (NoiseMap { layout, plan, square_count: coarse.size, current, shown: proof_only(coarse) }, coarse)
 }
 
-// Works out at most `count` of the next splits, which is the slow part. Pass them to `apply` in
-// order.
-pub fn NoiseMap.next_splits(self, count: Size) -> List<Split> {
+// The next squares to split. It has its own copy of the site, so that it can be worked out while
+// the connection goes on with other calls.
+pub data Batch { layout: Site, squares: List<Square> }
+
+// Returns at most `count` squares. Pass their splits to `apply` in order.
+pub fn NoiseMap.next_batch(self, count: Size) -> Batch {
+  claim result.layout == @layout
+
+  squares = List.filled_by(min(count, @splits_ready()), i => @current.pending[i].square)
+  Batch { layout: @layout, squares }
+}
+
+// This is the slow part of a map.
+pub fn Batch.splits(self) -> List<Split> {
   claim every split in result { split.is_true_of(@layout) }
 
-  List.filled_by(min(count, @splits_ready()), i => {
-    square = @current.pending[i].square
-    Split { square, into: square.quarters().map(quarter => read_square(@layout, quarter)) }
+  @squares.map(square => Split {
+    square,
+    into: square.quarters().map(quarter => read_square(@layout, quarter)),
   })
 }
 

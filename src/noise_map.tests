@@ -16,7 +16,7 @@ fn sharpen(layout: Site, plan: Plan, look: fn([Reading])) -> (List<Reading>, End
     expect map.square_count == shown.size
     if map.ending() is some(ending) { return (shown, ending) }
 
-    for split in map.next_splits(5) {
+    for split in map.next_batch(5).splits() {
       shown.remove(shown.find_where(r => r.square == split.square) else panic("it isn't current"))
       shown.extend(split.into)
       map.apply(split)

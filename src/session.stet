@@ -1,6 +1,6 @@
 // What one connection remembers, and the replies to its calls. Connections share nothing.
 import cores
-import ./noise_map { NoiseMap, hides_nothing_near, is_map_of }
+import ./noise_map { Batch, NoiseMap, Split, hides_nothing_near, is_map_of }
 import ./predict
 import ./protocol {
   Accepted, Call, CoarseMap, HomeReport, MapEnd, NoSchedule, Reply, Schedule, Shift, problem,
@@ -11,7 +11,7 @@ import ./survey { Reading }
 
 pub type Session {
   site: Site? = none,
-  map: NoiseMap? = none,  // It keeps the site that it began with.
+  pub readonly map: NoiseMap? = none,  // It keeps the site that it began with.
 }
 
 pub fn Session.new() -> Session { Session {} }
@@ -166,10 +166,30 @@ spec fn keep_it_true(replies: [Reply], map: NoiseMap) -> Bool {
   }
 }
 
-// Returns the map's next splits, followed by its end if there are no more.
-pub fn Session.sharpen(edit self) -> List<Reply> {
+// Returns none if no map is streaming.
+pub fn Session.next_batch(self) -> Batch? {
+  claim if result is some(batch) { @map is some(map) and map.layout == batch.layout }
+
+  map = try @map
+  map.next_batch(map.batch_size())
+}
+
+pub fn work_out(batch: Batch) -> List<Split> {
+  claim if succeeds {
+    every split in result { split.is_true_of(batch.layout) }
+  }
+
+  in_background(() => batch.splits())
+}
+
+// Returns the replies for the next batch's splits, followed by the map's end if there are no more.
+pub fn Session.sharpen(edit self, take splits: List<Split>) -> List<Reply> {
+  proved require if @map is some(map) {
+    every split in splits { split.is_true_of(map.layout) }
+  }
+
   claim @site == old @site
-  claim if succeeds and old @map is some(was) {
+  claim if old @map is some(was) {
     shown = after_replies(was.shown, result)
     keep_it_true(result, was)
       and if @map is some(map) {
@@ -192,8 +212,6 @@ pub fn Session.sharpen(edit self) -> List<Reply> {
   edit map = @map else return []
   spec was = map
   var replies = List<Reply>()
-  splits = in_background(() => map.next_splits(map.batch_size()))
-  prove every split in splits { split.is_true_of(was.layout) }
   for split in take splits {
     invariant map.layout == was.layout and map.plan == was.plan
     invariant map.shown == after_replies(was.shown, replies) and keep_it_true(replies, was)

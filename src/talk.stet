@@ -2,7 +2,8 @@
 import net
 import tasks
 import server/listener
-import ./protocol { Call, max_line_size, problem }
+import ./noise_map { Batch, Split }
+import ./protocol { max_line_size, problem }
 import ./session { Session }
 
 pub const options: listener.Options = listener.Options {
@@ -16,34 +17,42 @@ pub const options: listener.Options = listener.Options {
   limits: tasks.Limits { cpu: :per_slice(60s), memory: 64 << 20 },
 }
 
+// A line that isn't a call closes the connection. Otherwise the calls behind a refused site would
+// be answered for the site before it.
+data BadLine { message: Text }
+
 pub fn handle_connection(edit connection: listener.Connection) {
-  converse(edit connection) catch session.Canceled(_) { fail listener.EndReason.aborted }
+  converse(edit connection) catch e {
+    match e {
+      BadLine(bad) => connection.send(problem(bad.message).line())
+      session.Canceled(_) => fail listener.EndReason.aborted
+      listener.EndReason(reason) => fail reason
+    }
+  }
 }
 
 fn converse(edit connection: listener.Connection) {
   // Nothing else changes the session, or adds to what its client reads.
-  claim never uses Session.answer except [answer_call]
+  claim never uses Session.answer except [answer_line]
   claim never uses Session.sharpen except [send_splits]
-  claim never uses listener.Connection.send except [answer_call, send_splits, refuse]
+  claim never uses listener.Connection.send except [answer_line, send_splits]
 
   // A client's copy of a map never has a gap, since no reply follows a send that failed.
   claim before listener.Connection.send(_, _) { listener.Connection.send never failed }
-  claim before answer_call(_, _, call) {
-    last protocol.parse_call returned parsed and parsed == call
-  }
 
   // `send` may hold a reply back, and none is ever left waiting for later work.
   claim before Session.answer(_, _) { is_all_flushed() }
-  claim before Session.sharpen(_) { is_all_flushed() }
+  claim before Session.sharpen(_, _) { is_all_flushed() }
 
   var client = Session.new()
+  connection.mark_idle()
   loop {
-    line = next_line(edit connection, edit client)
-
-    // A bad line closes the connection. Otherwise the calls behind a refused site would be answered
-    // for the site before it.
-    call = protocol.parse_call(line) catch e { return refuse(edit connection, "{e}") }
-    answer_call(edit connection, edit client, call)
+    if client.next_batch() is some(batch) {
+      stream(edit connection, edit client, batch)
+    } else {
+      connection.idle_timeout = options.idle_timeout
+      answer_line(edit connection, edit client, connection.read_line(max_line_size))
+    }
   }
 }
 
@@ -51,13 +60,12 @@ spec fn is_all_flushed() -> Bool {
   after listener.Connection.send(_, _) returned _ { listener.Connection.flush returned _ }
 }
 
-fn refuse(edit connection: listener.Connection, message: Str) {
-  connection.send(problem(message).line())
-}
+fn answer_line(edit connection: listener.Connection, edit client: Session, line: [u8]) {
+  // It sends the session's reply to this line's call, and nothing else.
+  claim before Session.answer(_, call) {
+    last protocol.parse_call(line) returned parsed and parsed == call
+  }
 
-fn answer_call(edit connection: listener.Connection, edit client: Session, take call: Call) {
-  // It sends the session's reply to this call, and nothing else.
-  claim before Session.answer(_, asked) { asked == old call }
   claim before listener.Connection.send(_, bytes) {
     last Session.answer returned reply and bytes == reply.line().bytes
   }
@@ -69,40 +77,81 @@ fn answer_call(edit connection: listener.Connection, edit client: Session, take 
       and is_all_flushed()
   }
 
-  connection.send(client.answer(call).line())
-  connection.flush()
-}
-
-// Waits for the next call, and streams the client's map in the meantime.
-fn next_line(edit connection: listener.Connection, edit client: Session) -> List<u8> {
-  connection.idle_timeout = forever  // A client that's only listening to its map isn't idle.
-  while client.is_streaming() {
-    arrived = poll_line(edit connection) catch :closed {
-      // It may have closed just its sending side, as a script does after its last call.
-      while client.is_streaming() { send_splits(edit connection, edit client) }
-      end_cleanly(edit connection, :closed)
-    }
-
-    if arrived is some(line) { return line }
-    send_splits(edit connection, edit client)
+  claim if old client.map is not none {
+    client.map is none or identical(client.map, old client.map)
   }
 
-  connection.idle_timeout = options.idle_timeout
-  connection.mark_idle()  // A shutdown doesn't wait for a connection that is between calls.
-  connection.read_line(max_line_size)
+  call = protocol.parse_call(line) catch e { fail BadLine { message: "{e}" } }
+  send_now(edit connection, client.answer(call).line())
 }
 
-// Returns a line if all of it has arrived, and doesn't wait for one.
-fn poll_line(edit connection: listener.Connection) -> List<u8>? {
-  unused = tasks.Notify.new()
+// Sends one batch of the map. It may have to wait behind other clients' slow calls, so this
+// client's calls are answered in the meantime.
+fn stream(edit connection: listener.Connection, edit client: Session, batch: Batch) {
+  proved require client.map is some(map) and map.layout == batch.layout
 
+  if listener.is_draining() { fail listener.EndReason.draining }
+  connection.idle_timeout = forever  // A client that's only listening to its map isn't idle.
+  ready = tasks.Notify.new()
+  (_, splits) = ready.watch(
+    watch => tasks.all(
+      () => answer_until(edit connection, edit client, ready, watch),
+      () => {
+        splits = session.work_out(batch) catch session.Canceled(_) { return none }
+        ready.wake_all()
+        some(splits)
+      },
+    )
+  )
+
+  if client.is_streaming() {
+    send_splits(edit connection, edit client, splits else fail session.Canceled {})
+  }
+}
+
+// Answers calls until the batch is ready, or cancels it if the map is stopped.
+fn answer_until(
+  edit connection: listener.Connection,
+  edit client: Session,
+  ready: tasks.Notify,
+  watch: tasks.Watch,
+) {
+  proved require client.is_streaming()
+  claim client.map is none or identical(client.map, old client.map)
+
+  loop {
+    invariant identical(client.map, old client.map)
+    invariant listener.Connection.send never failed
+
+    // A client may close just its sending side, as a script does after its last call.
+    line = line_before(edit connection, ready, watch) catch :closed { return }
+    answer_line(edit connection, edit client, line else return)
+    if not client.is_streaming() { return tasks.cancel_siblings() }
+    if watch.was_woken() { return }  // A flood of calls doesn't hold up the map.
+  }
+}
+
+// Returns none once the batch is ready, unless all of a line has arrived.
+fn line_before(
+  edit connection: listener.Connection,
+  ready: tasks.Notify,
+  watch: tasks.Watch,
+) -> List<u8>? {
   // read_line_or doesn't read the socket when its test is already true, and nor does a wait of 0s.
-  _ = connection.wait_for_more_input_or(unused, 50us, () => false)
-  connection.read_line_or(max_line_size, unused, () => true)
+  _ = connection.wait_for_more_input_or(ready, 50us, () => false)
+  connection.read_line_or(max_line_size, ready, () => watch.was_woken())
 }
 
 // Sending waits for a client that reads slowly, so a map is never worked out far ahead of it.
-fn send_splits(edit connection: listener.Connection, edit client: Session) {
+fn send_splits(
+  edit connection: listener.Connection,
+  edit client: Session,
+  take splits: List<Split>,
+) {
+  proved require if client.map is some(map) {
+    every split in splits { split.is_true_of(map.layout) }
+  }
+
   // It sends all of the session's next replies, and nothing else.
   claim before listener.Connection.send(_, bytes) {
     last Session.sharpen returned replies and bytes == protocol.lines(replies).bytes
@@ -115,15 +164,13 @@ fn send_splits(edit connection: listener.Connection, edit client: Session) {
       and is_all_flushed()
   }
 
-  if listener.is_draining() { end_cleanly(edit connection, :draining) }
-  connection.send(protocol.lines(client.sharpen()))
-  connection.flush()
+  send_now(edit connection, protocol.lines(client.sharpen(splits)))
 }
 
-// A failure straight after a send would reset the connection, and lose what the client hasn't read.
-fn end_cleanly(edit connection: listener.Connection, reason: listener.EndReason) -> never {
-  connection.mark_idle()
-  fail reason
+fn send_now(edit connection: listener.Connection, lines: Str) {
+  connection.send(lines)
+  connection.flush()
+  connection.mark_idle()  // Between replies, a shutdown can say goodbye, and needn't wait.
 }
 
 // The listener calls this whenever a connection ends, unless handle_connection returned normally.
