@@ -109,6 +109,13 @@ def a_client_that_has_finished_sending_gets_its_whole_map():
     assert client.lines.readline() == ""
 
 
+def the_last_call_needs_no_newline():
+    client = Client(site(3, 8))
+    client.socket.sendall(json.dumps(HOME).encode())
+    client.socket.shutdown(socket.SHUT_WR)
+    assert [json.loads(line)["reply"] for line in client.lines] == ["home"]
+
+
 def the_largest_map_stops_at_its_quota():
     client = Client(site(3, 8))
     assert client.follow_map(client.call(grid(32, 1024, 1, margin=160), "map")) == "max_squares"
@@ -223,6 +230,7 @@ try:
     assert server.stdout.readline().startswith(b"listening")
     for check in [
         a_client_that_has_finished_sending_gets_its_whole_map,
+        the_last_call_needs_no_newline,
         the_largest_map_stops_at_its_quota,
         the_largest_schedule_holds_for_home_calls,
         the_slowest_coarse_map_is_served,
