@@ -116,6 +116,22 @@ def the_last_call_needs_no_newline():
     assert [json.loads(line)["reply"] for line in client.lines] == ["home"]
 
 
+def every_call_gets_a_reply_wherever_the_input_ends():
+    """A call that has all arrived is answered, and one that's cut short is refused."""
+    calls = [HOME, grid(4, 256, 16), HOME, {"call": "schedule", "homes": [{"name": "farm", "at": HOME["at"]}]}]
+    for count, last in enumerate(calls):
+        line = json.dumps(last).encode()
+        for end in range(1, len(line) + 3):
+            client = Client(site(3, 8))
+            whole_lines = b"".join(json.dumps(call).encode() + b"\n" for call in calls[:count])
+            client.socket.sendall(whole_lines + (line + b"\r\n")[:end])
+            client.socket.shutdown(socket.SHUT_WR)
+            kinds = [json.loads(reply)["reply"] for reply in client.lines]
+            expected = [call["call"] for call in calls[:count]] + [last["call"] if end >= len(line) else "error"]
+            assert [kind for kind in kinds if kind not in ("split", "map_end")] == expected, (line[:end], kinds[:9])
+            assert "error" in kinds or kinds.count("map_end") == kinds.count("map")
+
+
 def the_largest_map_stops_at_its_quota():
     client = Client(site(3, 8))
     assert client.follow_map(client.call(grid(32, 1024, 1, margin=160), "map")) == "max_squares"
@@ -230,6 +246,7 @@ try:
     assert server.stdout.readline().startswith(b"listening")
     for check in [
         a_client_that_has_finished_sending_gets_its_whole_map,
+        every_call_gets_a_reply_wherever_the_input_ends,
         the_last_call_needs_no_newline,
         the_largest_map_stops_at_its_quota,
         the_largest_schedule_holds_for_home_calls,
