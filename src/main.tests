@@ -284,6 +284,12 @@ test "a line that isn't a call closes the connection" with scenarios {
   })
 }
 
+test "a web page's request gets no reply, even with a call in it" with scenarios {
+  with_server(() => {
+    expect refusal("POST / HTTP/1.1\r\nhost: localhost\r\n\r\n{quarry}") == ""
+  })
+}
+
 test "a connection is closed after 30 minutes of silence" with scenarios {
   with_server(() => {
     _ = call("a", "{quarry}\n{small_map}")

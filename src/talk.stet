@@ -51,7 +51,11 @@ fn converse(edit connection: listener.Connection) {
       stream(edit connection, edit client, batch)
     } else {
       connection.idle_timeout = options.idle_timeout
-      answer_line(edit connection, edit client, connection.read_line(max_line_size))
+      line = connection.read_line(max_line_size) catch :closed {
+        last_line(edit connection) else fail listener.EndReason.closed
+      }
+
+      answer_line(edit connection, edit client, line)
     }
   }
 }
@@ -121,10 +125,9 @@ fn answer_until(
 
   loop {
     invariant identical(client.map, old client.map)
-    invariant listener.Connection.send never failed
+    invariant listener.Connection.send never failed and is_all_flushed()
 
-    // A client may close just its sending side, as a script does after its last call.
-    line = line_before(edit connection, ready, watch) catch :closed { return }
+    line = line_before(edit connection, ready, watch) catch :closed { last_line(edit connection) }
     answer_line(edit connection, edit client, line else return)
     if not client.is_streaming() { return tasks.cancel_siblings() }
     if watch.was_woken() { return }  // A flood of calls doesn't hold up the map.
@@ -140,6 +143,11 @@ fn line_before(
   // read_line_or doesn't read the socket when its test is already true, and nor does a wait of 0s.
   _ = connection.wait_for_more_input_or(ready, 50us, () => false)
   connection.read_line_or(max_line_size, ready, () => watch.was_woken())
+}
+
+// A client may close just its sending side, as a script does, with no newline after its last call.
+fn last_line(edit connection: listener.Connection) -> List<u8>? {
+  if connection.buffered_size() == 0 { none } else { connection.read_some(max_line_size) }
 }
 
 // Sending waits for a client that reads slowly, so a map is never worked out far ahead of it.
