@@ -60,6 +60,7 @@ def grid(across, side, finest, **more):
 
 HOME = {"call": "home", "name": "farm", "at": point(400, 300)}
 STOP = {"call": "stop"}
+GOODBYE = {"reply": "error", "message": "the server is shutting down"}
 MOST_HOMES = [{"name": str(i).ljust(100, "x"), "at": on_circle(i, 500, 300)} for i in range(500)]
 SLOWEST_COARSE_MAP = grid(32, 64, 64, y=1000)
 ENDLESS_MAP = grid(1, 2048, 1, y=1000, margin=160)  # It takes many minutes on the slowest site.
@@ -241,6 +242,17 @@ def no_quick_call_waits_for_a_split():
     assert min(prompt.values()) >= 15
 
 
+def a_shutdown_tells_every_client():
+    clients = [Client(slowest_site()) for _ in range(16)]  # It's too much work to finish in time.
+    for client in clients:
+        client.send(SLOWEST_COARSE_MAP)
+    time.sleep(0.2)
+    server.terminate()
+    assert server.wait(10) == 0
+    for client in clients:
+        assert json.loads(client.lines.readlines()[-1]) == GOODBYE
+
+
 server = subprocess.Popen([os.environ["PROGRAM"], "--listen", f"127.0.0.1:{PORT}"], stdout=subprocess.PIPE)
 try:
     assert server.stdout.readline().startswith(b"listening")
@@ -256,11 +268,10 @@ try:
         a_home_does_not_wait_for_the_map_behind_it,
         many_clients_are_served_at_once,
         no_quick_call_waits_for_a_split,
+        a_shutdown_tells_every_client,
     ]:
         start = time.monotonic()
         check()
         print(f"{check.__name__}: {time.monotonic() - start:.1f} s", flush=True)
-    server.terminate()
-    assert server.wait(10) == 0
 finally:
     server.kill()
