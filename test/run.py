@@ -243,14 +243,38 @@ def no_quick_call_waits_for_a_split():
 
 
 def a_shutdown_tells_every_client():
-    clients = [Client(slowest_site()) for _ in range(16)]  # It's too much work to finish in time.
-    for client in clients:
-        client.send(SLOWEST_COARSE_MAP)
+    """Whatever it's doing, and though there's too much work to finish in time."""
+    schedule = {"call": "schedule", "homes": MOST_HOMES}
+    states = {
+        "idle": [],
+        "streaming": [ENDLESS_MAP],
+        "coarse map": [SLOWEST_COARSE_MAP],
+        "coarse map, then a home": [SLOWEST_COARSE_MAP, HOME],
+        "schedule": [schedule],
+        "schedule while streaming": [ENDLESS_MAP, schedule],
+    }
+    clients = {(state, then): Client(slowest_site()) for state in states for then in ["waits", "writes", "closes"]}
+    del clients["idle", "closes"]  # That ends its connection before the shutdown does.
+    for (state, then), client in clients.items():
+        client.send(*states[state])
+        if then == "writes":
+            client.socket.sendall(b'{"call":')
+        if then == "closes":
+            client.socket.shutdown(socket.SHUT_WR)
     time.sleep(0.2)
     server.terminate()
+
+    untold = []
+    for (state, then), client in clients.items():
+        try:
+            last = json.loads(client.lines.readlines()[-1])
+        except ConnectionResetError:
+            last = {"reply": "reset"}
+        has_finished = (state, then, last["reply"]) == ("schedule", "closes", "schedule")
+        if last != GOODBYE and not has_finished:
+            untold.append(f"{state}, {then}: {last['reply']}")
+    assert not untold, untold
     assert server.wait(10) == 0
-    for client in clients:
-        assert json.loads(client.lines.readlines()[-1]) == GOODBYE
 
 
 server = subprocess.Popen([os.environ["PROGRAM"], "--listen", f"127.0.0.1:{PORT}"], stdout=subprocess.PIPE)
