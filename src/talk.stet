@@ -25,7 +25,7 @@ pub fn handle_connection(edit connection: listener.Connection) {
   converse(edit connection) catch e {
     match e {
       BadLine(bad) => connection.send(problem(bad.message).line())
-      session.Canceled(_) => fail listener.EndReason.aborted
+      session.Canceled(_) => fail listener.EndReason.draining  // Only a shutdown cancels work.
       listener.EndReason(reason) => fail reason
     }
   }
