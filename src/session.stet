@@ -217,7 +217,6 @@ pub fn Session.sharpen(edit self, take splits: List<Split>) -> List<Reply> {
     invariant map.shown == after_replies(was.shown, replies) and keep_it_true(replies, was)
 
     map.apply(split)
-    proof one_more_reply(replies, :split(split), was)
     replies.push(:split(split))
   }
 
@@ -228,18 +227,4 @@ pub fn Session.sharpen(edit self, take splits: List<Split>) -> List<Reply> {
   }
 
   replies
-}
-
-proof fn one_more_reply(replies: [Reply], reply: Reply, map: NoiseMap) {
-  require keep_it_true(replies, map)
-  claim after_replies(map.shown, replies + [reply])
-    == if reply is :split(split) {
-      split.applied_to(after_replies(map.shown, replies))
-    } else {
-      after_replies(map.shown, replies)
-    }
-
-  claim if is_map_of(after_replies(map.shown, replies + [reply]), map.layout, map.plan) {
-    keep_it_true(replies + [reply], map)
-  }
 }
