@@ -8,6 +8,21 @@
 - **What are "working hours"?** We take them to be how long each machine runs within one assessment
   period, over which the level is averaged. So a schedule gives durations, and not times of day,
   and there is one limit. A site with a separate night limit is sent again with its night hours.
+- **Should a barrier's length or position matter?** Any barrier in the line of sight gives its whole
+  loss, so a 1 cm wall can turn `exceeds` into `meets`, as can the very edge of a shadow. Allowing for
+  sound that goes around or over it would need more than the table gives.
+- **Should a home beyond the table's last row be refused?** The loss stays level there, with no warning.
+  If the table ends at 100 m, a home 5 km away hears what one at 100 m does, and may get hours cut.
+- **Is a quarter of an hour a fine enough step?** With a period of 15 minutes, a machine that's 0.1 dB
+  over is cut to its minimum, which may be 0, though 0.24 hours would do. The step could follow the period.
+- **Should a sound that's too faint to hear count?** Levels are rounded up, so at a home that's exactly
+  at the limit, any other machine tips it over, and a schedule shuts that machine down.
+- **May a home's answer overtake an earlier call's?** Replies come in order, so a home that's sent
+  behind a schedule or a map's coarse squares waits for them, which is an exception to rule 7. A second
+  connection avoids it. The alternative is to give calls ids, and answer them out of order.
+- **Should the server admit fewer clients, so that all can have the largest map?** It allows 1 MB for
+  each, and that map takes about 15 MB. With 128 MB, 11 of 16 such maps were cut off with no error.
+  Allowing for the largest would turn away most ordinary clients on so small a machine.
 
 ## Rules that must always hold
 
@@ -32,8 +47,10 @@
 - A map keeps the site that it began with, even if another is sent while it streams.
 - A square's range may be wider than its true levels, so some squares beside the margin are split too.
 - A call waits for the reply before it on the same connection, which may be a schedule or a map's
-  coarse squares. On the largest sites, those take a few seconds.
-- A client that closes only its sending side still gets the rest of its map.
-- A connection is closed after 30 minutes of silence with no map streaming, or if it reads nothing of
-  what's waiting for a minute.
-- A shutdown ends a map with an error, and no `map_end`.
+  coarse squares. On the largest sites, those take a few seconds, or longer if many clients ask at once.
+- A client that closes only its sending side still gets the rest of its map. Its last call needs no
+  newline, and one that's cut short is refused like any malformed line.
+- A connection is closed after 30 minutes of silence with no map streaming, if one line takes over a
+  minute to arrive, or if it reads nothing of what's waiting for a minute.
+- A shutdown sends each client an error, which ends any map with no `map_end`. A schedule or a coarse
+  map has about 3 s to finish first. A client that has stopped reading may be cut off without it.
