@@ -2,24 +2,8 @@
 
 ## Open questions about the spec
 
-- **What is in the "simple table of sound losses"?** We take it to be two lists that the consultant
-  supplies: loss by distance, and loss by a barrier's height. The site is flat, and there are no
-  frequency bands, reflections or weather.
-- **What are "working hours"?** We take them to be how long each machine runs within one assessment
-  period, over which the level is averaged. So a schedule gives durations, and not times of day,
-  and there is one limit. A site with a separate night limit is sent again with its night hours.
-- **Should a barrier's length or position matter?** Any barrier in the line of sight gives its whole
-  loss, so a 1 cm wall can turn `exceeds` into `meets`, as can the very edge of a shadow. Allowing for
-  sound that goes around or over it would need more than the table gives.
-- **Should a home beyond the table's last row be refused?** The loss stays level there, with no warning.
-  If the table ends at 100 m, a home 5 km away hears what one at 100 m does, and may get hours cut.
 - **Is a quarter of an hour a fine enough step?** With a period of 15 minutes, a machine that's 0.1 dB
   over is cut to its minimum, which may be 0, though 0.24 hours would do. The step could follow the period.
-- **Should a sound that's too faint to hear count?** Levels are rounded up, so at a home that's exactly
-  at the limit, any other machine tips it over, and a schedule shuts that machine down.
-- **May a home's answer overtake an earlier call's?** Replies come in order, so a home that's sent
-  behind a schedule or a map's coarse squares waits for them, which is an exception to rule 7. A second
-  connection avoids it. The alternative is to give calls ids, and answer them out of order.
 - **Should the server admit fewer clients, so that all can have the largest map?** It allows 1 MB for
   each, and that map takes about 15 MB. With 128 MB, 11 of 16 such maps were cut off with no error.
   Allowing for the largest would turn away most ordinary clients on so small a machine.
@@ -33,10 +17,16 @@
 5. A schedule that I'm given meets the limit at every home that I listed, and keeps each machine
    between its minimum hours and the hours that I asked for.
 6. I'm only told that no schedule exists if none does.
-7. A home's answer doesn't wait for a map to finish, whether the map is mine or someone else's.
+7. A home's answer doesn't wait for a map to finish, whether the map is mine or someone else's. But
+   replies stay in order, so it does wait behind my own connection's schedule or coarse squares.
 
 ## Other rules
 
+- The site is flat, and there are no frequency bands, reflections or weather.
+- Working hours are durations within one period, and not times of day, and there is one limit. A site
+  with a separate night limit is sent again with its night hours.
+- Every sound counts, however faint. Levels are rounded up, so at a home that's exactly at the limit,
+  any other machine tips it over, and a schedule may shut that machine down.
 - A barrier screens a source when the straight line to the listener crosses it, which includes its
   ends. A source or a listener that stands exactly on a barrier's line isn't screened by it.
 - A site is refused if two sources share a name, if one runs longer than the period or for less than
@@ -46,8 +36,8 @@
   That may be 0, which shuts the machine down. Spare time goes back to sources in the order listed.
 - A map keeps the site that it began with, even if another is sent while it streams.
 - A square's range may be wider than its true levels, so some squares beside the margin are split too.
-- A call waits for the reply before it on the same connection, which may be a schedule or a map's
-  coarse squares. On the largest sites, those take a few seconds, or longer if many clients ask at once.
+- On the largest sites, a schedule or a map's coarse squares take a few seconds, or longer if many
+  clients ask at once.
 - A client that closes only its sending side still gets the rest of its map. Its last call needs no
   newline, and one that's cut short is refused like any malformed line.
 - A connection is closed after 30 minutes of silence with no map streaming, if one line takes over a
