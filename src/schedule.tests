@@ -1,4 +1,6 @@
 import ./samples { Sketch, Spot, at, site_of }
+import ./site { Period }
+import ./units { Decibels }
 
 // Each is 100 m from the farm, where 48 dB has been lost.
 const crusher: Source = Source { name: "crusher", at: at(0, 100), power: 106, hours: 10 }
@@ -37,6 +39,37 @@ test "hours are cut to the site's own limit and period" {
   expect hours_on(Site { ..layout, limit: 63 }) == [1]
   expect hours_on(Site { ..layout, limit: 50 }) == [0]
   expect hours_on(Site { ..layout, limit: 50, period: 16 }) == [0.75]
+}
+
+// Returns each source's hours, and the farm's level with them.
+fn offer(period: Period, sources: [Source]) -> (List<Hours>, Decibels)? {
+  layout = Site { ..site_of([]), period, sources }
+  :found(changed, [home]) = find(layout, [farm]) else return none
+  (changed.sources.map(source => Hours(source.hours)), home.level)
+}
+
+test "a period of up to an hour is cut in hundredths" {
+  expect offer(0.25, [Source { ..crusher, power: 103.1, hours: 0.25 }]) == ([0.24], 54.93)
+  expect offer(1, [Source { ..crusher, power: 110, hours: 1 }]) == ([0.19], 54.79)
+
+  needed = Source { ..crusher, power: 110, hours: 1, min_hours: 0.2 }
+  expect find(Site { ..site_of([needed]), period: 1 }, [farm])
+    == :impossible([Assessment { name: "farm", level: 55.02, verdict: :exceeds }])
+}
+
+test "a period of over an hour is cut in twentieths, and in quarters from 8 hours" {
+  expect offer(1.01, [Source { ..crusher, power: 108, hours: 1 }]) == ([0.3], 54.73)
+  expect offer(7.99, [Source { ..crusher, power: 110, hours: 7.99 }]) == ([1.55], 54.88)
+  expect offer(8, [Source { ..crusher, power: 110, hours: 8 }]) == ([1.5], 54.74)
+}
+
+test "a minimum needn't be a multiple of the step" {
+  sources = [
+    Source { ..crusher, hours: 4, min_hours: 1.57 },
+    Source { ..pump, power: 100, hours: 4 },
+  ]
+
+  expect offer(4, sources) == ([1.57, 1.7], 54.99)
 }
 
 test "a schedule meets the limit, and no machine could run a step longer" (
