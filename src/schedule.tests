@@ -72,11 +72,28 @@ test "a minimum needn't be a multiple of the step" {
   expect offer(4, sources) == ([1.57, 1.7], 54.99)
 }
 
-test "a schedule meets the limit, and no machine could run a step longer" (
+type ShortPeriod = Hours where 0 < it <= 1
+type MiddlingPeriod = Hours where 1 < it < 8
+type LongPeriod = Hours where 8 <= it <= 24
+
+// A period of each kind is drawn as often as the others, and says which step it should get.
+type Span = short(ShortPeriod) | middling(MiddlingPeriod) | long(LongPeriod)
+
+fn Span.period_and_step(self) -> (Period, Hours) {
+  match self {
+    :short(period) => (period, 0.01)
+    :middling(period) => (period, 0.05)
+    :long(period) => (period, 0.25)
+  }
+}
+
+test "a schedule meets the limit, and no machine has room for its next step" (
   sketch: Sketch,
+  span: Span,
   spots: List<Spot>,
 ) {
-  layout = sketch.site()
+  (period, stride) = span.period_and_step()
+  layout = Sketch { ..sketch, period }.site()
   homes = spots.first_items(6).map(spot => Home { name: "home", at: spot.point() })
   :found(changed, assessments) = find(layout, homes) else {
     expect not meets_limit(layout, layout.sources.map(source => source.min_hours), homes)
@@ -88,9 +105,10 @@ test "a schedule meets the limit, and no machine could run a step longer" (
   expect assessments.map(home => home.level) == homes.map(home => level_at(changed, home.at))
   for i, source in layout.sources {
     if hours[i] == source.hours { continue }
-    expect hours[i] == source.min_hours or hours[i] % step == 0
+    expect hours[i] == source.min_hours or hours[i] % stride == 0
     var longer = copy hours
-    longer[i] = min(hours[i] + step, source.hours)
+    longer[i] =
+      choices(source, stride).first_where(time => time > hours[i]) else panic("it was cut")
     expect not meets_limit(layout, longer, homes)
   }
 }
@@ -100,7 +118,7 @@ fn meets_limit(layout: Site, hours: [WorkingHours], homes: [Home]) -> Bool {
 }
 
 // The search as README.md describes it, with every total worked out afresh. Ties go to the first.
-fn plain_search(layout: Site, homes: [Home]) -> List<WorkingHours> {
+fn plain_search(layout: Site, homes: [Home], stride: Hours) -> List<WorkingHours> {
   var hours = layout.sources.map(source => source.hours)
   while not meets_limit(layout, hours, homes) {
     tried = with_hours(layout, hours)
@@ -110,12 +128,13 @@ fn plain_search(layout: Site, homes: [Home]) -> List<WorkingHours> {
       .filter(i => hours[i] > layout.sources[i].min_hours)
       .sorted_by(i => -predict.total_dose(Site { ..tried, sources: [tried.sources[i]] }, worst.at))
     loudest = ranked[0]
-    hours[loudest] = choices(layout.sources[loudest]).last_where(time => time < hours[loudest])
+    hours[loudest] = choices(layout.sources[loudest], stride)
+        .last_where(time => time < hours[loudest])
       else panic("it's above its minimum")
   }
 
   for i, source in layout.sources {
-    for time in choices(source) {
+    for time in choices(source, stride) {
       var longer = copy hours
       longer[i] = time
       if time > hours[i] and meets_limit(layout, longer, homes) { hours = longer }
@@ -126,9 +145,9 @@ fn plain_search(layout: Site, homes: [Home]) -> List<WorkingHours> {
 }
 
 // The hours that a schedule may give a source, shortest first.
-fn choices(source: Source) -> List<WorkingHours> {
+fn choices(source: Source, stride: Hours) -> List<WorkingHours> {
   var times: List<WorkingHours> = [source.min_hours]
-  for hundredths in 0..source.hours.units by 25 {
+  for hundredths in 0..source.hours.units by stride.units {
     if hundredths > source.min_hours.units { times.push(Hours.units(hundredths)) }
   }
 
@@ -137,10 +156,30 @@ fn choices(source: Source) -> List<WorkingHours> {
 
 test "the search cuts the loudest contributor at the worst home" (
   sketch: Sketch,
+  span: Span,
   spots: [Spot; 3],
 ) {
-  layout = Sketch { ..sketch, machines: sketch.machines.first_items(4) }.site()
+  (period, stride) = span.period_and_step()
+  layout = Sketch { ..sketch, period, machines: sketch.machines.first_items(4) }.site()
   homes = spots.map(spot => Home { name: "home", at: spot.point() })
   :found(changed, _) = find(layout, homes) else return
-  expect changed.sources.map(source => source.hours) == plain_search(layout, homes)
+  expect changed.sources.map(source => source.hours) == plain_search(layout, homes, stride)
+}
+
+type Excess = Decibels where 0 <= it <= 30
+
+// This one knows nothing of steps.
+test "a machine is never cut by much more than it has to be" (span: Span, excess: Excess) {
+  period = span.period_and_step().0
+  layout = Site {
+    ..site_of([]),
+    period,
+    sources: [Source { ..crusher, power: 103 + excess, hours: period }],
+  }
+
+  [given] = hours_on(layout) else panic("shutting it down would do")
+  for hundredths in 0..=period.units {
+    time = Hours.units(hundredths)
+    if meets_limit(layout, [time], [farm]) { expect (time - given) * 20 < period }
+  }
 }
