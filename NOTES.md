@@ -2,8 +2,6 @@
 
 ## Open questions about the spec
 
-- **Is a quarter of an hour a fine enough step?** With a period of 15 minutes, a machine that's 0.1 dB
-  over is cut to its minimum, which may be 0, though 0.24 hours would do. The step could follow the period.
 - **Should the server admit fewer clients, so that all can have the largest map?** It allows 1 MB for
   each, and that map takes about 15 MB. With 128 MB, 11 of 16 such maps were cut off with no error.
   Allowing for the largest would turn away most ordinary clients on so small a machine.
@@ -15,7 +13,8 @@
 3. At every stage, the current squares cover the map exactly once.
 4. A finished map never hides a place near the limit inside a coarse square.
 5. A schedule that I'm given meets the limit at every home that I listed, and keeps each machine
-   between its minimum hours and the hours that I asked for.
+   between its minimum hours and the hours that I asked for. No machine that it cut has room for its
+   next step.
 6. I'm only told that no schedule exists if none does.
 7. A home's answer doesn't wait for a map to finish, whether the map is mine or someone else's. But
    replies stay in order, so it does wait behind my own connection's schedule or coarse squares.
@@ -32,8 +31,8 @@
 - A site is refused if two sources share a name, if one runs longer than the period or for less than
   its minimum, if a barrier has no length or height, or if it has barriers and no losses for them.
 - In a list of losses, `m` has to rise from row to row, and `db` may never fall.
-- Hours that a schedule cuts become a multiple of a quarter of an hour, or else the source's minimum.
-  That may be 0, which shuts the machine down. Spare time goes back to sources in the order listed.
+- A schedule may cut a machine to 0 hours, which shuts it down. Spare time goes back to sources in the
+  order listed.
 - A map keeps the site that it began with, even if another is sent while it streams.
 - A square's range may be wider than its true levels, so some squares beside the margin are split too.
 - On the largest sites, a schedule or a map's coarse squares take a few seconds, or longer if many

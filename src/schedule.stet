@@ -1,11 +1,13 @@
 // Looks for shorter working hours that bring every home within the limit.
 import ./energy { Energy }
 import ./predict { Assessment, assess, level_at }
-import ./site { Home, Site, Source, WorkingHours }
+import ./site { Home, Period, Site, Source, WorkingHours }
 import ./units { Hours }
 
 // Hours that are cut become a multiple of this, or else the source's minimum.
-const step: Hours = 0.25
+fn step_for(period: Period) -> Hours {
+  if period <= 1 { 0.01 } else if period < 8 { 0.05 } else { 0.25 }
+}
 
 pub type Outcome =
   | found(layout: Site, homes: List<Assessment>)  // the site with its new hours
@@ -160,6 +162,7 @@ fn Trial.loudest_to_cut(self, home: Size, sources: [Source]) -> Size? {
 
 // Every home has to meet the limit when the sources are at their minimums.
 fn search(layout: Site, homes: [Home]) -> List<WorkingHours> {
+  step = step_for(layout.period)
   var trial = Trial.new(layout, homes)
   while trial.worst_home() is some(home) {
     i = trial.loudest_to_cut(home, layout.sources) else panic("the minimums meet the limit")

@@ -1,5 +1,4 @@
 import ./samples { Sketch, Spot, at, site_of }
-import ./site { Period }
 import ./units { Decibels }
 
 // Each is 100 m from the farm, where 48 dB has been lost.
@@ -37,7 +36,7 @@ test "hours are cut to the site's own limit and period" {
   layout = Site { ..site_of([Source { ..crusher, power: 111, hours: 1 }]), limit: 60, period: 1 }
   expect hours_on(layout) == [0.5]
   expect hours_on(Site { ..layout, limit: 63 }) == [1]
-  expect hours_on(Site { ..layout, limit: 50 }) == [0]
+  expect hours_on(Site { ..layout, limit: 50 }) == [0.05]
   expect hours_on(Site { ..layout, limit: 50, period: 16 }) == [0.75]
 }
 

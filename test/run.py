@@ -21,10 +21,10 @@ def on_circle(i, count, radius):
     return point(radius * math.cos(angle), radius * math.sin(angle))
 
 
-def site(source_count, barrier_count):
+def site(source_count, barrier_count, period=24):
     """Machines in a spiral, inside a ring of walls, with the longest names and tables."""
     sources = [
-        {"name": str(i).ljust(100, "x"), "at": on_circle(7 * i, 200, i / 2), "power": 110, "hours": 24}
+        {"name": str(i).ljust(100, "x"), "at": on_circle(7 * i, 200, i / 2), "power": 110, "hours": period}
         for i in range(source_count)
     ]
     barriers = [
@@ -40,7 +40,7 @@ def site(source_count, barrier_count):
         "barrier": [{"m": i / 10, "db": i / 5} for i in range(1, 201)],
     }
     layout = {"sources": sources, "barriers": barriers, "losses": losses}
-    return {"call": "site", "limit": LIMIT, "period": 24, **layout}
+    return {"call": "site", "limit": LIMIT, "period": period, **layout}
 
 
 def slowest_site():
@@ -139,7 +139,11 @@ def the_largest_map_stops_at_its_quota():
 
 
 def the_largest_schedule_holds_for_home_calls():
-    layout = site(200, 500)
+    for period in [7.99, 24]:  # The first has the most steps.
+        expect_schedule_to_hold(site(200, 500, period))
+
+
+def expect_schedule_to_hold(layout):
     client = Client(layout)
     schedule = client.call({"call": "schedule", "homes": MOST_HOMES}, "schedule")
     assert any(shift["cut"] > 0 for shift in schedule["sources"])
