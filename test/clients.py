@@ -1,0 +1,119 @@
+"""What the scripts share: sites, calls, a client, and the built server to try them on."""
+import contextlib
+import json
+import math
+import os
+import socket
+import subprocess
+import time
+
+PORT = int(os.environ["PORT"])
+LIMIT = 55
+
+
+def point(x, y):
+    return {"x": round(x, 2), "y": round(y, 2)}
+
+
+def on_circle(i, count, radius):
+    angle = 2 * math.pi * (i % count) / count
+    return point(radius * math.cos(angle), radius * math.sin(angle))
+
+
+def site(source_count, barrier_count, period=24):
+    """Machines in a spiral, inside a ring of walls, with the longest names and tables."""
+    sources = [
+        {"name": str(i).ljust(100, "x"), "at": on_circle(7 * i, 200, i / 2), "power": 110, "hours": period}
+        for i in range(source_count)
+    ]
+    barriers = [
+        {
+            "from": on_circle(i, barrier_count, 150),
+            "to": on_circle(i + 1, barrier_count, 150),
+            "height": (200 + i) / 100,
+        }
+        for i in range(barrier_count)
+    ]
+    losses = {
+        "distance": [{"m": 20 * i, "db": round(20 * math.log10(20 * i) + 8, 2)} for i in range(1, 201)],
+        "barrier": [{"m": i / 10, "db": i / 5} for i in range(1, 201)],
+    }
+    layout = {"sources": sources, "barriers": barriers, "losses": losses}
+    return {"call": "site", "limit": LIMIT, "period": period, **layout}
+
+
+def slowest_site():
+    """Every wall hides every square that's north of y = 1000."""
+    layout = site(200, 500)
+    for i, barrier in enumerate(layout["barriers"]):
+        barrier["from"] = point(-9000 + i * 37 % 500, 200 + i)
+        barrier["to"] = point(9000 - i * 91 % 500, 200 + i)
+    return layout
+
+
+def grid(across, side, finest, **more):
+    corner = -across * side // 2
+    area = {"x": corner, "y": corner, "columns": across, "rows": across}
+    return {"call": "map", **area, "side": side, "finest": finest, **more}
+
+
+HOME = {"call": "home", "name": "farm", "at": point(400, 300)}
+STOP = {"call": "stop"}
+GOODBYE = {"reply": "error", "message": "the server is shutting down"}
+MOST_HOMES = [{"name": str(i).ljust(100, "x"), "at": on_circle(i, 500, 300)} for i in range(500)]
+SLOWEST_COARSE_MAP = grid(32, 64, 64, y=1000)
+ENDLESS_MAP = grid(1, 2048, 1, y=1000, margin=160)  # It takes many minutes on the slowest site.
+
+
+class Client:
+    def __init__(self, layout):
+        self.socket = socket.create_connection(("127.0.0.1", PORT), timeout=120)
+        self.lines = self.socket.makefile()
+        self.call(layout, "site")
+
+    def send(self, *calls):
+        self.socket.sendall(b"".join(json.dumps(call).encode() + b"\n" for call in calls))
+
+    def read(self):
+        return json.loads(self.lines.readline())
+
+    def call(self, call, kind):
+        """Returns the reply, and skips any splits before it."""
+        self.send(call)
+        while (reply := self.read())["reply"] == "split":
+            pass
+        assert reply["reply"] == kind, reply
+        return reply
+
+    def follow_map(self, coarse):
+        """Applies each split to the coarse squares, and returns the reason that the map ended."""
+        place = lambda square: (square["x"], square["y"], square["side"])
+        current = {place(reading["square"]) for reading in coarse["squares"]}
+        while (reply := self.read())["reply"] == "split":
+            x, y, side = place(reply["square"])
+            half = side // 2
+            quarters = {place(reading["square"]) for reading in reply["into"]}
+            assert quarters == {(x + east, y + north, half) for east in (0, half) for north in (0, half)}
+            current.remove((x, y, side))
+            current |= quarters
+        assert reply["squares"] == len(current), reply
+        return reply["reason"]
+
+
+@contextlib.contextmanager
+def running_server(**settings):
+    command = [os.environ["PROGRAM"], "--listen", f"127.0.0.1:{PORT}"]
+    server = subprocess.Popen(command, stdout=subprocess.PIPE, env={**os.environ, **settings})
+    try:
+        assert server.stdout.readline().startswith(b"listening")
+        yield server
+    finally:
+        server.kill()
+        server.wait()
+
+
+def run(*checks):
+    for check in checks:
+        start = time.monotonic()
+        check()
+        print(f"{check.__name__}: {time.monotonic() - start:.1f} s", flush=True)
