@@ -86,7 +86,11 @@ class Client:
         return reply
 
     def follow_map(self, coarse):
-        """Applies each split to the coarse squares, and returns the reason that the map ended."""
+        """Returns the reason that the map ended."""
+        return self.read_to_end(coarse)["reason"]
+
+    def read_to_end(self, coarse):
+        """Applies each split to the coarse squares, and returns the map's end."""
         place = lambda square: (square["x"], square["y"], square["side"])
         current = {place(reading["square"]) for reading in coarse["squares"]}
         while (reply := self.read())["reply"] == "split":
@@ -97,7 +101,7 @@ class Client:
             current.remove((x, y, side))
             current |= quarters
         assert reply["squares"] == len(current), reply
-        return reply["reason"]
+        return reply
 
 
 @contextlib.contextmanager

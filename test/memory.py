@@ -1,0 +1,58 @@
+#!/usr/bin/env python3
+"""Tries maps on a built server that's short of memory."""
+import json
+import pathlib
+from concurrent.futures import ThreadPoolExecutor
+
+from clients import Client, grid, point, run, running_server
+
+CRUSHER = {
+    "call": "site",
+    "limit": 55,
+    "period": 10,
+    "sources": [{"name": "crusher", "at": point(0, 0), "power": 110, "hours": 10}],
+    "losses": {"distance": [{"m": 10, "db": 28}, {"m": 100, "db": 48}, {"m": 1000, "db": 68}]},
+}
+FARM = {"call": "home", "name": "farm", "at": point(0, -100)}
+LARGEST_MAP = grid(32, 1024, 1, margin=160)
+SAMPLE = pathlib.Path(__file__).parent.parent / "samples" / "quarry.jsonl"
+QUARRY, _, _, QUARRY_MAP = map(json.loads, SAMPLE.read_text().splitlines())
+SHORT_OF_MEMORY = {"reply": "error", "message": "the server is short of memory, so ask for this map later"}
+
+
+def outcome(client, plan):
+    """Returns the reason that the map ended and its number of squares, or ("refused", 0)."""
+    client.send(plan)
+    coarse = client.read()
+    if coarse == SHORT_OF_MEMORY:
+        return "refused", 0
+    end = client.read_to_end(coarse)
+    return end["reason"], end["squares"]
+
+
+def at_once(work, *lists):
+    with ThreadPoolExecutor(len(lists[0])) as threads:
+        return list(threads.map(work, *lists))
+
+
+def no_client_is_cut_off_when_many_ask_for_the_largest_map():
+    with running_server(STET_MEMORY="128M"):
+        clients = [Client(CRUSHER) for _ in range(16)]
+        outcomes = at_once(lambda client: outcome(client, LARGEST_MAP), clients)
+        whole = ("max_squares", 250_000)
+        assert whole in outcomes, outcomes
+        assert all(each == whole or each[0] in ("refused", "memory") for each in outcomes), outcomes
+        assert all(client.call(FARM, "home")["level"] == 62 for client in clients)
+
+        unluckiest = clients[outcomes.index(min(outcomes, key=lambda each: each[1]))]
+        assert outcome(unluckiest, LARGEST_MAP) == whole
+
+
+def many_ordinary_maps_fit_at_once():
+    with running_server(STET_MEMORY="128M"):
+        clients = [Client(QUARRY) for _ in range(64)]  # as many as are admitted
+        outcomes = at_once(lambda client: outcome(client, QUARRY_MAP), clients)
+        assert set(outcomes) == {("complete", 13_755)}, outcomes
+
+
+run(many_ordinary_maps_fit_at_once, no_client_is_cut_off_when_many_ask_for_the_largest_map)
