@@ -2,6 +2,8 @@
 """Tries maps on a built server that's short of memory."""
 import json
 import pathlib
+import random
+import time
 from concurrent.futures import ThreadPoolExecutor
 
 from clients import Client, grid, point, run, running_server
@@ -55,4 +57,34 @@ def many_ordinary_maps_fit_at_once():
         assert set(outcomes) == {("complete", 13_755)}, outcomes
 
 
-run(many_ordinary_maps_fit_at_once, no_client_is_cut_off_when_many_ask_for_the_largest_map)
+def draw_map(rng):
+    """Every square is near the limit, so the map's whole outcome is known in advance."""
+    across, depth = rng.choice([1, 3, 8, 21, 32]), rng.choice([0, 2, 4, 9, 9, 9])
+    coarse, leaves = across**2, across**2 * 4**depth
+    quota = rng.choice([2000, 20_000, 70_000, 250_000, 250_000])
+    whole = ("complete", leaves) if leaves <= quota else ("max_squares", quota - (quota - coarse) % 3)
+    return grid(across, 2**depth, 1, margin=160, max_squares=quota), whole
+
+
+def ask_for_maps(client, rng):
+    for _ in range(2):
+        time.sleep(rng.choice([0, 0, 0.1, 0.3]))
+        plan, whole = draw_map(rng)
+        reason, squares = outcome(client, plan)
+        assert (reason, squares) == whole or reason in ("refused", "memory") and squares < whole[1], plan
+        assert client.call(FARM, "home")["level"] == 62
+
+
+def every_map_is_whole_or_says_why_not():
+    """Whatever the server's memory and the maps, with as many clients as it admits."""
+    for megabytes in [16, 24, 50]:
+        with running_server(STET_MEMORY=f"{megabytes}M"):
+            clients = [Client(CRUSHER) for _ in range(megabytes // 2)]
+            at_once(ask_for_maps, clients, [random.Random(f"{megabytes} {i}") for i in range(len(clients))])
+
+
+run(
+    every_map_is_whole_or_says_why_not,
+    many_ordinary_maps_fit_at_once,
+    no_client_is_cut_off_when_many_ask_for_the_largest_map,
+)
