@@ -2,9 +2,7 @@
 
 ## Open questions about the spec
 
-- **Should the server admit fewer clients, so that all can have the largest map?** It allows 1 MB for
-  each, and that map takes about 15 MB. With 128 MB, 11 of 16 such maps were cut off with no error.
-  Allowing for the largest would turn away most ordinary clients on so small a machine.
+None.
 
 ## Rules that must always hold
 
@@ -18,6 +16,8 @@
 6. I'm only told that no schedule exists if none does.
 7. A home's answer doesn't wait for a map to finish, whether the map is mine or someone else's. But
    replies stay in order, so it does wait behind my own connection's schedule or coarse squares.
+8. A map that's short of memory is refused or ended in so many words, and the squares that I have of it
+   still cover it exactly once. I keep my connection and my site.
 
 ## Other rules
 
@@ -34,6 +34,8 @@
 - A schedule may cut a machine to 0 hours, which shuts it down. Spare time goes back to sources in the
   order listed.
 - A map keeps the site that it began with, even if another is sent while it streams.
+- Room for maps goes to whichever asks first. No map waits for room or is ended for another's sake, so
+  a small map can be refused or ended while large ones hold it all.
 - A square's range may be wider than its true levels, so some squares beside the margin are split too.
 - On the largest sites, a schedule or a map's coarse squares take a few seconds, or longer if many
   clients ask at once.

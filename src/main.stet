@@ -6,6 +6,7 @@ import cli
 import net
 import tasks
 import server/listener
+import ./room { Ledger, Room }
 import ./schedule
 import ./session
 import ./survey
@@ -21,6 +22,10 @@ data Options is cli.Cli {
 
 // The exit code is 2 for a bad option, and 1 for any other failure.
 fn main() {
+  with Room = Ledger.for_process() { serve() }
+}
+
+fn serve() {
   Options { listen: address } = cli.read<Options>("noise-maps")
   has_listened = listener.serve(
     address.host,

@@ -69,6 +69,7 @@ pub spec fn hides_nothing_near(readings: [Reading], layout: Site, plan: Plan) ->
 }
 
 fn Plan.coarse_squares(self) -> List<Square> {
+  claim result.size == @columns * @rows
   claim every x: Int {
     every y: Int {
       result.count(square => square.covers(x, y)) == if @covers(x, y) { 1 } else { 0 }
@@ -78,6 +79,7 @@ fn Plan.coarse_squares(self) -> List<Square> {
   var grid = List<Square>()
   for row in 0..@rows {
     for column in 0..@columns {
+      invariant grid.size == row * @columns + column
       invariant every x: Int {
         every y: Int {
           grid.count(square => square.covers(x, y))
@@ -137,6 +139,7 @@ spec fn Frontier.is_sorted_out(self, plan: Plan, limit: Level) -> Bool {
 fn Frontier.add(edit self, readings: [Reading], plan: Plan, limit: Level) {
   claim is_permutation(@all(), (old self).all() + readings)
   claim if (old self).is_sorted_out(plan, limit) { @is_sorted_out(plan, limit) }
+  claim @pending.size <= old @pending.size + readings.size
 
   for at, reading in readings {
     invariant is_permutation(@all(), (old self).all() + readings[..at])
@@ -163,6 +166,7 @@ pub type NoiseMap {
 // Returns a new map, and its coarse squares.
 pub fn start(layout: Site, plan: Plan) -> (NoiseMap, List<Reading>) {
   claim result.0.layout == layout, result.0.plan == plan, result.0.shown == result.1
+  claim result.0.waiting_count() <= plan.columns * plan.rows
 
   grid = plan.coarse_squares()
   coarse = grid.map(square => read_square(layout, square))
@@ -200,6 +204,9 @@ pub fn NoiseMap.batch_size(self) -> Size {
   (100_000 / work_per_square).clamp(1, 100)
 }
 
+// These are the only squares that the server keeps.
+pub fn NoiseMap.waiting_count(self) -> Size { @current.pending.size }
+
 fn NoiseMap.splits_ready(self) -> Int {
   min(@current.pending.size, (@plan.max_squares - @square_count) / 3)
 }
@@ -208,6 +215,7 @@ pub fn NoiseMap.apply(edit self, split: Split) {
   require @current.pending.size > 0, @current.pending[0].square == split.square
   proved require split.is_true_of(@layout)
   claim @layout == old @layout, @plan == old @plan, @shown == split.applied_to(old @shown)
+  claim @waiting_count() <= (old self).waiting_count() + 3
 
   spec before = @shown
   spec parent = @current.pending[0]
@@ -218,11 +226,11 @@ pub fn NoiseMap.apply(edit self, split: Split) {
   @shown = proof_only(split.applied_to(before))
 }
 
-pub type Ending = complete | max_squares | stopped
+pub type Ending = complete | max_squares | stopped | memory
 
 // Returns none while there's more to split.
 pub fn NoiseMap.ending(self) -> Ending? {
-  claim result != some(:stopped)
+  claim result != some(:stopped), result != some(:memory)
   claim (result is some(:complete))
     == every reading in @shown { not @plan.needs_detail(reading, @layout.limit) }
   claim if result is some(:complete) { hides_nothing_near(@shown, @layout, @plan) }

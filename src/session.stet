@@ -1,10 +1,12 @@
-// What one connection remembers, and the replies to its calls. Connections share nothing.
+// What one connection remembers, and the replies to its calls. Connections share only the room for
+// their maps.
 import cores
-import ./noise_map { Batch, NoiseMap, Split, hides_nothing_near, is_map_of }
+import ./noise_map { Batch, Ending, NoiseMap, Split, hides_nothing_near, is_map_of }
 import ./predict
 import ./protocol {
   Accepted, Call, CoarseMap, HomeReport, MapEnd, NoSchedule, Reply, Schedule, Shift, problem,
 }
+import ./room { Share }
 import ./schedule
 import ./site { Home, Site }
 import ./survey { Reading }
@@ -12,7 +14,14 @@ import ./survey { Reading }
 pub type Session {
   site: Site? = none,
   pub readonly map: NoiseMap? = none,  // It keeps the site that it began with.
+  share: Share? = none,                // the room for that map
 }
+  // A map never outgrows its room, and no room is kept once it has ended.
+  claim if @map is some(map) {
+    @share is some(share) and map.waiting_count() <= share.squares
+  } else {
+    @share is none
+  }
 
 pub fn Session.new() -> Session { Session {} }
 
@@ -39,9 +48,11 @@ pub fn Session.answer(edit self, take call: Call) -> Reply {
     answers_schedule_call(result, layout, neighbors.homes)
   }
 
-  // A map begins whenever one can, and its reply has the very squares that are then sharpened.
+  // A map begins whenever there's room, and its reply has the very squares that are then sharpened.
   claim if succeeds {
-    if call is :map(plan) and old @site is some(layout) and old @map is none {
+    if room.take_share returned none {
+      call is :map(_) and result == short_of_memory() and old @map is none and @map is none
+    } else if call is :map(plan) and old @site is some(layout) and old @map is none {
       result is :map(coarse)
         and coarse.limit == layout.limit
         and is_map_of(coarse.squares, layout, plan)
@@ -74,14 +85,13 @@ pub fn Session.answer(edit self, take call: Call) -> Reply {
       }
 
       layout = @site else return no_site()
+      share = room.take_share(plan.columns * plan.rows) else return short_of_memory()
       (map, squares) = in_background(() => noise_map.start(layout, plan))
       @map = map
+      @share = share
       :map(CoarseMap { limit: layout.limit, squares })
     }
-    :stop => {
-      map = @map.take() else return problem("no map is streaming")
-      :map_end(MapEnd { reason: :stopped, squares: map.square_count })
-    }
+    :stop => if @is_streaming() { @end_map(:stopped) } else { problem("no map is streaming") }
     :schedule(neighbors) => {
       layout = @site else return no_site()
       in_background(() => report_schedule(layout, neighbors.homes))
@@ -90,6 +100,20 @@ pub fn Session.answer(edit self, take call: Call) -> Reply {
 }
 
 fn no_site() -> Reply { problem("send a site first") }
+
+fn short_of_memory() -> Reply {
+  problem("the server is short of memory, so ask for this map later")
+}
+
+// Drops the map, and gives its room back.
+fn Session.end_map(edit self, reason: Ending) -> Reply {
+  claim @site == old @site, @map is none
+  claim old @map is some(map) and result == :map_end(MapEnd { reason, squares: map.shown.size })
+
+  map = @map.take() else panic("a map is streaming")
+  @share = none
+  :map_end(MapEnd { reason, squares: map.square_count })
+}
 
 fn report_home(layout: Site, home: Home) -> HomeReport {
   assessment = predict.assess(layout, home)
@@ -204,15 +228,22 @@ pub fn Session.sharpen(edit self, take splits: List<Split>) -> List<Reply> {
           and match end.reason {
             :complete => hides_nothing_near(shown, was.layout, was.plan)
             :max_squares => shown.size + 3 > was.plan.max_squares
+            :memory => Share.grow_to returned false
             :stopped => false
           }
       }
   }
 
   edit map = @map else return []
+  edit share = @share else panic("a map has a share")
+
+  // A split takes one square off the queue, and puts at most four on.
+  if not share.grow_to(map.waiting_count() + 3 * splits.size) { return [@end_map(:memory)] }
+
   spec was = map
   var replies = List<Reply>()
-  for split in take splits {
+  for done, split in take splits {
+    invariant map.waiting_count() <= was.waiting_count() + 3 * done
     invariant map.layout == was.layout and map.plan == was.plan
     invariant map.shown == after_replies(was.shown, replies) and keep_it_true(replies, was)
 
@@ -220,11 +251,6 @@ pub fn Session.sharpen(edit self, take splits: List<Split>) -> List<Reply> {
     replies.push(:split(split))
   }
 
-  if map.ending() is some(reason) {
-    end = Reply.map_end(MapEnd { reason, squares: map.square_count })
-    replies.push(end)
-    @map = none
-  }
-
+  if map.ending() is some(reason) { replies.push(@end_map(reason)) }
   replies
 }
