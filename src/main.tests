@@ -381,6 +381,45 @@ test "a connection is closed after 30 minutes of silence" with scenarios {
   })
 }
 
+const timed_out = `{"reply":"error","message":"the connection timed out"}` + "\n"
+
+test "a line has a minute to arrive, even if more of it keeps coming" with scenarios {
+  more = each("", " ")
+  with_server(() => {
+    _ = call("a", quarry)
+    _ = write_bytes("a", `{"call":"ho`, 0s)
+    for _ in 0..59 {
+      reply = write_bytes("a", more, 1s)
+      expect reply.bytes().is_empty() and not reply.is_closed()
+    }
+
+    reply = write_bytes_until("a", "", 1.5s, _ => false)
+    expect reply.is_closed() and reply.bytes() == timed_out.bytes
+  })
+}
+
+test "a line has a minute to arrive while a map streams, too" with scenarios {
+  with_server(() => {
+    _ = call("a", quarry)
+    endless_map = full_map.replace(`"finest":16`, `"finest":1`)
+    _ = write_bytes_until("a", "{endless_map}\n" + `{"call":"ho`, 0s, _ => true)
+    began = Clock.monotonic()
+
+    // The client reads a little at a time, so that its map is still streaming.
+    for time in [20s, 40s, 59s] {
+      wait(began + time - Clock.monotonic())
+      reply = write_bytes_until("a", "", 0s, _ => true)
+      expect reply.bytes().contains("split") and not reply.is_closed()
+      expect not reply.bytes().contains("error")
+    }
+
+    wait(began + 60.5s - Clock.monotonic())
+    reply = write_bytes_until("a", "", 5s, _ => false)
+    expect reply.is_closed() and reply.bytes().ends_with("]}\n{timed_out}")
+    expect not reply.bytes().contains("map_end")
+  })
+}
+
 test "a client may stop reading its map for up to a minute" with scenarios {
   with_server(() => {
     start_large_map("slow")
