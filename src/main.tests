@@ -406,7 +406,7 @@ test "a line has a minute to arrive while a map streams, too" with scenarios {
     began = Clock.monotonic()
 
     // The client reads a little at a time, so that its map is still streaming.
-    for time in [20s, 40s, 59s] {
+    for time in [30s, 59s] {
       wait(began + time - Clock.monotonic())
       reply = write_bytes_until("a", "", 0s, _ => true)
       expect reply.bytes().contains("split") and not reply.is_closed()

@@ -141,7 +141,9 @@ fn line_before(
   watch: tasks.Watch,
 ) -> List<u8>? {
   // read_line_or doesn't read the socket when its test is already true, and nor does a wait of 0s.
-  _ = connection.wait_for_more_input_or(ready, 50us, () => false)
+  // A line that's overdue is only noticed by a wait of at least 1ms, which a batch may not last.
+  pause = if connection.buffered_size() == 0 { 50us } else { 1ms }
+  _ = connection.wait_for_more_input_or(ready, pause, () => false)
   connection.read_line_or(max_line_size, ready, () => watch.was_woken())
 }
 
