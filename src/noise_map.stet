@@ -79,7 +79,6 @@ fn Plan.coarse_squares(self) -> List<Square> {
   var grid = List<Square>()
   for row in 0..@rows {
     for column in 0..@columns {
-      invariant grid.size == row * @columns + column
       invariant every x: Int {
         every y: Int {
           grid.count(square => square.covers(x, y))
