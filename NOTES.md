@@ -2,7 +2,10 @@
 
 ## Open questions about the spec
 
-None.
+- **Should a schedule have to ask for room too?** The largest takes about 2 MB, and a client is allowed
+  1 MB. With 64 MB, 2 of 32 such calls at once were reset, and 18 of 31 while the largest map streamed.
+  With 128 MB, none of 62 was. A map could be reset in such a crowd too, despite rule 8. We left it,
+  since nothing else about a schedule was to change, and README.md gives the limit.
 
 ## Rules that must always hold
 
