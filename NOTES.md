@@ -2,10 +2,8 @@
 
 ## Open questions about the spec
 
-- **Should a schedule have to ask for room too?** The largest takes about 2 MB, and a client is allowed
-  1 MB. With 64 MB, 2 of 32 such calls at once were reset, and 18 of 31 while the largest map streamed.
-  With 128 MB, none of 62 was. A map could be reset in such a crowd too, despite rule 8. We left it,
-  since nothing else about a schedule was to change, and README.md gives the limit.
+- **Should a barrier's top be allowed at height 0 with `path`?** Heights are now above a datum, so 0 no
+  longer means that there's no wall. It's still refused, as it always was. A lower datum gets around it.
 
 ## Rules that must always hold
 
@@ -18,19 +16,28 @@
    next step.
 6. I'm only told that no schedule exists if none does.
 7. A home's answer doesn't wait for a map to finish, whether the map is mine or someone else's. But
-   replies stay in order, so it does wait behind my own connection's schedule or coarse squares.
+   replies stay in order, so it does wait behind my own connection's schedule, raise or coarse squares.
 8. A map that's short of memory is refused or ended in so many words, and the squares that I have of it
    still cover it exactly once. I keep my connection and my site.
+9. Adding a wall, or making one taller, never raises a level.
+10. A height that I'm given meets the limit at every home that I listed, and no lower one in my range
+    does. I only get `no_raise` if none does.
+11. Every point of a square, at the map's height, is between its `low` and `high`.
 
 ## Other rules
 
-- The site is flat, and there are no frequency bands, reflections or weather.
+- The ground itself screens nothing, and there are no frequency bands, reflections or weather.
 - Working hours are durations within one period, and not times of day, and there is one limit. A site
   with a separate night limit is sent again with its night hours.
 - Every sound counts, however faint. Levels are rounded up, so at a home that's exactly at the limit,
   any other machine tips it over, and a schedule may shut that machine down.
-- A barrier screens a source when the straight line to the listener crosses it, which includes its
-  ends. A source or a listener that stands exactly on a barrier's line isn't screened by it.
+- A barrier is in the way when the straight line from source to listener crosses it in plan, which
+  includes its ends. A source or a listener that stands exactly on a barrier's line isn't screened by it.
+- An empty `path` list is the same as none, and a `height` or a barrier's `name` that's null is left out.
+- Path differences are compared once they're rounded down, so of two barriers in the same millimeter,
+  the first listed counts.
+- Barriers that share a name are one wall, whether or not they touch. A source may have that name too.
+- A raise whose `barrier` is empty or over 100 bytes is out of range, so it closes the connection.
 - A site is refused if two sources share a name, if one runs longer than the period or for less than
   its minimum, if a barrier has no length or height, or if it has barriers and no losses for them.
 - In a list of losses, `m` has to rise from row to row, and `db` may never fall.
@@ -39,12 +46,13 @@
 - A map keeps the site that it began with, even if another is sent while it streams.
 - Room for maps goes to whichever asks first. No map waits for room or is ended for another's sake, so
   a small map can be refused or ended while large ones hold it all.
+- Neither a schedule nor a raise asks for room. Rule 8 holds within the limit that README.md gives for them.
 - A square's range may be wider than its true levels, so some squares beside the margin are split too.
-- On the largest sites, a schedule or a map's coarse squares take a few seconds, or longer if many
+- On the largest sites, a schedule, a raise or a map's coarse squares take seconds, or longer if many
   clients ask at once.
 - A client that closes only its sending side still gets the rest of its map. Its last call needs no
   newline, and one that's cut short is refused like any malformed line.
 - A connection is closed after 30 minutes of silence with no map streaming, if one line takes over a
   minute to arrive, or if it reads nothing of what's waiting for a minute.
-- A shutdown sends each client an error, which ends any map with no `map_end`. A schedule or a coarse
-  map has about 3 s to finish first. A client that has stopped reading may be cut off without it.
+- A shutdown sends each client an error, which ends any map with no `map_end`. A schedule, a raise or a
+  coarse map has about 3 s to finish first. A client that has stopped reading may be cut off without it.
