@@ -16,12 +16,18 @@ spec fn sweep(eye: Point, a: Point, b: Point) -> Int {
     - (a.y.units - eye.y.units) * (b.x.units - eye.x.units)
 }
 
+fn twice_area(eye: Point, a: Point, b: Point) -> Int {
+  claim result == sweep(eye, a, b)
+
+  (a.x - eye.x).units * (b.y - eye.y).units - (a.y - eye.y).units * (b.x - eye.x).units
+}
+
 // Seen from the eye, this is 1 if `b` is to the left of `a`, -1 if it's to the right, and 0 if the
 // three are in line. It's exact.
 fn turn(eye: Point, a: Point, b: Point) -> Int {
   claim result == if sweep(eye, a, b) > 0 { 1 } else if sweep(eye, a, b) < 0 { -1 } else { 0 }
 
-  ((a.x - eye.x).units * (b.y - eye.y).units - (a.y - eye.y).units * (b.x - eye.x).units).sign()
+  twice_area(eye, a, b).sign()
 }
 
 // Something that stands on the wall's own line is on neither side of it.
@@ -30,22 +36,28 @@ fn Barrier.separates(self, source: Point, listener: Point) -> Bool {
 }
 
 // A wall includes its ends, so that no sound leaks through a joint.
-fn Barrier.screens(self, source: Point, listener: Point) -> Bool {
+pub fn Barrier.is_in_the_way(self, source: Point, listener: Point) -> Bool {
   @separates(source, listener) and turn(source, listener, @from) * turn(source, listener, @to) <= 0
 }
+
+// A distance from a wall's line, times the wall's length.
+pub type Offset = Int where it >= 0
+
+pub fn Barrier.offset(self, point: Point) -> Offset { twice_area(@from, @to, point).abs() }
 
 // Returns the height of the tallest wall in the way, or 0 if the view is clear.
 pub fn screening_height(walls: [Barrier], source: Point, listener: Point) -> Length {
   claim every wall in walls {
-    if wall.screens(source, listener) { wall.height <= result }
+    if wall.is_in_the_way(source, listener) { wall.height <= result }
   }
 
-  claim result == 0
-    or any wall in walls { wall.screens(source, listener) and wall.height == result }
+  claim result == 0 or any wall in walls {
+    wall.is_in_the_way(source, listener) and wall.height == result
+  }
 
   var tallest: Length = 0
   for wall in walls {
-    if wall.height > tallest and wall.screens(source, listener) { tallest = wall.height }
+    if wall.height > tallest and wall.is_in_the_way(source, listener) { tallest = wall.height }
   }
 
   tallest
@@ -71,7 +83,7 @@ pub fn greatest_screening(walls: [Barrier], source: Point, corners: [Point; 4]) 
 
   prove every wall in walls {
     every point: Point {
-      if is_within(point, corners) and wall.screens(source, point) { wall.height <= tallest }
+      if is_within(point, corners) and wall.is_in_the_way(source, point) { wall.height <= tallest }
     }
   } by {
     no_shadow_is_missed(wall, source, corners, point)

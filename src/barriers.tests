@@ -39,7 +39,7 @@ test "screening agrees with solving for where the lines cross" (wall: Wall, a: S
   along_path = F64(gap_x * wall_y - gap_y * wall_x) / determinant
   along_wall = F64(gap_x * path_y - gap_y * path_x) / determinant
   crosses = 0.0 < along_path < 1.0 and 0.0 <= along_wall <= 1.0
-  expect barrier.screens(a.point(), b.point()) == crosses
+  expect barrier.is_in_the_way(a.point(), b.point()) == crosses
 }
 
 fn least_behind(walls: [Barrier]) -> Length {

@@ -13,6 +13,12 @@ pub type Coordinate = Meters where -10_000_000 <= it <= 10_000_000
 
 pub data Point is Json { x: Coordinate, y: Coordinate }
 
+// It's above a datum that the client chooses.
+pub type Height = Meters where 0 <= it <= 10_000
+
+// Where a source or a listener is.
+pub data Position { at: Point, height: Height }
+
 // It's rounded down to a centimeter.
 pub fn Point.distance_to(self, other: Point) -> Meters {
   claim result >= 0

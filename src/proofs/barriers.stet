@@ -15,13 +15,13 @@ proof fn corners_are_extreme(eye: Point, a: Point, corners: [Point; 4], point: P
 // A wall's shadow is what lies beyond it, and between the rays through its ends.
 proof fn shadow_is_between_ends(wall: Barrier, source: Point, point: Point) {
   require wall.separates(source, point)
-  claim wall.screens(source, point)
+  claim wall.is_in_the_way(source, point)
     == (sweep(source, wall.ends_seen_from(source).0, point) >= 0
       and sweep(source, wall.ends_seen_from(source).1, point) <= 0)
 }
 
 proof fn no_shadow_is_missed(wall: Barrier, source: Point, corners: [Point; 4], point: Point) {
-  require is_within(point, corners), wall.screens(source, point)
+  require is_within(point, corners), wall.is_in_the_way(source, point)
   claim wall.may_screen(source, corners)
 
   (right, left) = wall.ends_seen_from(source)
@@ -123,7 +123,7 @@ spec fn View.includes(self, direction: Point) -> Bool {
 }
 
 spec fn View.is_screened(self, point: Point, height: Length) -> Bool {
-  any wall in @walls { wall.screens(@source, point) and wall.height >= height }
+  any wall in @walls { wall.is_in_the_way(@source, point) and wall.height >= height }
 }
 
 // Whether this height or more screens all of the square that's to the right of the direction.

@@ -1,0 +1,80 @@
+// Works out how much farther sound has to go over a wall than straight through it.
+import ./barriers { Barrier, Offset }
+import ./triangles { Run, angstroms, excess, hypotenuse, per_millimeter }
+import ./units { Height, Length, Point, Position }
+
+// It's in meters, to a millimeter.
+pub type PathDifference = Decimal(3) where it >= 0
+
+// Where a wall cuts the line from a source to a listener, as the ratio of their distances from it.
+data Cut { before: Offset, beyond: Offset } where before > 0
+
+// Returns the part of a run that's on the source's side of the wall.
+fn Cut.part_before(self, run: Run) -> Run { Int(i128(run) * @before / (i128(@before) + @beyond)) }
+
+fn Cut.part_beyond(self, run: Run) -> Run { run - @part_before(run) }
+
+// The heights along a path.
+data Profile { source: Height, top: Length, listener: Height }
+
+// Whether the top is at or above the line of sight. It's exact.
+fn Profile.is_blocked(self, cut: Cut) -> Bool {
+  i128((@top - @source).units) * cut.beyond + i128((@top - @listener).units) * cut.before >= 0
+}
+
+// Returns how much longer the path over the top is than the ground that it covers.
+fn Profile.excess_over_top(self, before: Run, beyond: Run) -> Int {
+  excess(before, angstroms(@top - @source)) + excess(beyond, angstroms(@top - @listener))
+}
+
+fn run_between(from: Point, to: Point) -> Run {
+  hypotenuse(angstroms(to.x - from.x), angstroms(to.y - from.y))
+}
+
+// The lengths are each rounded down, so a grazing path can come out an angstrom or two short.
+fn rounded(difference: Int) -> PathDifference {
+  PathDifference.units(max(difference, 0) / per_millimeter)
+}
+
+// The straight line from a source to a listener, with the lengths that all walls share.
+data Sightline { source: Position, listener: Position, run: Run, excess: Int }
+
+fn Sightline.new(source: Position, listener: Position) -> Sightline {
+  run = run_between(source.at, listener.at)
+  Sightline {
+    source,
+    listener,
+    run,
+    excess: excess(run, angstroms(listener.height - source.height)),
+  }
+}
+
+fn Sightline.profile(self, wall: Barrier) -> Profile {
+  Profile { source: @source.height, top: wall.height, listener: @listener.height }
+}
+
+// Returns none if the wall doesn't screen.
+fn Sightline.difference_over(self, wall: Barrier) -> PathDifference? {
+  if not wall.is_in_the_way(@source.at, @listener.at) { return none }
+
+  cut = Cut { before: wall.offset(@source.at), beyond: wall.offset(@listener.at) }
+  profile = @profile(wall)
+  if not profile.is_blocked(cut) { return none }
+  rounded(profile.excess_over_top(cut.part_before(@run), cut.part_beyond(@run)) - @excess)
+}
+
+// The wall that counts, by its position in the list.
+pub data Screen { barrier: Size, difference: PathDifference }
+
+// Returns the first of the walls with the greatest path difference, or none if no wall screens.
+pub fn best_screen(walls: [Barrier], source: Position, listener: Position) -> Screen? {
+  line = Sightline.new(source, listener)
+  var best: Screen? = none
+  for barrier, wall in walls {
+    difference = line.difference_over(wall) else continue
+    if best is some(screen) and screen.difference >= difference { continue }
+    best = Screen { barrier, difference }
+  }
+
+  best
+}

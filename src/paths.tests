@@ -1,0 +1,101 @@
+import random
+import ./samples { Spot, Wall, at }
+import ./units { Coordinate, Meters }
+
+const crusher: Position = Position { at: at(0, 0), height: 2.5 }
+const farm: Position = Position { at: at(0, 400), height: 1.5 }
+
+fn bund(y: Coordinate, height: Length) -> Barrier {
+  Barrier { from: at(-300, y), to: at(300, y), height }
+}
+
+fn over(wall: Barrier, source: Position = crusher, listener: Position = farm) -> PathDifference? {
+  best_screen([wall], source, listener)?.difference
+}
+
+expect over(bund(5, 4)) == 0.226
+expect over(bund(150, 4)) == 0.018
+expect over(bund(395, 4)) == 0.591
+expect over(bund(200, 2)) == 0  // on the line of sight
+expect over(bund(200, 1.99)) is none
+expect over(bund(0, 4)) is none
+expect over(bund(400, 4)) is none
+
+test "the greatest path difference counts, and of equals the first" {
+  expect best_screen([bund(200, 6), bund(5, 4)], crusher, farm)?.barrier == 1
+  expect best_screen([bund(5, 4), bund(200, 6)], crusher, farm)?.barrier == 0
+  expect best_screen([bund(200, 1), bund(200, 2), bund(200, 2.1)], crusher, farm)?.barrier == 1
+}
+
+test "a path can span the world" {
+  wall = Barrier {
+    from: at(-10_000_000, 10_000_000),
+    to: at(10_000_000, -10_000_000),
+    height: 1_000_000,
+  }
+
+  source = Position { at: at(-10_000_000, -10_000_000), height: 0 }
+  listener = Position { at: at(10_000_000, 10_000_000), height: 0 }
+  expect over(wall, source, listener) == 70_622.510  // 2 * (√201 - √200) million
+}
+
+// The path difference as README.md describes it, in floats, for a wall that's in the way.
+fn expect_formula(wall: Barrier, source: Position, listener: Position) {
+  if not wall.is_in_the_way(source.at, listener.at) {
+    expect over(wall, source, listener) is none
+    return
+  }
+
+  (path_x, path_y) = (F64(listener.at.x - source.at.x), F64(listener.at.y - source.at.y))
+  (wall_x, wall_y) = (F64(wall.to.x - wall.from.x), F64(wall.to.y - wall.from.y))
+  (gap_x, gap_y) = (F64(wall.from.x - source.at.x), F64(wall.from.y - source.at.y))
+  along = (gap_x * wall_y - gap_y * wall_x) / (path_x * wall_y - path_y * wall_x)
+  (start, top, end) = (F64(source.height), F64(wall.height), F64(listener.height))
+  clearance = top - (start + along * (end - start))
+  difference = over(wall, source, listener) else {
+    expect clearance < 0.000_000_001
+    return
+  }
+
+  run = path_x.hypot(path_y)
+  plain = (along * run).hypot(top - start)
+    + ((1.0 - along) * run).hypot(top - end)
+    - run.hypot(end - start)
+  expect clearance > -0.000_000_001
+  expect -0.000_001 < plain - F64(difference) < 0.001_001
+}
+
+type Storey = Height where it <= 8
+
+test "a path difference agrees with floats on a small site" (
+  wall: Wall,
+  from: (Spot, Storey),
+  to: (Spot, Storey),
+) {
+  expect_formula(
+    wall.barrier() else return,
+    Position { at: from.0.point(), height: from.1 },
+    Position { at: to.0.point(), height: to.1 },
+  )
+}
+
+test "a path difference agrees with floats anywhere in the world" (seed: u64) {
+  var rng = random.new(seed)
+  for digits in 1..=9 {
+    reach = 10.pow(digits)
+    [source, listener, from, to] =
+      List.filled_by(4, _ => anywhere(edit rng, reach)) else panic("there are four")
+    if from.at == to.at { continue }
+    expect_formula(
+      Barrier { from: from.at, to: to.at, height: from.height + to.height + 0.01 },
+      source,
+      listener,
+    )
+  }
+}
+
+fn anywhere(edit rng: random.Rng, centimeters: Int) -> Position {
+  x = Meters.units(rng.between(-centimeters, centimeters))
+  y = Meters.units(rng.between(-centimeters, centimeters))
+  Position { at: at(x, y), height: Meters.units(rng.between(0, min(centimeters, 1_000_000))) }
+}
