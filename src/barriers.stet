@@ -1,8 +1,9 @@
 // Finds the screening walls that stand between a source and a listener.
 part proofs/barriers
 
+import arrays
 import json { Json }
-import ./units { Length, Point }
+import ./units { Length, Meters, Point }
 
 // A straight wall. A bent one is several of these that share their ends.
 pub data Barrier is Json { from: Point, to: Point, height: Length }
@@ -93,12 +94,22 @@ pub fn greatest_screening(walls: [Barrier], source: Point, corners: [Point; 4]) 
 }
 
 // A wall's shadow has three straight edges. A square misses it if it's all outside one of them.
-fn Barrier.may_screen(self, source: Point, corners: [Point; 4]) -> Bool {
+pub fn Barrier.may_screen(self, source: Point, corners: [Point; 4]) -> Bool {
   if not corners.any(corner => @separates(source, corner)) { return false }
 
   (right, left) = @ends_seen_from(source)
   corners.any(corner => turn(source, right, corner) >= 0)
     and corners.any(corner => turn(source, left, corner) <= 0)
+}
+
+// Returns the least and the greatest offset of the part of the square that's beyond the wall.
+pub fn Barrier.offsets_beyond(self, source: Point, corners: [Point; 4]) -> (Offset, Offset) {
+  [a, b, c, d] = arrays.map(corners, corner => @offset_beyond(source, corner))
+  (min(min(a, b), min(c, d)), max(max(a, b), max(c, d)))
+}
+
+fn Barrier.offset_beyond(self, source: Point, point: Point) -> Offset {
+  if @separates(source, point) { @offset(point) } else { 0 }
 }
 
 // Returns the right end, and then the left one.
@@ -107,20 +118,63 @@ fn Barrier.ends_seen_from(self, source: Point) -> (Point, Point) {
 }
 
 // The directions from a source in which a wall hides a square, each given by a point on its ray.
-type Arc { right: Point, left: Point, height: Length, wall: ProofOnly<Barrier> }
+type Arc { right: Point, left: Point, rating: Int, wall: ProofOnly<Barrier> }
 
 // Returns a height that's at most the screening at every point of the square with these corners.
-// Several walls may share the job, as those of a bent wall do, so this sweeps across the square
-// from right to left as the source sees it, and finds the lowest point of their skyline.
 pub fn least_screening(walls: [Barrier], source: Point, corners: [Point; 4]) -> Length {
   claim every point: Point {
     if is_within(point, corners) { result <= screening_height(walls, source, point) }
   }
 
+  Meters.units(least_rating(walls, source, corners, wall => some(wall.height.units)) else 0)
+}
+
+// Returns a rating such that every point of the square is behind a wall with at least that rating.
+// Walls that `rate` gives none for are left out.
+pub fn least_rating(
+  walls: [Barrier],
+  source: Point,
+  corners: [Point; 4],
+  rate: pure fn(Barrier) -> Int?,
+) -> Int? {
+  claim if result is some(least) {
+    every point: Point {
+      if is_within(point, corners) {
+        any wall in walls {
+          wall.is_in_the_way(source, point) and rate(wall) is some(rating) and rating >= least
+        }
+      }
+    }
+  }
+
   (right, left) = edges_seen_from(source, corners)
-  arcs = arcs_in_front(walls, source, corners, right)
-  spec view = View { walls, source, corners, right, left }
-  var direction = right, reached = 0, lowest: Length? = none
+  lowest_on_skyline(
+    arcs_in_front(walls, source, corners, right, rate),
+    source,
+    corners,
+    right,
+    left,
+  )
+}
+
+// Several walls may share the job, as those of a bent wall do, so this sweeps across the square
+// from right to left as the source sees it, and finds the lowest point of their skyline.
+fn lowest_on_skyline(
+  arcs: [Arc],
+  source: Point,
+  corners: [Point; 4],
+  right: Point,
+  left: Point,
+) -> Int? {
+  spec view = View { arcs, source, corners, right, left }
+  proved require every arc in arcs { view.has_arc(arc) }
+  claim if result is some(least) {
+    every point: Point {
+      if is_within(point, corners) { view.is_screened(point, least) }
+    }
+  }
+
+  var direction = right, reached = 0, lowest: Int? = none
   var in_the_way = List<Arc>()
   loop {
     // The direction stays between the square's edges, each arc that's in the way has begun by then,
@@ -130,8 +184,8 @@ pub fn least_screening(walls: [Barrier], source: Point, corners: [Point; 4]) -> 
       view.has_arc(arc) and sweep(source, arc.right, direction) >= 0
     }
 
-    invariant if lowest is some(height) {
-      view.is_screened_before(direction, height)
+    invariant if lowest is some(rating) {
+      view.is_screened_before(direction, rating)
     } else {
       direction == right
     }
@@ -146,16 +200,16 @@ pub fn least_screening(walls: [Barrier], source: Point, corners: [Point; 4]) -> 
     }
 
     in_the_way.retain(arc => turn(source, direction, arc.left) > 0)
-    tallest = in_the_way.max_by(arc => arc.height) else return 0
-    height = min(tallest.height, lowest else tallest.height)
-    proof arc_screens_its_stretch(view, tallest, direction, height)
-    if turn(source, left, tallest.left) >= 0 { return height }
-    prove every arc in in_the_way { sweep(source, arc.right, tallest.left) >= 0 } by {
-      arc_stays_begun(view, arc, direction, tallest.left)
+    best = try in_the_way.max_by(arc => arc.rating)
+    rating = min(best.rating, lowest else best.rating)
+    proof arc_screens_its_stretch(view, best, direction, rating)
+    if turn(source, left, best.left) >= 0 { return rating }
+    prove every arc in in_the_way { sweep(source, arc.right, best.left) >= 0 } by {
+      arc_stays_begun(view, arc, direction, best.left)
     }
 
-    lowest = height
-    direction = tallest.left
+    lowest = rating
+    direction = best.left
   }
 }
 
@@ -182,15 +236,24 @@ fn edges_seen_from(source: Point, corners: [Point; 4]) -> (Point, Point) {
 // Returns the arcs of the walls that the whole square lies beyond, in order of their right ends.
 // Those are cut off at the square's own right edge, which keeps them within half a turn of each
 // other, where `turn` can order them.
-fn arcs_in_front(walls: [Barrier], source: Point, corners: [Point; 4], edge: Point) -> List<Arc> {
-  claim every arc in result { arc.is_in_front(walls, source, corners, edge) }
+fn arcs_in_front(
+  walls: [Barrier],
+  source: Point,
+  corners: [Point; 4],
+  edge: Point,
+  rate: pure fn(Barrier) -> Int?,
+) -> List<Arc> {
+  claim every arc in result {
+    arc.is_in_front(source, corners, edge) and walls.has(arc.wall) and rate(arc.wall) == arc.rating
+  }
 
   var arcs = List<Arc>()
   for wall in walls {
     if corners.all(corner => wall.separates(source, corner)) and wall.may_screen(source, corners) {
+      rating = rate(wall) else continue
       (right, left) = wall.ends_seen_from(source)
       start = if turn(source, edge, right) > 0 { right } else { edge }
-      arcs.push(Arc { right: start, left, height: wall.height, wall: proof_only(wall) })
+      arcs.push(Arc { right: start, left, rating, wall: proof_only(wall) })
     }
   }
 

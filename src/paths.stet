@@ -1,5 +1,6 @@
 // Works out how much farther sound has to go over a wall than straight through it.
 import ./barriers { Barrier, Offset }
+import ./squares { Square }
 import ./triangles { Run, angstroms, excess, hypotenuse, per_millimeter }
 import ./units { Height, Length, Point, Position }
 
@@ -77,4 +78,76 @@ pub fn best_screen(walls: [Barrier], source: Position, listener: Position) -> Sc
   }
 
   best
+}
+
+// The lines from a source to every point of a square. A slope's excess only shrinks as its run
+// grows, so the shortest and the longest that each leg could be give a range of path differences.
+data Fan { corners: [Point; 4], shortest: Sightline, longest: Sightline }
+
+fn Fan.new(source: Position, square: Square, height: Height) -> Fan {
+  Fan {
+    corners: square.corners(),
+    shortest: Sightline.new(source, Position { at: square.nearest_to(source.at), height }),
+    longest: Sightline.new(source, Position { at: square.farthest_from(source.at), height }),
+  }
+}
+
+// Returns the earliest and the latest that the wall could cut any of the lines.
+fn Fan.cuts(self, wall: Barrier) -> (Cut, Cut) {
+  before = wall.offset(@shortest.source.at)
+  (least, greatest) = wall.offsets_beyond(@shortest.source.at, @corners)
+  (Cut { before, beyond: greatest }, Cut { before, beyond: least })
+}
+
+// Returns none if the wall screens no part of the square.
+fn Fan.greatest_over(self, wall: Barrier) -> PathDifference? {
+  if not wall.may_screen(@shortest.source.at, @corners) { return none }
+
+  (early, late) = @cuts(wall)
+  profile = @shortest.profile(wall)
+  if not (profile.is_blocked(early) or profile.is_blocked(late)) { return none }
+  run = @shortest.run
+  rounded(profile.excess_over_top(early.part_before(run), late.part_beyond(run)) - @longest.excess)
+}
+
+// Returns none unless the wall screens wherever it's in the way.
+fn Fan.least_over(self, wall: Barrier) -> PathDifference? {
+  if not wall.may_screen(@shortest.source.at, @corners) { return none }
+
+  (early, late) = @cuts(wall)
+  profile = @shortest.profile(wall)
+  if not (profile.is_blocked(early) and profile.is_blocked(late)) { return none }
+  run = @longest.run
+  rounded(profile.excess_over_top(late.part_before(run), early.part_beyond(run)) - @shortest.excess)
+}
+
+// Returns a path difference that's at least that of every point of the square, at this height.
+pub fn greatest_difference(
+  walls: [Barrier],
+  source: Position,
+  square: Square,
+  height: Height,
+) -> PathDifference? {
+  fan = Fan.new(source, square, height)
+  var greatest: PathDifference? = none
+  for wall in walls {
+    difference = fan.greatest_over(wall) else continue
+    greatest = max(difference, greatest else difference)
+  }
+
+  greatest
+}
+
+// Returns a path difference that's at most that of every point of the square, at this height, or
+// none if any of them may be unscreened.
+pub fn least_difference(
+  walls: [Barrier],
+  source: Position,
+  square: Square,
+  height: Height,
+) -> PathDifference? {
+  fan = Fan.new(source, square, height)
+  least =
+    try barriers.least_rating(walls, source.at, fan.corners, wall => fan.least_over(wall)?.units)
+  PathDifference.units(least)
 }

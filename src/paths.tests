@@ -99,3 +99,49 @@ fn anywhere(edit rng: random.Rng, centimeters: Int) -> Position {
   y = Meters.units(rng.between(-centimeters, centimeters))
   Position { at: at(x, y), height: Meters.units(rng.between(0, min(centimeters, 1_000_000))) }
 }
+
+fn range_in(
+  walls: [Barrier],
+  square: Square,
+  height: Height,
+) -> (PathDifference?, PathDifference?) {
+  (
+    least_difference(walls, crusher, square, height),
+    greatest_difference(walls, crusher, square, height),
+  )
+}
+
+test "a small square has a narrow range, even behind a joint" {
+  square = Square { x: -1, y: 399, side: 2 }
+  pieces = [Barrier { ..bund(5, 4), to: at(0, 5) }, Barrier { ..bund(5, 4), from: at(0, 5) }]
+  expect range_in([bund(5, 4)], square, 1.5) == (0.225, 0.227)
+  expect range_in(pieces, square, 1.5) == (0.225, 0.227)
+  expect range_in(pieces[..1], square, 1.5) == (none, 0.227)
+}
+
+test "a square that looks over a wall isn't screened by it" {
+  square = Square { x: -1, y: 399, side: 2 }
+  expect range_in([bund(395, 4)], square, 4.5) == (none, none)
+  expect range_in([bund(200, 2)], square, 1.5) == (none, 0)
+}
+
+test "every path difference in a square is within its range" (
+  sketches: List<Wall>,
+  from: (Spot, Storey),
+  corner: Spot,
+  height: Storey,
+) {
+  walls = sketches.filter_map(wall => wall.barrier())
+  source = Position { at: from.0.point(), height: from.1 }
+  for side in [5, 60] {
+    square = Square { x: corner.east * 20, y: corner.north * 20, side }
+    least = least_difference(walls, source, square, height)?.units else -1
+    greatest = greatest_difference(walls, source, square, height)?.units else -1
+    for x in square.x..=square.x + side by side / 5 {
+      for y in square.y..=square.y + side by side / 5 {
+        screen = best_screen(walls, source, Position { at: at(Meters(x), Meters(y)), height })
+        expect least <= (screen?.difference.units else -1) <= greatest
+      }
+    }
+  }
+}

@@ -88,32 +88,20 @@ spec fn are_edges(right: Point, left: Point, source: Point, corners: [Point; 4])
     }
 }
 
-spec fn Arc.is_in_front(
-  self,
-  walls: [Barrier],
-  source: Point,
-  corners: [Point; 4],
-  edge: Point,
-) -> Bool {
+spec fn Arc.is_in_front(self, source: Point, corners: [Point; 4], edge: Point) -> Bool {
   (right, left) = @wall.ends_seen_from(source)
-  walls.has(@wall)
-    and @height == @wall.height
-    and corners.all(corner => @wall.separates(source, corner))
+  corners.all(corner => @wall.separates(source, corner))
     and @right == (if sweep(source, edge, right) > 0 { right } else { edge })
     and @left == left
 }
 
 // A square as a source sees it.
-spec data View {
-  walls: List<Barrier>,
-  source: Point,
-  corners: [Point; 4],
-  right: Point,
-  left: Point,
-}
+spec data View { arcs: List<Arc>, source: Point, corners: [Point; 4], right: Point, left: Point }
 
 spec fn View.has_arc(self, arc: Arc) -> Bool {
-  are_edges(@right, @left, @source, @corners) and arc.is_in_front(@walls, @source, @corners, @right)
+  @arcs.has(arc)
+    and are_edges(@right, @left, @source, @corners)
+    and arc.is_in_front(@source, @corners, @right)
 }
 
 // Whether the sweep may stop in this direction.
@@ -122,15 +110,17 @@ spec fn View.includes(self, direction: Point) -> Bool {
     or (sweep(@source, @right, direction) > 0 and sweep(@source, direction, @left) > 0)
 }
 
-spec fn View.is_screened(self, point: Point, height: Length) -> Bool {
-  any wall in @walls { wall.is_in_the_way(@source, point) and wall.height >= height }
+spec fn View.is_screened(self, point: Point, rating: Int) -> Bool {
+  any arc in @arcs {
+    arc.wall.is_in_the_way(@source, point) and arc.rating >= rating
+  }
 }
 
-// Whether this height or more screens all of the square that's to the right of the direction.
-spec fn View.is_screened_before(self, direction: Point, height: Length) -> Bool {
+// Whether this rating or more screens all of the square that's to the right of the direction.
+spec fn View.is_screened_before(self, direction: Point, rating: Int) -> Bool {
   every point: Point {
     if is_within(point, @corners) and sweep(@source, direction, point) < 0 {
-      @is_screened(point, height)
+      @is_screened(point, rating)
     }
   }
 }
@@ -199,7 +189,7 @@ proof fn arc_screens_point(view: View, arc: Arc, direction: Point, point: Point)
   claim if sweep(view.source, direction, point) >= 0
       and (sweep(view.source, point, arc.left) >= 0
         or sweep(view.source, view.left, arc.left) >= 0) {
-    view.is_screened(point, arc.height)
+    view.is_screened(point, arc.rating)
   }
 
   View { source, right, left, .. } = view
@@ -212,16 +202,16 @@ proof fn arc_screens_point(view: View, arc: Arc, direction: Point, point: Point)
 }
 
 // One step of the sweep, from a direction to the left end of an arc that's in the way there.
-proof fn arc_screens_its_stretch(view: View, arc: Arc, direction: Point, height: Length) {
-  require view.has_arc(arc), view.includes(direction), height <= arc.height
+proof fn arc_screens_its_stretch(view: View, arc: Arc, direction: Point, rating: Int) {
+  require view.has_arc(arc), view.includes(direction), rating <= arc.rating
   require sweep(view.source, arc.right, direction) >= 0, sweep(view.source, direction, arc.left) > 0
-  require direction == view.right or view.is_screened_before(direction, height)
+  require direction == view.right or view.is_screened_before(direction, rating)
   claim if sweep(view.source, view.left, arc.left) >= 0 {
     every point: Point {
-      if is_within(point, view.corners) { view.is_screened(point, height) }
+      if is_within(point, view.corners) { view.is_screened(point, rating) }
     }
   } else {
-    view.includes(arc.left) and view.is_screened_before(arc.left, height)
+    view.includes(arc.left) and view.is_screened_before(arc.left, rating)
   }
 
   wall_faces_the_sweep(view, arc, direction)
@@ -230,7 +220,7 @@ proof fn arc_screens_its_stretch(view: View, arc: Arc, direction: Point, height:
     if is_within(point, view.corners)
         and (sweep(view.source, point, arc.left) >= 0
           or sweep(view.source, view.left, arc.left) >= 0) {
-      view.is_screened(point, height)
+      view.is_screened(point, rating)
     }
   } by {
     arc_screens_point(view, arc, direction, point)
