@@ -1,4 +1,4 @@
-import ./samples { Height, Spot, Wall, at }
+import ./samples { Spot, Wall, WallHeight, at }
 import ./squares { Square }
 import ./units { Meters }
 
@@ -58,7 +58,7 @@ test "walls that meet hide a square together, but not if there's a gap between t
 }
 
 test "the screening in a square behind a bent wall is within its range" (
-  joints: List<(Spot, Height)>,
+  joints: List<(Spot, WallHeight)>,
   others: List<Wall>,
   source: Spot,
   corner: Spot,

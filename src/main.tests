@@ -334,6 +334,33 @@ test "with no schedule, a client is told the quietest that its homes can be" wit
   })
 }
 
+fn with_height(line: Str, height: Str) -> Text {
+  line
+    .replace(`"at"`, `"height":` + height + `,"at"`)
+    .replace(`"rows"`, `"height":` + height + `,"rows"`)
+}
+
+test "without path losses, heights change nothing" with scenarios {
+  with_server(() => {
+    for line in [quarry[..], farm, schedule_call, small_map] {
+      plain = call("a", line)
+      for height in ["0", "4.5", "10000"] {
+        expect call(height, with_height(line, height)) == plain
+      }
+    }
+  })
+}
+
+test "a height that's out of range closes the connection" with scenarios {
+  with_server(() => {
+    for line in [quarry[..], farm, schedule_call, small_map] {
+      for height in ["-0.01", "10000.01"] {
+        expect refusal(with_height(line, height)).contains("height")
+      }
+    }
+  })
+}
+
 test "a bad site is refused with the reason, and closes the connection" with scenarios {
   with_server(() => {
     for (good, bad, reason) in [

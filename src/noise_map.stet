@@ -5,7 +5,7 @@ import ./predict { level_at }
 import ./site { Level, Site }
 import ./squares { GridLine, Side, Square, world_edge }
 import ./survey { Reading, read_square }
-import ./units { Point }
+import ./units { Height, Point, Position }
 
 const most_squares = 250_000
 
@@ -22,12 +22,15 @@ pub data Plan is Json {
   finest: Side,       // the side of the smallest squares
   margin: Level = 1,  // how close to the limit a level has to be to get more detail
   max_squares: Quota = most_squares,
+  height: Height? = none,  // of its listeners
 }
   where x + columns * side <= world_edge and y + rows * side <= world_edge,
     "reaches past 10,000 km",
     side % finest == 0 and u64(side / finest).count_ones() == 1,
     "needs a side that's finest times a power of two",
     columns * rows <= max_squares, "has more coarse squares than max_squares"
+
+pub fn Plan.listener_height(self) -> Height { site.height_or_any(@height) }
 
 pub spec fn Plan.covers(self, x: Int, y: Int) -> Bool {
   @x <= x < @x + @columns * @side and @y <= y < @y + @rows * @side
@@ -50,7 +53,8 @@ spec fn covers_exactly_once(readings: [Reading], plan: Plan) -> Bool {
 pub spec fn is_map_of(readings: [Reading], layout: Site, plan: Plan) -> Bool {
   opaque
 
-  covers_exactly_once(readings, plan) and every reading in readings { reading.is_true_of(layout) }
+  covers_exactly_once(readings, plan)
+    and every reading in readings { reading.is_true_of(layout, plan.listener_height()) }
 }
 
 // Any point whose own level is within the margin of the limit is only in squares of the finest
@@ -60,8 +64,9 @@ pub spec fn hides_nothing_near(readings: [Reading], layout: Site, plan: Plan) ->
 
   every reading in readings {
     every point: Point {
+      level = level_at(layout, Position { at: point, height: plan.listener_height() })
       if reading.square.holds(point)
-          and layout.limit - plan.margin <= level_at(layout, point) <= layout.limit + plan.margin {
+          and layout.limit - plan.margin <= level <= layout.limit + plan.margin {
         reading.square.side <= plan.finest
       }
     }
@@ -107,10 +112,10 @@ fn Plan.needs_detail(self, reading: Reading, limit: Level) -> Bool {
 pub data Split { square: Square, into: List<Reading> }
   where square.side % 2 == 0, into.map(reading => reading.square) == square.quarters()
 
-pub spec fn Split.is_true_of(self, layout: Site) -> Bool {
+pub spec fn Split.is_true_of(self, layout: Site, height: Height) -> Bool {
   opaque
 
-  every reading in @into { reading.is_true_of(layout) }
+  every reading in @into { reading.is_true_of(layout, height) }
 }
 
 // What a client does with a split. If it didn't have the square, it would be left with an overlap.
@@ -168,7 +173,7 @@ pub fn start(layout: Site, plan: Plan) -> (NoiseMap, List<Reading>) {
   claim result.0.waiting_count() <= plan.columns * plan.rows
 
   grid = plan.coarse_squares()
-  coarse = grid.map(square => read_square(layout, square))
+  coarse = grid.map(square => read_square(layout, square, plan.listener_height()))
   var current = Frontier {}
   current.add(coarse, plan, layout.limit)
   proof readings_cover_as_their_squares(coarse, grid)
@@ -177,23 +182,27 @@ pub fn start(layout: Site, plan: Plan) -> (NoiseMap, List<Reading>) {
 
 // The next squares to split. It has its own copy of the site, so that it can be worked out while
 // the connection goes on with other calls.
-pub data Batch { layout: Site, squares: List<Square> }
+pub data Batch { layout: Site, height: Height, squares: List<Square> }
+
+pub spec fn Batch.is_for(self, map: NoiseMap) -> Bool {
+  @layout == map.layout and @height == map.plan.listener_height()
+}
 
 // Returns at most `count` squares. Pass their splits to `apply` in order.
 pub fn NoiseMap.next_batch(self, count: Size) -> Batch {
-  claim result.layout == @layout
+  claim result.is_for(self)
 
   squares = List.filled_by(min(count, @splits_ready()), i => @current.pending[i].square)
-  Batch { layout: @layout, squares }
+  Batch { layout: @layout, height: @plan.listener_height(), squares }
 }
 
 // This is the slow part of a map.
 pub fn Batch.splits(self) -> List<Split> {
-  claim every split in result { split.is_true_of(@layout) }
+  claim every split in result { split.is_true_of(@layout, @height) }
 
   @squares.map(square => Split {
     square,
-    into: square.quarters().map(quarter => read_square(@layout, quarter)),
+    into: square.quarters().map(quarter => read_square(@layout, quarter, @height)),
   })
 }
 
@@ -212,7 +221,7 @@ fn NoiseMap.splits_ready(self) -> Int {
 
 pub fn NoiseMap.apply(edit self, split: Split) {
   require @current.pending.size > 0, @current.pending[0].square == split.square
-  proved require split.is_true_of(@layout)
+  proved require split.is_true_of(@layout, @plan.listener_height())
   claim @layout == old @layout, @plan == old @plan, @shown == split.applied_to(old @shown)
   claim @waiting_count() <= (old self).waiting_count() + 3
 
@@ -266,7 +275,7 @@ proof fn splitting_keeps_the_map(
   layout: Site,
   plan: Plan,
 ) {
-  require is_map_of(shown, layout, plan), split.is_true_of(layout)
+  require is_map_of(shown, layout, plan), split.is_true_of(layout, plan.listener_height())
   require shown.has(parent), parent.square == split.square
   claim is_permutation(split.applied_to(shown) + [parent], shown + split.into)
   claim is_map_of(split.applied_to(shown), layout, plan), split.into.size == 4

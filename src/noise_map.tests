@@ -41,12 +41,12 @@ fn expect_exact_cover(plan: Plan, shown: [Reading]) {
 
 test "every stage covers the map once, and no coarse square is near the limit" (sketch: Sketch) {
   layout = sketch.site()
-  plan = Plan { ..around_origin, finest: 32 }
+  plan = Plan { ..around_origin, finest: 32, height: sketch.height }
   (shown, ending) = sharpen(layout, plan, stage => expect_exact_cover(plan, stage))
   expect ending == :complete
   for Reading { square, .. } in shown {
     if square.side == plan.finest { continue }
-    levels = square.corners().map(corner => level_at(layout, corner))
+    levels = square.corners().map(corner => level_at(layout, sketch.listener(corner)))
     expect levels.all(level => level < layout.limit - 1)
       or levels.all(level => level > layout.limit + 1)
   }

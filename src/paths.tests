@@ -1,5 +1,5 @@
 import random
-import ./samples { Spot, Wall, at }
+import ./samples { LowHeight, Spot, Wall, at }
 import ./units { Coordinate, Meters }
 
 const crusher: Position = Position { at: at(0, 0), height: 2.5 }
@@ -65,12 +65,10 @@ fn expect_formula(wall: Barrier, source: Position, listener: Position) {
   expect -0.000_001 < plain - F64(difference) < 0.001_001
 }
 
-type Storey = Height where it <= 8
-
 test "a path difference agrees with floats on a small site" (
   wall: Wall,
-  from: (Spot, Storey),
-  to: (Spot, Storey),
+  from: (Spot, LowHeight),
+  to: (Spot, LowHeight),
 ) {
   expect_formula(
     wall.barrier() else return,
@@ -127,9 +125,9 @@ test "a square that looks over a wall isn't screened by it" {
 
 test "every path difference in a square is within its range" (
   sketches: List<Wall>,
-  from: (Spot, Storey),
+  from: (Spot, LowHeight),
   corner: Spot,
-  height: Storey,
+  height: LowHeight,
 ) {
   walls = sketches.filter_map(wall => wall.barrier())
   source = Position { at: from.0.point(), height: from.1 }

@@ -3,7 +3,7 @@ import ./barriers { Barrier, screening_height }
 import ./energy { Dose, Energy }
 import ./losses { Loss, Losses, loss_at }
 import ./site { Home, Level, Name, Site, Source }
-import ./units { Decibels, Length, Meters, Point }
+import ./units { Decibels, Length, Meters, Position }
 
 // What a sound loses on its way from a source to a point.
 pub data Route { distance: Meters, distance_loss: Loss, barrier_loss: Loss }
@@ -18,8 +18,8 @@ pub fn Route.new(site_losses: Losses, distance: Meters, wall_height: Length) -> 
   }
 }
 
-fn route(site_losses: Losses, walls: [Barrier], from: Point, to: Point) -> Route {
-  Route.new(site_losses, from.distance_to(to), screening_height(walls, from, to))
+fn route(site_losses: Losses, walls: [Barrier], from: Position, to: Position) -> Route {
+  Route.new(site_losses, from.at.distance_to(to.at), screening_height(walls, from.at, to.at))
 }
 
 // Returns the energy that reaches the end of this route while the source is running.
@@ -36,61 +36,61 @@ pub proof fn more_loss_gives_less_dose(source: Source, clear: Route, lossy: Rout
   claim lossy.dose_from(source) <= clear.dose_from(source)
 }
 
-pub fn dose_at(site_losses: Losses, walls: [Barrier], source: Source, point: Point) -> Dose {
-  route(site_losses, walls, source.at, point).dose_from(source)
+pub fn dose_at(site_losses: Losses, walls: [Barrier], source: Source, listener: Position) -> Dose {
+  route(site_losses, walls, source.position(), listener).dose_from(source)
 }
 
-// Returns the energy that reaches the point from each source while it's running.
-pub fn running_energies(layout: Site, point: Point) -> List<Energy> {
+// Returns the energy that reaches the listener from each source while it's running.
+pub fn running_energies(layout: Site, listener: Position) -> List<Energy> {
   layout.sources.map(
-    source => route(layout.losses, layout.barriers, source.at, point).energy_from(source)
+    source => route(layout.losses, layout.barriers, source.position(), listener).energy_from(source)
   )
 }
 
-pub fn total_dose(layout: Site, point: Point) -> i128 {
+pub fn total_dose(layout: Site, listener: Position) -> i128 {
   claim never panics
   claim result
-    == layout.sources.sum(source => dose_at(layout.losses, layout.barriers, source, point))
+    == layout.sources.sum(source => dose_at(layout.losses, layout.barriers, source, listener))
 
   var total: i128 = 0
   for i, source in layout.sources {
     invariant 0 <= total <= i * (1 << 116)  // A plain `sum` can't be proved not to overflow.
 
-    total += dose_at(layout.losses, layout.barriers, source, point)
+    total += dose_at(layout.losses, layout.barriers, source, listener)
   }
 
   total
 }
 
 // Returns the level of all the sources together, averaged over the site's period.
-pub fn level_at(layout: Site, point: Point) -> Decibels {
+pub fn level_at(layout: Site, listener: Position) -> Decibels {
   claim never panics
   claim terminates
 
-  proof total_is_on_scale(layout, point)
-  energy.average_level(total_dose(layout, point), layout.period)
+  proof total_is_on_scale(layout, listener)
+  energy.average_level(total_dose(layout, listener), layout.period)
 }
 
-pub proof fn total_is_on_scale(layout: Site, point: Point) {
-  claim energy.is_on_scale(total_dose(layout, point), layout.period)
+pub proof fn total_is_on_scale(layout: Site, listener: Position) {
+  claim energy.is_on_scale(total_dose(layout, listener), layout.period)
 
   most = energy.dose(energy.at_level(160), layout.period)
   prove every source in layout.sources {
-    dose_at(layout.losses, layout.barriers, source, point) <= most
+    dose_at(layout.losses, layout.barriers, source, listener) <= most
   } by {
-    way = route(layout.losses, layout.barriers, source.at, point)
+    way = route(layout.losses, layout.barriers, source.position(), listener)
     energy.louder_is_more_energy(source.power - way.distance_loss - way.barrier_loss, 160)
   }
 
   sum_bounds(
     layout.sources,
-    source => dose_at(layout.losses, layout.barriers, source, point),
+    source => dose_at(layout.losses, layout.barriers, source, listener),
     0,
     most,
   )
 
   // This is where the limits on sources and their power meet the top of the scale.
-  energy.loudest_site_fits(total_dose(layout, point), layout.period)
+  energy.loudest_site_fits(total_dose(layout, listener), layout.period)
 }
 
 // This is proved for a source that's added anywhere in the list.
@@ -98,17 +98,21 @@ pub proof fn adding_a_source_never_lowers_a_level(
   before: Site,
   after: Site,
   added: Size,
-  point: Point,
+  listener: Position,
 ) {
   require added < after.sources.size, before.sources == after.sources.without(added)
   require before.period == after.period, before.losses == after.losses
   require before.barriers == after.barriers
-  claim level_at(before, point) <= level_at(after, point)
+  claim level_at(before, listener) <= level_at(after, listener)
 
-  sum_without(after.sources, added, source => dose_at(after.losses, after.barriers, source, point))
+  sum_without(
+    after.sources,
+    added,
+    source => dose_at(after.losses, after.barriers, source, listener),
+  )
   energy.more_dose_is_never_quieter(
-    total_dose(before, point),
-    total_dose(after, point),
+    total_dose(before, listener),
+    total_dose(after, listener),
     after.period,
   )
 }
@@ -116,24 +120,24 @@ pub proof fn adding_a_source_never_lowers_a_level(
 // Whether these are the same machines, each running no longer in `shorter` than in `longer`.
 pub spec fn run_no_longer(shorter: [Source], longer: [Source]) -> Bool {
   shorter.size == longer.size and every i in 0..longer.size {
-    shorter[i].at == longer[i].at
+    shorter[i].position() == longer[i].position()
       and shorter[i].power == longer[i].power
       and shorter[i].hours <= longer[i].hours
   }
 }
 
-pub proof fn shorter_hours_never_raise_a_level(shorter: Site, longer: Site, point: Point) {
+pub proof fn shorter_hours_never_raise_a_level(shorter: Site, longer: Site, listener: Position) {
   require run_no_longer(shorter.sources, longer.sources)
   require shorter.period == longer.period, shorter.losses == longer.losses
   require shorter.barriers == longer.barriers
-  claim level_at(shorter, point) <= level_at(longer, point)
+  claim level_at(shorter, listener) <= level_at(longer, listener)
 
   shorter_hours_give_less_dose(
-    longer.losses, longer.barriers, shorter.sources, longer.sources, point,
+    longer.losses, longer.barriers, shorter.sources, longer.sources, listener,
   )
   energy.more_dose_is_never_quieter(
-    total_dose(shorter, point),
-    total_dose(longer, point),
+    total_dose(shorter, listener),
+    total_dose(longer, listener),
     longer.period,
   )
 }
@@ -143,17 +147,17 @@ proof fn shorter_hours_give_less_dose(
   walls: [Barrier],
   shorter: [Source],
   longer: [Source],
-  point: Point,
+  listener: Position,
 ) {
   require run_no_longer(shorter, longer), walls.size <= site.max_barriers
-  claim shorter.sum(source => dose_at(site_losses, walls, source, point))
-    <= longer.sum(source => dose_at(site_losses, walls, source, point))
+  claim shorter.sum(source => dose_at(site_losses, walls, source, listener))
+    <= longer.sum(source => dose_at(site_losses, walls, source, listener))
 
   if longer.size > 0 {
     last = longer.size - 1
-    shorter_hours_give_less_dose(site_losses, walls, shorter[..last], longer[..last], point)
-    prove dose_at(site_losses, walls, shorter[last], point)
-      <= dose_at(site_losses, walls, longer[last], point)
+    shorter_hours_give_less_dose(site_losses, walls, shorter[..last], longer[..last], listener)
+    prove dose_at(site_losses, walls, shorter[last], listener)
+      <= dose_at(site_losses, walls, longer[last], listener)
   }
 }
 
@@ -164,14 +168,14 @@ pub data Assessment { name: Name, level: Decibels, verdict: Verdict }
 // Whether it has the level at the home's own position, and the verdict for that level.
 pub spec fn Assessment.is_for(self, layout: Site, home: Home) -> Bool {
   @name == home.name
-    and @level == level_at(layout, home.at)
+    and @level == level_at(layout, home.position())
     and (@verdict is :meets) == (@level <= layout.limit)
 }
 
 pub fn assess(layout: Site, home: Home) -> Assessment {
   claim result.is_for(layout, home)
 
-  level = level_at(layout, home.at)
+  level = level_at(layout, home.position())
   Assessment {
     name: home.name,
     level,
@@ -181,16 +185,16 @@ pub fn assess(layout: Site, home: Home) -> Assessment {
 
 pub data Contribution {
   source: Name,
-  level: Decibels,  // what the point would hear from this source alone
+  level: Decibels,  // what the listener would hear from this source alone
   distance: Meters,
   distance_loss: Loss,
   barrier_loss: Loss,
 }
 
 // Returns every source's contribution, loudest first.
-pub fn contributions(layout: Site, point: Point) -> List<Contribution> {
+pub fn contributions(layout: Site, listener: Position) -> List<Contribution> {
   parts = layout.sources.map(source => {
-    way = route(layout.losses, layout.barriers, source.at, point)
+    way = route(layout.losses, layout.barriers, source.position(), listener)
     Contribution {
       source: source.name,
       level: energy.average_level(way.dose_from(source), layout.period),

@@ -1,5 +1,5 @@
 import ./losses { Row }
-import ./samples { Sketch, Spot, at, site_of }
+import ./samples { Sketch, Spot, at, on_ground, site_of }
 
 fn verdict_for(power: Level) -> Verdict {
   layout = site_of([Source { name: "crusher", at: at(0, 0), power, hours: 10 }])
@@ -8,22 +8,22 @@ fn verdict_for(power: Level) -> Verdict {
 
 expect verdict_for(103) == :meets  // 48 dB is lost in 100 m, which leaves exactly the limit.
 expect verdict_for(103.01) == :exceeds
-expect level_at(site_of([]), at(0, 0)) == 0
+expect level_at(site_of([]), on_ground(0, 0)) == 0
 
 test "the farthest corners of the world are in range" {
   layout = site_of([Source { name: "a", at: at(-10_000_000, -10_000_000), power: 160, hours: 10 }])
-  expect level_at(layout, at(10_000_000, 10_000_000)) == 92
-  expect level_at(layout, at(-10_000_000, -10_000_000)) == 160
+  expect level_at(layout, on_ground(10_000_000, 10_000_000)) == 92
+  expect level_at(layout, on_ground(-10_000_000, -10_000_000)) == 160
 }
 
 test "contributions are loudest first, and add up to the level" (sketch: Sketch, spot: Spot) {
   layout = sketch.site()
-  parts = contributions(layout, spot.point())
+  parts = contributions(layout, sketch.listener(spot.point()))
   expect parts.map(part => part.source).sorted() == layout.sources.map(s => s.name).sorted()
   expect parts.map(part => -part.level).is_sorted()
 
   // A part that reads as 0 dB may be anything from that down to silence.
-  level = F64(level_at(layout, spot.point()))
+  level = F64(level_at(layout, sketch.listener(spot.point())))
   expect added_up(parts.filter(part => part.level > 0)) - 0.011 < level < added_up(parts) + 0.011
 }
 
@@ -46,11 +46,11 @@ fn plain_loss(rows: [Row], meters: F64) -> F64 {
 }
 
 // `round` is applied to each distance and each loss.
-fn plain_level(layout: Site, sources: [Source], point: Point, round: fn(F64) -> F64) -> F64 {
+fn plain_level(layout: Site, sources: [Source], listener: Position, round: fn(F64) -> F64) -> F64 {
   var total = 0.0
   for source in sources {
-    distance = round(F64(source.at.x - point.x).hypot(F64(source.at.y - point.y)))
-    height = F64(screening_height(layout.barriers, source.at, point))
+    distance = round(F64(source.at.x - listener.at.x).hypot(F64(source.at.y - listener.at.y)))
+    height = F64(screening_height(layout.barriers, source.at, listener.at))
     wall_loss = if height == 0.0 { 0.0 } else { plain_loss(layout.losses.barrier, height) }
     loss = round(plain_loss(layout.losses.distance, distance)) + round(wall_loss)
     share = F64(source.hours) / F64(layout.period)
@@ -62,22 +62,22 @@ fn plain_level(layout: Site, sources: [Source], point: Point, round: fn(F64) -> 
 
 fn to_hundredths(x: F64) -> F64 { (x * 100.0 + 0.0000001).floor() / 100.0 }
 
-fn expect_formula(level: Decibels, layout: Site, sources: [Source], point: Point) {
-  expect F64(level) > plain_level(layout, sources, point, x => x) - 0.00001
-  rounding = F64(level) - plain_level(layout, sources, point, to_hundredths)
+fn expect_formula(level: Decibels, layout: Site, sources: [Source], listener: Position) {
+  expect F64(level) > plain_level(layout, sources, listener, x => x) - 0.00001
+  rounding = F64(level) - plain_level(layout, sources, listener, to_hundredths)
   expect -0.00001 < rounding < 0.01001
 }
 
 test "a level is never below the formula in floats, or far above it" (sketch: Sketch, spot: Spot) {
   layout = sketch.site()
-  point = sketch.place(spot)
-  expect_formula(level_at(layout, point), layout, layout.sources, point)
+  listener = sketch.listener(sketch.place(spot))
+  expect_formula(level_at(layout, listener), layout, layout.sources, listener)
 }
 
 test "a contribution is the formula for its source alone" (sketch: Sketch, spot: Spot) {
   layout = sketch.site()
-  point = sketch.place(spot)
-  for part in contributions(layout, point) {
-    expect_formula(part.level, layout, layout.sources.filter(s => s.name == part.source), point)
+  listener = sketch.listener(sketch.place(spot))
+  for part in contributions(layout, listener) {
+    expect_formula(part.level, layout, layout.sources.filter(s => s.name == part.source), listener)
   }
 }

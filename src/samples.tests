@@ -3,7 +3,7 @@ import random
 import ./barriers { Barrier }
 import ./losses { Losses, Row }
 import ./site { Level, Period, Site, Source }
-import ./units { Decibels, Hours, Meters, Point }
+import ./units { Decibels, Height, Hours, Meters, Point, Position }
 
 // A small grid, so that generated things often coincide or line up.
 pub type Step = Int where -8 <= it <= 8
@@ -11,15 +11,24 @@ pub data Spot { east: Step, north: Step }
 
 pub fn Spot.point(self) -> Point { Point { x: Meters(@east * 20), y: Meters(@north * 20) } }
 
+// Some are below the walls' tops, and some look over them.
+pub type LowHeight = Height where it <= 8
+
 pub type Loudness = Int where 0 <= it <= 30
 pub type Percent = Int where 0 <= it <= 100
 
 // Its power is set from the site's limit, and its hours from the period, so that any site has
 // places near its limit.
-pub data Machine { spot: Spot, loudness: Loudness, working: Percent, spare: Percent }
+pub data Machine {
+  spot: Spot,
+  height: LowHeight,
+  loudness: Loudness,
+  working: Percent,
+  spare: Percent,
+}
 
-pub type Height = Int where 1 <= it <= 6
-pub data Wall { from: Spot, to: Spot, height: Height }
+pub type WallHeight = Int where 1 <= it <= 6
+pub data Wall { from: Spot, to: Spot, height: WallHeight }
 
 pub fn Wall.barrier(self) -> Barrier? {
   if @from == @to { return none }
@@ -32,6 +41,7 @@ pub data Sketch {
   period: Period,
   machines: List<Machine>,
   walls: List<Wall>,
+  height: LowHeight,   // of its listeners
   losses_seed: u16?,   // With one, the site has a table of its own.
   scatter_seed: u16?,  // With one, things are moved off the grid, to any centimeter.
 }
@@ -42,6 +52,7 @@ pub fn Sketch.site(self) -> Site {
     sources.push(Source {
       name: "machine {i}",
       at: @place(machine.spot),
+      height: machine.height,
       power: min(@limit + Decibels(30 + machine.loudness), 160),
       hours: @share_of_period(machine.working),
       min_hours: @share_of_period(max(machine.working - machine.spare, 0)),
@@ -66,6 +77,8 @@ pub fn Sketch.place(self, spot: Spot) -> Point {
     y: spot.point().y + Meters.units(rng.below(2000)),
   }
 }
+
+pub fn Sketch.listener(self, point: Point) -> Position { Position { at: point, height: @height } }
 
 fn Sketch.share_of_period(self, share: Percent) -> Hours {
   Hours.units((@period.units * share).ceil_div(100))
@@ -102,3 +115,5 @@ pub fn site_of(sources: [Source], walls: [Barrier] = []) -> Site {
 }
 
 pub fn at(x: Meters, y: Meters) -> Point { Point { x, y } }
+
+pub fn on_ground(x: Meters, y: Meters) -> Position { Position { at: at(x, y), height: 0 } }

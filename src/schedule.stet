@@ -24,6 +24,7 @@ pub spec fn is_schedule_for(changed: Site, layout: Site) -> Bool {
       new = changed.sources[i]
       new.name == source.name
         and new.at == source.at
+        and new.height == source.height
         and new.power == source.power
         and source.min_hours <= new.hours <= source.hours
     }
@@ -40,7 +41,7 @@ pub spec fn has_no_schedule(layout: Site, homes: [Home]) -> Bool {
 
   every other: Site {
     if is_schedule_for(other, layout) {
-      any home in homes { level_at(other, home.at) > layout.limit }
+      any home in homes { level_at(other, home.position()) > layout.limit }
     }
   }
 }
@@ -54,7 +55,7 @@ pub fn find(layout: Site, homes: [Home]) -> Outcome {
   claim if result is :found(changed, assessments) {
     is_schedule_for(changed, layout)
       and are_for(assessments, changed, homes)
-      and every home in homes { level_at(changed, home.at) <= layout.limit }
+      and every home in homes { level_at(changed, home.position()) <= layout.limit }
   }
 
   claim if result is :impossible(assessments) {
@@ -80,15 +81,17 @@ pub fn find(layout: Site, homes: [Home]) -> Outcome {
 // If the minimums leave a home over the limit, so does any other schedule.
 proof fn no_schedule_is_missed(layout: Site, homes: [Home], quietest: Site) {
   require is_at_minimums(quietest, layout)
-  require any home in homes { level_at(quietest, home.at) > layout.limit }
+  require any home in homes { level_at(quietest, home.position()) > layout.limit }
   claim has_no_schedule(layout, homes)
 
   prove every other: Site {
     every home in homes {
-      if is_schedule_for(other, layout) { level_at(quietest, home.at) <= level_at(other, home.at) }
+      if is_schedule_for(other, layout) {
+        level_at(quietest, home.position()) <= level_at(other, home.position())
+      }
     }
   } by {
-    predict.shorter_hours_never_raise_a_level(quietest, other, home.at)
+    predict.shorter_hours_never_raise_a_level(quietest, other, home.position())
   }
 }
 
@@ -126,8 +129,8 @@ type Trial { hours: List<WorkingHours>, listeners: List<Listener>, allowed_dose:
 
 fn Trial.new(layout: Site, homes: [Home]) -> Trial {
   listeners = homes.map(home => Listener {
-    energies: predict.running_energies(layout, home.at),
-    dose: predict.total_dose(layout, home.at),
+    energies: predict.running_energies(layout, home.position()),
+    dose: predict.total_dose(layout, home.position()),
   })
 
   allowed_dose = energy.dose(energy.at_level(layout.limit), layout.period)

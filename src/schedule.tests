@@ -93,7 +93,8 @@ test "a schedule meets the limit, and no machine has room for its next step" (
 ) {
   (period, stride) = span.period_and_step()
   layout = Sketch { ..sketch, period }.site()
-  homes = spots.first_items(6).map(spot => Home { name: "home", at: spot.point() })
+  homes =
+    spots.first_items(6).map(spot => Home { name: "home", at: spot.point(), height: sketch.height })
   :found(changed, assessments) = find(layout, homes) else {
     expect not meets_limit(layout, layout.sources.map(source => source.min_hours), homes)
     return
@@ -101,7 +102,8 @@ test "a schedule meets the limit, and no machine has room for its next step" (
 
   hours = changed.sources.map(source => source.hours)
   expect meets_limit(layout, hours, homes)
-  expect assessments.map(home => home.level) == homes.map(home => level_at(changed, home.at))
+  expect assessments.map(home => home.level)
+    == homes.map(home => level_at(changed, home.position()))
   for i, source in layout.sources {
     if hours[i] == source.hours { continue }
     expect hours[i] == source.min_hours or hours[i] % stride == 0
@@ -113,7 +115,7 @@ test "a schedule meets the limit, and no machine has room for its next step" (
 }
 
 fn meets_limit(layout: Site, hours: [WorkingHours], homes: [Home]) -> Bool {
-  homes.all(home => level_at(with_hours(layout, hours), home.at) <= layout.limit)
+  homes.all(home => level_at(with_hours(layout, hours), home.position()) <= layout.limit)
 }
 
 // The search as README.md describes it, with every total worked out afresh. Ties go to the first.
@@ -121,11 +123,13 @@ fn plain_search(layout: Site, homes: [Home], stride: Hours) -> List<WorkingHours
   var hours = layout.sources.map(source => source.hours)
   while not meets_limit(layout, hours, homes) {
     tried = with_hours(layout, hours)
-    worst = homes.sorted_by(home => -predict.total_dose(tried, home.at))[0]
+    worst = homes.sorted_by(home => -predict.total_dose(tried, home.position()))[0]
     ranked = List
       .filled_by(hours.size, i => i)
       .filter(i => hours[i] > layout.sources[i].min_hours)
-      .sorted_by(i => -predict.total_dose(Site { ..tried, sources: [tried.sources[i]] }, worst.at))
+      .sorted_by(
+        i => -predict.total_dose(Site { ..tried, sources: [tried.sources[i]] }, worst.position())
+      )
     loudest = ranked[0]
     hours[loudest] = choices(layout.sources[loudest], stride)
         .last_where(time => time < hours[loudest])
@@ -160,7 +164,7 @@ test "the search cuts the loudest contributor at the worst home" (
 ) {
   (period, stride) = span.period_and_step()
   layout = Sketch { ..sketch, period, machines: sketch.machines.first_items(4) }.site()
-  homes = spots.map(spot => Home { name: "home", at: spot.point() })
+  homes = spots.map(spot => Home { name: "home", at: spot.point(), height: sketch.height })
   :found(changed, _) = find(layout, homes) else return
   expect changed.sources.map(source => source.hours) == plain_search(layout, homes, stride)
 }

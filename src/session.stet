@@ -40,7 +40,7 @@ pub fn Session.answer(edit self, take call: Call) -> Reply {
       and result is :home(report)
       and report.name == home.name
       and report.limit == layout.limit
-      and report.level == predict.level_at(layout, home.at)
+      and report.level == predict.level_at(layout, home.position())
       and (report.verdict is :meets) == (report.level <= layout.limit)
   }
 
@@ -122,7 +122,7 @@ fn report_home(layout: Site, home: Home) -> HomeReport {
     level: assessment.level,
     limit: layout.limit,
     verdict: assessment.verdict,
-    contributions: predict.contributions(layout, home.at),
+    contributions: predict.contributions(layout, home.position()),
   }
 }
 
@@ -135,7 +135,7 @@ spec fn answers_schedule_call(reply: Reply, layout: Site, homes: [Home]) -> Bool
       schedule.is_schedule_for(changed, layout)
         and are_shifts_of(offer.sources, changed, layout)
         and schedule.are_for(offer.homes, changed, homes)
-        and every home in homes { predict.level_at(changed, home.at) <= layout.limit }
+        and every home in homes { predict.level_at(changed, home.position()) <= layout.limit }
     }
     :no_schedule(refusal) => refusal.limit == layout.limit
       and schedule.has_no_schedule(layout, homes)
@@ -192,7 +192,7 @@ spec fn keep_it_true(replies: [Reply], map: NoiseMap) -> Bool {
 
 // Returns none if no map is streaming.
 pub fn Session.next_batch(self) -> Batch? {
-  claim if result is some(batch) { @map is some(map) and map.layout == batch.layout }
+  claim if result is some(batch) { @map is some(map) and batch.is_for(map) }
 
   map = try @map
   map.next_batch(map.batch_size())
@@ -200,7 +200,7 @@ pub fn Session.next_batch(self) -> Batch? {
 
 pub fn work_out(batch: Batch) -> List<Split> {
   claim if succeeds {
-    every split in result { split.is_true_of(batch.layout) }
+    every split in result { split.is_true_of(batch.layout, batch.height) }
   }
 
   in_background(() => batch.splits())
@@ -209,7 +209,7 @@ pub fn work_out(batch: Batch) -> List<Split> {
 // Returns the replies for the next batch's splits, followed by the map's end if there are no more.
 pub fn Session.sharpen(edit self, take splits: List<Split>) -> List<Reply> {
   proved require if @map is some(map) {
-    every split in splits { split.is_true_of(map.layout) }
+    every split in splits { split.is_true_of(map.layout, map.plan.listener_height()) }
   }
 
   claim @site == old @site

@@ -3,7 +3,7 @@
 import json { Json }
 import ./barriers { Barrier }
 import ./losses { Losses }
-import ./units { Decibels, Hours, Point }
+import ./units { Decibels, Height, Hours, Point, Position }
 
 pub const max_sources = 200
 pub const max_barriers = 500
@@ -16,6 +16,7 @@ pub type Period = Hours where 0 < it <= 24
 pub data Source is Json {
   name: Name,
   at: Point,
+  height: Height? = none,
   power: Level,                 // its sound power level while it runs
   hours: WorkingHours,          // how long it runs in each period
   min_hours: WorkingHours = 0,  // the least that a schedule may leave it
@@ -34,7 +35,13 @@ pub data Site is Json {
     sources.all(source => source.hours <= period), "has a source that runs longer than the period",
     has_distinct_names(sources), "has two sources with the same name"
 
-pub data Home is Json { name: Name, at: Point }
+pub data Home is Json { name: Name, at: Point, height: Height? = none }
+
+// A height may only be left out where heights change nothing, so any will do in its place.
+pub fn height_or_any(height: Height?) -> Height { height else 0 }
+
+pub fn Source.position(self) -> Position { Position { at: @at, height: height_or_any(@height) } }
+pub fn Home.position(self) -> Position { Position { at: @at, height: height_or_any(@height) } }
 
 fn has_distinct_names(sources: [Source]) -> Bool {
   Set.of(sources.map(source => source.name)).size == sources.size

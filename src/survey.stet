@@ -6,7 +6,7 @@ import ./losses
 import ./predict
 import ./site { Level, Site, Source }
 import ./squares { Square }
-import ./units { Decibels, Length, Meters, Point }
+import ./units { Decibels, Height, Length, Meters, Point, Position }
 
 pub data Reading {
   square: Square,
@@ -15,17 +15,20 @@ pub data Reading {
   high: Decibels,   // or louder than this.
 }
 
-// Whether its numbers are the site's, as the comments above describe them.
-pub spec fn Reading.is_true_of(self, layout: Site) -> Bool {
+// Whether its numbers are the site's for listeners at this height, as described above.
+pub spec fn Reading.is_true_of(self, layout: Site, height: Height) -> Bool {
   opaque
 
-  @level == predict.level_at(layout, @square.center()) and every point: Point {
-    if @square.holds(point) { @low <= predict.level_at(layout, point) <= @high }
-  }
+  @level == predict.level_at(layout, Position { at: @square.center(), height })
+    and every point: Point {
+      if @square.holds(point) {
+        @low <= predict.level_at(layout, Position { at: point, height }) <= @high
+      }
+    }
 }
 
-pub fn read_square(layout: Site, square: Square) -> Reading {
-  claim result.square == square, result.is_true_of(layout)
+pub fn read_square(layout: Site, square: Square, height: Height) -> Reading {
+  claim result.square == square, result.is_true_of(layout, height)
 
   corners = square.corners()
   var least: i128 = 0, most: i128 = 0
@@ -34,7 +37,10 @@ pub fn read_square(layout: Site, square: Square) -> Reading {
       if square.holds(point) {
         least
           <= layout.sources[..i].sum(
-            each => predict.dose_at(layout.losses, layout.barriers, each, point)
+            each => predict.dose_at(layout.losses, layout.barriers, each, Position {
+              at: point,
+              height,
+            })
           )
           <= most
       }
@@ -51,22 +57,22 @@ pub fn read_square(layout: Site, square: Square) -> Reading {
     prove every point: Point {
       if square.holds(point) {
         dose_behind(layout, source, farthest, tallest)
-          <= predict.dose_at(layout.losses, layout.barriers, source, point)
+          <= predict.dose_at(layout.losses, layout.barriers, source, Position { at: point, height })
           <= dose_behind(layout, source, nearest, lowest)
       }
     } by {
       distance = source.at.distance_to(point)
-      height = barriers.screening_height(layout.barriers, source.at, point)
+      wall = barriers.screening_height(layout.barriers, source.at, point)
       prove barriers.is_within(point, corners)
       squares.distance_is_in_range(square, source.at, point)
-      farther_and_taller_is_quieter(layout, source, nearest, lowest, distance, height)
-      farther_and_taller_is_quieter(layout, source, distance, height, farthest, tallest)
+      farther_and_taller_is_quieter(layout, source, nearest, lowest, distance, wall)
+      farther_and_taller_is_quieter(layout, source, distance, wall, farthest, tallest)
     }
   }
 
   Reading {
     square,
-    level: predict.level_at(layout, square.center()),
+    level: predict.level_at(layout, Position { at: square.center(), height }),
     low: energy.average_level(least, layout.period),
     high: energy.average_level(most, layout.period),
   }

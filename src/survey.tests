@@ -3,13 +3,13 @@ import ./samples { Sketch, Spot, at, site_of }
 
 const crusher: Source = Source { name: "crusher", at: at(0, 0), power: 110, hours: 10 }
 
-fn levels(layout: Site, square: Square) -> [Decibels; 3] {
-  reading = read_square(layout, square)
+fn levels(layout: Site, square: Square, height: Height = 0) -> [Decibels; 3] {
+  reading = read_square(layout, square, height)
   [reading.low, reading.level, reading.high]
 }
 
 test "a machine in a corner is seen, though the center is quiet" {
-  reading = read_square(site_of([crusher]), Square { x: -1, y: -1, side: 2000 })
+  reading = read_square(site_of([crusher]), Square { x: -1, y: -1, side: 2000 }, 0)
   expect (reading.level, reading.high) == (42, 110)
   expect reading.is_near(55, 0)
 }
@@ -32,12 +32,12 @@ type Span = Int where 1 <= it <= 40
 test "every point of a square is within its range" (sketch: Sketch, corner: Spot, span: Span) {
   layout = sketch.site()
   square = Square { x: corner.east * 20, y: corner.north * 20, side: span * 5 }
-  reading = read_square(layout, square)
+  reading = read_square(layout, square, sketch.height)
   for i in 0..=10 {
     for j in 0..=10 {
       step = Meters(square.side).div(10, :down)
       point = at(Meters(square.x) + step * i, Meters(square.y) + step * j)
-      expect reading.low <= predict.level_at(layout, point) <= reading.high
+      expect reading.low <= predict.level_at(layout, sketch.listener(point)) <= reading.high
     }
   }
 }
@@ -53,8 +53,8 @@ test "in the open, a machine's range is just that of the square's points" (
   for source in whole.sources {
     layout = Site { ..whole, sources: [source], barriers: [] }
     points = [square.nearest_to(source.at)] + square.corners().map(point => point)
-    heard = points.map(point => predict.level_at(layout, point))
-    reading = read_square(layout, square)
+    heard = points.map(point => predict.level_at(layout, sketch.listener(point)))
+    reading = read_square(layout, square, sketch.height)
     expect heard.min() == reading.low and heard.max() == reading.high
   }
 }
@@ -62,11 +62,11 @@ test "in the open, a machine's range is just that of the square's points" (
 test "adding a source never lowers a square's level or its range" (sketch: Sketch, corner: Spot) {
   layout = sketch.site()
   square = Square { x: corner.east * 20, y: corner.north * 20, side: 50 }
-  after = levels(layout, square)
+  after = levels(layout, square, sketch.height)
   for added in 0..layout.sources.size {
     var others = layout.sources
     others.remove(added)
-    before = levels(Site { ..layout, sources: others }, square)
+    before = levels(Site { ..layout, sources: others }, square, sketch.height)
     for i in 0..3 { expect before[i] <= after[i] }
   }
 }

@@ -92,7 +92,7 @@ fn answer_line(edit connection: listener.Connection, edit client: Session, line:
 // Sends one batch of the map. It may have to wait behind other clients' slow calls, so this
 // client's calls are answered in the meantime.
 fn stream(edit connection: listener.Connection, edit client: Session, batch: Batch) {
-  proved require client.map is some(map) and map.layout == batch.layout
+  proved require client.map is some(map) and batch.is_for(map)
 
   if listener.is_draining() { fail listener.EndReason.draining }
   connection.idle_timeout = forever  // A client that's only listening to its map isn't idle.
@@ -159,7 +159,7 @@ fn send_splits(
   take splits: List<Split>,
 ) {
   proved require if client.map is some(map) {
-    every split in splits { split.is_true_of(map.layout) }
+    every split in splits { split.is_true_of(map.layout, map.plan.listener_height()) }
   }
 
   // It sends all of the session's next replies, and nothing else.
