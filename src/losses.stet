@@ -1,6 +1,7 @@
 // The client's table of sound losses.
 import json { Json }
-import ./units { Decibels, Length, Meters }
+import ./paths { PathDifference }
+import ./units { Decibels, FineMeters, Length, to_fine }
 
 pub type Loss = Decibels where 0 <= it <= 200
 
@@ -14,7 +15,12 @@ pub type Curve = List<Row>
 pub data Losses is Json {
   distance: Curve,
   barrier: Curve = [],  // by the height of the wall in the way
-} where not distance.is_empty(), "needs at least one row for distance"
+  path: Curve = [],     // by the path difference over it
+}
+  where not distance.is_empty(), "needs at least one row for distance",
+    barrier.is_empty() or path.is_empty(), "can't have rows in both barrier and path"
+
+pub fn Losses.is_by_path(self) -> Bool { not @path.is_empty() }
 
 fn is_rising(rows: [Row]) -> Bool {
   every i in 1..rows.size { rows[i - 1].m < rows[i].m and rows[i - 1].db <= rows[i].db }
@@ -22,22 +28,28 @@ fn is_rising(rows: [Row]) -> Bool {
 
 // A curve starts from no loss at 0 m, stays level after its last row, and is rounded down. None of
 // those can credit a site with more loss than its table gives.
-pub fn loss_at(curve: Curve, length: Meters) -> Loss {
+pub fn loss_at(curve: Curve, length: FineMeters) -> Loss {
   require length >= 0
 
-  next = curve.partition_point(row => row.m <= length)
+  next = curve.partition_point(row => to_fine(row.m) <= length)
   before = if next == 0 { Row { m: 0, db: 0 } } else { curve[next - 1] }
   after = curve.get(next) else return before.db
-  rise = (after.db - before.db).units * (length - before.m).units / (after.m - before.m).units
+  (start, end) = (to_fine(before.m), to_fine(after.m))
+  rise = (after.db - before.db).units * (length - start).units / (end - start).units
   before.db + Decibels.units(rise)
 }
 
 // A height of 0 means that no wall is in the way.
 pub fn Losses.behind_wall(self, height: Length) -> Loss {
-  if height == 0 { 0 } else { loss_at(@barrier, height) }
+  if height == 0 { 0 } else { loss_at(@barrier, to_fine(height)) }
 }
 
-pub proof fn longer_never_loses_less(curve: Curve, shorter: Meters, longer: Meters) {
+// None means that no wall screens.
+pub fn Losses.over_wall(self, difference: PathDifference?) -> Loss {
+  loss_at(@path, difference else return 0)
+}
+
+pub proof fn longer_never_loses_less(curve: Curve, shorter: FineMeters, longer: FineMeters) {
   require 0 <= shorter <= longer
   claim loss_at(curve, shorter) <= loss_at(curve, longer)
 

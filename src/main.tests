@@ -361,6 +361,148 @@ test "a height that's out of range closes the connection" with scenarios {
   })
 }
 
+fn wall_at(y: Int, height: Str, west: Int = -300, east: Int = 300) -> Text {
+  `{"from":{"x":WEST,"y":Y},"to":{"x":EAST,"y":Y},"height":TOP}`
+    .replace("WEST", "{west}")
+    .replace("EAST", "{east}")
+    .replace("Y", "{y}")
+    .replace("TOP", height)
+}
+
+const path_rows = `"path":[{"m":0,"db":5},{"m":0.1,"db":10},{"m":0.5,"db":15},{"m":2,"db":20}]`
+const barrier_rows = `"barrier":[{"m":2,"db":5},{"m":6,"db":15}]`
+
+fn path_site(walls: [Text]) -> Text {
+  [
+    `{"call":"site","limit":45,"period":10,`,
+    `"sources":[{"name":"crusher","at":{"x":0,"y":0},"height":2.5,"power":116,"hours":10}],`,
+    `"barriers":[WALLS],"losses":{"distance":[`,
+    `{"m":10,"db":28},{"m":100,"db":48},{"m":400,"db":60},{"m":1000,"db":68}],`,
+    path_rows,
+    `}}`,
+  ].join("").replace("WALLS", walls.join(","))
+}
+
+const far_farm = `{"name":"farm","at":{"x":0,"y":400},"height":1.5}`
+const mill = `{"name":"mill","at":{"x":240,"y":320},"height":1.5}`
+const bedroom = `{"name":"bedroom","at":{"x":0,"y":400},"height":4.5}`
+const barn = `{"name":"barn","at":{"x":9,"y":400}}`
+
+fn home_call(home: Str) -> Text { `{"call":"home",` + home[1..] }
+fn schedule_for(homes: [Str]) -> Text { `{"call":"schedule","homes":[` + homes.join(",") + "]}" }
+
+// The reply for a home that's 400 m from the crusher.
+fn reads(name: Str, level: Str, verdict: Str, loss: Str, difference: Str, barrier: Str) -> Text {
+  [
+    `{"reply":"home","name":"`,
+    name,
+    `","level":`,
+    level,
+    `,"limit":45.00,"verdict":"`,
+    verdict,
+    `","contributions":[{"source":"crusher","level":`,
+    level,
+    `,"distance":400.00,"distance_loss":60.00,"barrier_loss":`,
+    loss,
+    `,"path_difference":`,
+    difference,
+    `,"barrier":`,
+    barrier,
+    `}]}`,
+  ].join("")
+}
+
+test "with path losses, it matters where a wall stands, and not where the datum is" with scenarios {
+  with_server(() => {
+    for (y, home, reply) in [
+      (5, far_farm, reads("farm", "44.43", "meets", "11.57", "0.226", "0")),
+      (150, far_farm, reads("farm", "50.10", "exceeds", "5.90", "0.018", "0")),
+      (395, far_farm, reads("farm", "40.70", "meets", "15.30", "0.591", "0")),
+      (5, mill, reads("mill", "44.95", "meets", "11.05", "0.184", "0")),
+    ] {
+      _ = call("a", path_site([wall_at(y, "4")]))
+      expect call("a", home_call(home)) == reply
+      _ = call("a", path_site([wall_at(y, "104")]).replace("2.5", "102.5"))
+      expect call("a", home_call(home).replace("1.5", "101.5")) == reply
+    }
+  })
+}
+
+// Sends a site with these walls, and returns the farm's reply.
+fn farm_behind(walls: [Text]) -> Text {
+  _ = call("a", path_site(walls))
+  call("a", home_call(far_farm))
+}
+
+test "a wall screens if its top reaches the line of sight" with scenarios {
+  with_server(() => {
+    expect farm_behind([wall_at(200, "2")])
+      == reads("farm", "51.00", "exceeds", "5.00", "0.000", "0")
+    expect farm_behind([wall_at(200, "1.99")])
+      == reads("farm", "56.00", "exceeds", "0.00", "null", "null")
+  })
+}
+
+test "a contribution says which wall counts" with scenarios {
+  with_server(() => {
+    expect farm_behind([wall_at(200, "6"), wall_at(5, "4")])
+      == reads("farm", "44.43", "meets", "11.57", "0.226", "1")
+    expect farm_behind([wall_at(5, "4", east: 0), wall_at(5, "4", west: 0)])
+      == reads("farm", "44.43", "meets", "11.57", "0.226", "0")
+  })
+}
+
+const yard_map = `{"call":"map","x":-8,"y":392,"columns":1,"rows":1,"side":16,"finest":16}`
+
+test "homes, schedules and maps all see over a wall from upstairs" with scenarios {
+  with_server(() => {
+    _ = call("a", path_site([wall_at(395, "4")]))
+    expect call("a", home_call(bedroom))
+      == reads("bedroom", "56.00", "exceeds", "0.00", "null", "null")
+    expect call("a", schedule_for([far_farm, bedroom]))
+      == [
+        `{"reply":"schedule","limit":45.00,"sources":[{"name":"crusher","hours":0.75,"cut":9.25}],`,
+        `"homes":[{"name":"farm","level":29.46,"verdict":"meets"},`,
+        `{"name":"bedroom","level":44.76,"verdict":"meets"}]}`,
+      ].join("")
+    expect call("a", home_call(far_farm.replace("400", "395.01"))).contains(`"level":36.20`)
+    expect call("a", with_height(yard_map, "1.5"))
+      .contains(`"level":40.70,"low":35.90,"high":56.32`)
+    expect call("a", with_height(yard_map, "4.5"))
+      .contains(`"level":56.00,"low":55.90,"high":56.32`)
+  })
+}
+
+fn needs_height(what: Str) -> Text {
+  `{"reply":"error","message":"` + what + ` needs a height, since the site has path losses"}`
+}
+
+test "with path losses, a call that lacks a height gets an error, and keeps its connection"
+    with scenarios {
+  with_server(() => {
+    usual = farm_behind([wall_at(5, "4")])
+    for (line, what) in [
+      (home_call(barn), `the home \"barn\"`),
+      (schedule_for([far_farm, barn]), `the home \"barn\"`),
+      (Text(yard_map), "a map"),
+    ] {
+      expect call("a", line) == needs_height(what)
+      expect call("a", home_call(far_farm)) == usual
+    }
+  })
+}
+
+test "a site with path losses needs its sources' heights, and no barrier losses" with scenarios {
+  layout = path_site([wall_at(5, "4")])
+  with_server(() => {
+    expect refusal(layout.replace(path_rows, "{path_rows},{barrier_rows}")).contains("rows in both")
+    expect refusal(layout.replace(`"height":2.5,`, "")).contains("a source with no height")
+    expect call("a", layout.replace(`"path"`, `"barrier":[],"path"`)).contains(`"reply":"site"`)
+    expect call("a", quarry.replace(`"barrier":`, `"path":[],"barrier":`))
+      .contains(`"reply":"site"`)
+  })
+}
+
 test "a bad site is refused with the reason, and closes the connection" with scenarios {
   with_server(() => {
     for (good, bad, reason) in [

@@ -2,10 +2,9 @@
 import ./barriers { Barrier, Offset }
 import ./squares { Square }
 import ./triangles { Run, angstroms, excess, hypotenuse, per_millimeter }
-import ./units { Height, Length, Point, Position }
+import ./units { FineMeters, Height, Length, Point, Position }
 
-// It's in meters, to a millimeter.
-pub type PathDifference = Decimal(3) where it >= 0
+pub type PathDifference = FineMeters where it >= 0
 
 // Where a wall cuts the line from a source to a listener, as the ratio of their distances from it.
 data Cut { before: Offset, beyond: Offset } where before > 0

@@ -2,24 +2,42 @@
 import ./barriers { Barrier, screening_height }
 import ./energy { Dose, Energy }
 import ./losses { Loss, Losses, loss_at }
+import ./paths { PathDifference, Screen, best_screen }
 import ./site { Home, Level, Name, Site, Source }
-import ./units { Decibels, Length, Meters, Position }
+import ./units { Decibels, Meters, Position, to_fine }
 
 // What a sound loses on its way from a source to a point.
-pub data Route { distance: Meters, distance_loss: Loss, barrier_loss: Loss }
-
-pub fn Route.new(site_losses: Losses, distance: Meters, wall_height: Length) -> Route {
-  require distance >= 0
-
-  Route {
-    distance,
-    distance_loss: loss_at(site_losses.distance, distance),
-    barrier_loss: site_losses.behind_wall(wall_height),
-  }
+pub data Route {
+  distance: Meters,
+  distance_loss: Loss,
+  barrier_loss: Loss,
+  screen: Screen?,  // only where losses go by path difference
 }
 
-fn route(site_losses: Losses, walls: [Barrier], from: Position, to: Position) -> Route {
-  Route.new(site_losses, from.at.distance_to(to.at), screening_height(walls, from.at, to.at))
+pub fn Route.new(
+  site_losses: Losses,
+  distance: Meters,
+  barrier_loss: Loss,
+  screen: Screen? = none,
+) -> Route {
+  require distance >= 0
+
+  distance_loss = loss_at(site_losses.distance, to_fine(distance))
+  Route { distance, distance_loss, barrier_loss, screen }
+}
+
+pub fn route(site_losses: Losses, walls: [Barrier], from: Position, to: Position) -> Route {
+  distance = from.at.distance_to(to.at)
+  if site_losses.is_by_path() {
+    screen = best_screen(walls, from, to)
+    Route.new(site_losses, distance, site_losses.over_wall(screen?.difference), screen)
+  } else {
+    Route.new(
+      site_losses,
+      distance,
+      site_losses.behind_wall(screening_height(walls, from.at, to.at)),
+    )
+  }
 }
 
 // Returns the energy that reaches the end of this route while the source is running.
@@ -189,10 +207,16 @@ pub data Contribution {
   distance: Meters,
   distance_loss: Loss,
   barrier_loss: Loss,
+
+  // These are left out unless losses go by path difference, and then they're null if no wall
+  // screens.
+  path_difference: PathDifference??,
+  barrier: Size??,
 }
 
 // Returns every source's contribution, loudest first.
 pub fn contributions(layout: Site, listener: Position) -> List<Contribution> {
+  is_by_path = layout.losses.is_by_path()
   parts = layout.sources.map(source => {
     way = route(layout.losses, layout.barriers, source.position(), listener)
     Contribution {
@@ -201,6 +225,8 @@ pub fn contributions(layout: Site, listener: Position) -> List<Contribution> {
       distance: way.distance,
       distance_loss: way.distance_loss,
       barrier_loss: way.barrier_loss,
+      path_difference: if is_by_path { some(way.screen?.difference) } else { none },
+      barrier: if is_by_path { some(way.screen?.barrier) } else { none },
     }
   })
 

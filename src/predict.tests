@@ -45,13 +45,23 @@ fn plain_loss(rows: [Row], meters: F64) -> F64 {
   db
 }
 
+fn plain_barrier_loss(layout: Site, source: Source, listener: Position) -> F64 {
+  if layout.losses.path.is_empty() {
+    height = F64(screening_height(layout.barriers, source.at, listener.at))
+    return if height == 0.0 { 0.0 } else { plain_loss(layout.losses.barrier, height) }
+  }
+
+  from = Position { at: source.at, height: source.height else panic("path losses need it") }
+  differences = layout.barriers.filter_map(wall => best_screen([wall], from, listener)?.difference)
+  plain_loss(layout.losses.path, F64(differences.max() else return 0.0))
+}
+
 // `round` is applied to each distance and each loss.
 fn plain_level(layout: Site, sources: [Source], listener: Position, round: fn(F64) -> F64) -> F64 {
   var total = 0.0
   for source in sources {
     distance = round(F64(source.at.x - listener.at.x).hypot(F64(source.at.y - listener.at.y)))
-    height = F64(screening_height(layout.barriers, source.at, listener.at))
-    wall_loss = if height == 0.0 { 0.0 } else { plain_loss(layout.losses.barrier, height) }
+    wall_loss = plain_barrier_loss(layout, source, listener)
     loss = round(plain_loss(layout.losses.distance, distance)) + round(wall_loss)
     share = F64(source.hours) / F64(layout.period)
     total += F64(10).pow((F64(source.power) - loss) / 10.0) * share
@@ -79,5 +89,21 @@ test "a contribution is the formula for its source alone" (sketch: Sketch, spot:
   listener = sketch.listener(sketch.place(spot))
   for part in contributions(layout, listener) {
     expect_formula(part.level, layout, layout.sources.filter(s => s.name == part.source), listener)
+  }
+}
+
+test "adding a wall, or making one taller, never raises a level" (sketch: Sketch, spot: Spot) {
+  layout = sketch.site()
+  listener = sketch.listener(sketch.place(spot))
+  level = level_at(layout, listener)
+  for i, wall in layout.barriers {
+    var walls = layout.barriers
+    for height in [wall.height + 0.01, wall.height + 1, 1_000_000] {
+      walls[i] = Barrier { ..wall, height }
+      expect level_at(Site { ..layout, barriers: walls }, listener) <= level
+    }
+
+    walls.remove(i)
+    expect level_at(Site { ..layout, barriers: walls }, listener) >= level
   }
 }

@@ -41,7 +41,8 @@ pub data Sketch {
   period: Period,
   machines: List<Machine>,
   walls: List<Wall>,
-  height: LowHeight,   // of its listeners
+  height: LowHeight,  // of its listeners
+  is_by_path: Bool,
   losses_seed: u16?,   // With one, the site has a table of its own.
   scatter_seed: u16?,  // With one, things are moved off the grid, to any centimeter.
 }
@@ -64,7 +65,7 @@ pub fn Sketch.site(self) -> Site {
     Barrier { ..barrier, from: @place(wall.from), to: @place(wall.to) }
   })
 
-  losses = @losses_seed.map(seed => own_losses(seed)) else usual_losses()
+  losses = @losses_seed.map(seed => own_losses(seed, @is_by_path)) else usual_losses(@is_by_path)
   Site { limit: @limit, period: @period, sources, barriers: walls, losses }
 }
 
@@ -84,9 +85,13 @@ fn Sketch.share_of_period(self, share: Percent) -> Hours {
   Hours.units((@period.units * share).ceil_div(100))
 }
 
-fn own_losses(seed: u16) -> Losses {
+fn own_losses(seed: u16, is_by_path: Bool) -> Losses {
   var rng = random.new(seed)
   distance = rising_rows(edit rng, 150, 30)
+  if is_by_path {
+    return Losses { distance, path: rising_rows(edit rng, 0.3, 8) }
+  }
+
   Losses { distance, barrier: rising_rows(edit rng, 4, 8) }
 }
 
@@ -103,15 +108,17 @@ fn rising_rows(edit rng: random.Rng, longest_run: Meters, steepest_rise: Decibel
   rows
 }
 
-fn usual_losses() -> Losses {
-  Losses {
-    distance: [Row { m: 10, db: 28 }, Row { m: 100, db: 48 }, Row { m: 1000, db: 68 }],
-    barrier: [Row { m: 2, db: 5 }, Row { m: 6, db: 15 }],
+fn usual_losses(is_by_path: Bool) -> Losses {
+  distance: List<Row> = [Row { m: 10, db: 28 }, Row { m: 100, db: 48 }, Row { m: 1000, db: 68 }]
+  if is_by_path {
+    Losses { distance, path: [Row { m: 0, db: 5 }, Row { m: 0.1, db: 10 }, Row { m: 2, db: 20 }] }
+  } else {
+    Losses { distance, barrier: [Row { m: 2, db: 5 }, Row { m: 6, db: 15 }] }
   }
 }
 
 pub fn site_of(sources: [Source], walls: [Barrier] = []) -> Site {
-  Site { limit: 55, period: 10, sources, barriers: walls, losses: usual_losses() }
+  Site { limit: 55, period: 10, sources, barriers: walls, losses: usual_losses(is_by_path: false) }
 }
 
 pub fn at(x: Meters, y: Meters) -> Point { Point { x, y } }

@@ -8,7 +8,7 @@ import ./protocol {
 }
 import ./room { Share }
 import ./schedule
-import ./site { Home, Site }
+import ./site { Home, Site, is_missing }
 import ./survey { Reading }
 
 pub type Session {
@@ -37,22 +37,33 @@ pub fn Session.answer(edit self, take call: Call) -> Reply {
   // A home's level and verdict come from the latest site and the home's own position alone.
   claim if call is :home(home) and old @site is some(layout) {
     succeeds
-      and result is :home(report)
-      and report.name == home.name
-      and report.limit == layout.limit
-      and report.level == predict.level_at(layout, home.position())
-      and (report.verdict is :meets) == (report.level <= layout.limit)
+      and if is_missing(home.height, layout.losses) {
+        result is :error(_)
+      } else {
+        result is :home(report)
+          and report.name == home.name
+          and report.limit == layout.limit
+          and report.level == predict.level_at(layout, home.position())
+          and (report.verdict is :meets) == (report.level <= layout.limit)
+      }
   }
 
   claim if succeeds and call is :schedule(neighbors) and old @site is some(layout) {
-    answers_schedule_call(result, layout, neighbors.homes)
+    if neighbors.homes.any(home => is_missing(home.height, layout.losses)) {
+      result is :error(_)
+    } else {
+      answers_schedule_call(result, layout, neighbors.homes)
+    }
   }
 
   // A map begins whenever there's room, and its reply has the very squares that are then sharpened.
   claim if succeeds {
     if room.take_share returned none {
       call is :map(_) and result == short_of_memory() and old @map is none and @map is none
-    } else if call is :map(plan) and old @site is some(layout) and old @map is none {
+    } else if call is :map(plan)
+        and old @site is some(layout)
+        and old @map is none
+        and not is_missing(plan.height, layout.losses) {
       result is :map(coarse)
         and coarse.limit == layout.limit
         and is_map_of(coarse.squares, layout, plan)
@@ -78,13 +89,17 @@ pub fn Session.answer(edit self, take call: Call) -> Reply {
       @site = layout
       :site(accepted)
     }
-    :home(home) => :home(report_home(@site else return no_site(), home))
+    :home(home) => {
+      layout = @site else return no_site()
+      check_heights(layout, [home]) else :home(report_home(layout, home))
+    }
     :map(plan) => {
       if @is_streaming() {
         return problem("a map is still streaming, so wait for it or stop it")
       }
 
       layout = @site else return no_site()
+      if is_missing(plan.height, layout.losses) { return needs_height("a map") }
       share = room.take_share(plan.columns * plan.rows) else return short_of_memory()
       (map, squares) = in_background(() => noise_map.start(layout, plan))
       @map = map
@@ -94,12 +109,26 @@ pub fn Session.answer(edit self, take call: Call) -> Reply {
     :stop => if @is_streaming() { @end_map(:stopped) } else { problem("no map is streaming") }
     :schedule(neighbors) => {
       layout = @site else return no_site()
-      in_background(() => report_schedule(layout, neighbors.homes))
+      check_heights(layout, neighbors.homes)
+        else in_background(() => report_schedule(layout, neighbors.homes))
     }
   }
 }
 
 fn no_site() -> Reply { problem("send a site first") }
+
+fn needs_height(what: Str) -> Reply {
+  problem("{what} needs a height, since the site has path losses")
+}
+
+// Returns the error for the first home whose height is missing.
+fn check_heights(layout: Site, homes: [Home]) -> Reply? {
+  claim (result is not none) == homes.any(home => is_missing(home.height, layout.losses))
+  claim result is none or result is some(:error(_))
+
+  lacking = try homes.first_where(home => is_missing(home.height, layout.losses))
+  needs_height("the home \"{lacking.name}\"")
+}
 
 fn short_of_memory() -> Reply {
   problem("the server is short of memory, so ask for this map later")

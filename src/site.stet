@@ -31,11 +31,18 @@ pub data Site is Json {
 }
   where sources.size <= max_sources, "can have at most 200 sources",
     barriers.size <= max_barriers, "can have at most 500 barriers",
-    barriers.is_empty() or not losses.barrier.is_empty(), "has barriers, but no losses for them",
+    barriers.is_empty() or not losses.barrier.is_empty() or losses.is_by_path(),
+    "has barriers, but no losses for them",
+    sources.all(source => not is_missing(source.height, losses)),
+    "has path losses, and a source with no height",
     sources.all(source => source.hours <= period), "has a source that runs longer than the period",
     has_distinct_names(sources), "has two sources with the same name"
 
 pub data Home is Json { name: Name, at: Point, height: Height? = none }
+
+pub fn is_missing(height: Height?, site_losses: Losses) -> Bool {
+  height is none and site_losses.is_by_path()
+}
 
 // A height may only be left out where heights change nothing, so any will do in its place.
 pub fn height_or_any(height: Height?) -> Height { height else 0 }

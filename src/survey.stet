@@ -1,12 +1,13 @@
 // Works out the range of levels in a square. A sample from its center could miss a machine in its
 // corner or a gap between two walls, so the range covers every point, including the edges.
 import ./barriers
-import ./energy
-import ./losses
-import ./predict
+import ./energy { Dose }
+import ./losses { Loss }
+import ./paths
+import ./predict { Route }
 import ./site { Level, Site, Source }
 import ./squares { Square }
-import ./units { Decibels, Height, Length, Meters, Point, Position }
+import ./units { Decibels, Height, Point, Position, to_fine }
 
 pub data Reading {
   square: Square,
@@ -30,7 +31,6 @@ pub spec fn Reading.is_true_of(self, layout: Site, height: Height) -> Bool {
 pub fn read_square(layout: Site, square: Square, height: Height) -> Reading {
   claim result.square == square, result.is_true_of(layout, height)
 
-  corners = square.corners()
   var least: i128 = 0, most: i128 = 0
   for i, source in layout.sources {
     invariant every point: Point {
@@ -46,28 +46,9 @@ pub fn read_square(layout: Site, square: Square, height: Height) -> Reading {
       }
     }
 
-    farthest = source.at.distance_to(square.farthest_from(source.at))
-    tallest = barriers.greatest_screening(layout.barriers, source.at, corners)
-    least += dose_behind(layout, source, farthest, tallest)
-
-    nearest = source.at.distance_to(square.nearest_to(source.at))
-    lowest = barriers.least_screening(layout.barriers, source.at, corners)
-    most += dose_behind(layout, source, nearest, lowest)
-
-    prove every point: Point {
-      if square.holds(point) {
-        dose_behind(layout, source, farthest, tallest)
-          <= predict.dose_at(layout.losses, layout.barriers, source, Position { at: point, height })
-          <= dose_behind(layout, source, nearest, lowest)
-      }
-    } by {
-      distance = source.at.distance_to(point)
-      wall = barriers.screening_height(layout.barriers, source.at, point)
-      prove barriers.is_within(point, corners)
-      squares.distance_is_in_range(square, source.at, point)
-      farther_and_taller_is_quieter(layout, source, nearest, lowest, distance, wall)
-      farther_and_taller_is_quieter(layout, source, distance, wall, farthest, tallest)
-    }
+    (quietest, loudest) = dose_range(layout, source, square, height)
+    least += quietest
+    most += loudest
   }
 
   Reading {
@@ -78,28 +59,75 @@ pub fn read_square(layout: Site, square: Square, height: Height) -> Reading {
   }
 }
 
-fn dose_behind(layout: Site, source: Source, distance: Meters, height: Length) -> energy.Dose {
-  predict.Route.new(layout.losses, distance, height).dose_from(source)
+// Returns the least and the most that any point of the square could get from the source.
+fn dose_range(layout: Site, source: Source, square: Square, height: Height) -> (Dose, Dose) {
+  claim every point: Point {
+    if square.holds(point) {
+      result.0
+        <= predict.dose_at(layout.losses, layout.barriers, source, Position { at: point, height })
+        <= result.1
+    }
+  }
+
+  (least_loss, greatest_loss) = barrier_loss_range(layout, source.position(), square, height)
+  clearest =
+    Route.new(layout.losses, source.at.distance_to(square.nearest_to(source.at)), least_loss)
+  faintest =
+    Route.new(layout.losses, source.at.distance_to(square.farthest_from(source.at)), greatest_loss)
+
+  prove every point: Point {
+    if square.holds(point) {
+      faintest.dose_from(source)
+        <= predict.dose_at(layout.losses, layout.barriers, source, Position { at: point, height })
+        <= clearest.dose_from(source)
+    }
+  } by {
+    way = predict.route(layout.losses, layout.barriers, source.position(), Position {
+      at: point,
+      height,
+    })
+
+    squares.distance_is_in_range(square, source.at, point)
+    losses.longer_never_loses_less(
+      layout.losses.distance,
+      to_fine(clearest.distance),
+      to_fine(way.distance),
+    )
+    losses.longer_never_loses_less(
+      layout.losses.distance,
+      to_fine(way.distance),
+      to_fine(faintest.distance),
+    )
+    predict.more_loss_gives_less_dose(source, clearest, way)
+    predict.more_loss_gives_less_dose(source, way, faintest)
+  }
+
+  (faintest.dose_from(source), clearest.dose_from(source))
 }
 
-proof fn farther_and_taller_is_quieter(
+fn barrier_loss_range(
   layout: Site,
-  source: Source,
-  near: Meters,
-  low: Length,
-  far: Meters,
-  tall: Length,
-) {
-  require 0 <= near <= far, low <= tall
-  claim dose_behind(layout, source, far, tall) <= dose_behind(layout, source, near, low)
+  source: Position,
+  square: Square,
+  height: Height,
+) -> (Loss, Loss) {
+  claim every point: Point {
+    if square.holds(point) {
+      way = predict.route(layout.losses, layout.barriers, source, Position { at: point, height })
+      result.0 <= way.barrier_loss <= result.1
+    }
+  }
 
-  losses.longer_never_loses_less(layout.losses.distance, near, far)
-  losses.longer_never_loses_less(layout.losses.barrier, low, tall)
-  predict.more_loss_gives_less_dose(
-    source,
-    predict.Route.new(layout.losses, near, low),
-    predict.Route.new(layout.losses, far, tall),
-  )
+  if layout.losses.is_by_path() {
+    least = paths.least_difference(layout.barriers, source, square, height)
+    greatest = paths.greatest_difference(layout.barriers, source, square, height)
+    (layout.losses.over_wall(least), layout.losses.over_wall(greatest))
+  } else {
+    corners = square.corners()
+    lowest = barriers.least_screening(layout.barriers, source.at, corners)
+    tallest = barriers.greatest_screening(layout.barriers, source.at, corners)
+    (layout.losses.behind_wall(lowest), layout.losses.behind_wall(tallest))
+  }
 }
 
 // Returns whether the square may have a level that's within the margin of the limit.

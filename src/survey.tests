@@ -1,5 +1,6 @@
 import ./barriers { Barrier }
 import ./samples { Sketch, Spot, at, site_of }
+import ./units { Meters }
 
 const crusher: Source = Source { name: "crusher", at: at(0, 0), power: 110, hours: 10 }
 

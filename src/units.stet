@@ -6,6 +6,11 @@ pub type Decibels = Decimal(2)
 pub type Meters = Decimal(2)
 pub type Hours = Decimal(2)
 
+// Path differences have a third place.
+pub type FineMeters = Decimal(3)
+
+pub fn to_fine(length: Meters) -> FineMeters { FineMeters.units(length.units * 10) }
+
 pub type Length = Meters where 0 <= it <= 1_000_000
 
 // Wide enough for national grid and UTM coordinates.
