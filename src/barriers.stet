@@ -3,10 +3,11 @@ part proofs/barriers
 
 import arrays
 import json { Json }
+import ./site { Name }
 import ./units { Length, Meters, Point }
 
-// A straight wall. A bent one is several of these that share their ends.
-pub data Barrier is Json { from: Point, to: Point, height: Length }
+// A straight wall. A bent one is several of these that share their ends, and any name.
+pub data Barrier is Json { from: Point, to: Point, height: Length, name: Name? = none }
   where from != to, "needs two different ends", height > 0, "needs a height above 0"
 
 // Twice the area of the triangle, which is negative if it runs clockwise.

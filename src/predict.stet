@@ -201,6 +201,21 @@ pub fn assess(layout: Site, home: Home) -> Assessment {
   }
 }
 
+// Whether every home is assessed, in order.
+pub spec fn are_for(assessments: [Assessment], layout: Site, homes: [Home]) -> Bool {
+  assessments.size == homes.size and every i, home in homes { assessments[i].is_for(layout, home) }
+}
+
+pub fn assess_all(layout: Site, homes: [Home]) -> List<Assessment> {
+  claim are_for(result, layout, homes)
+
+  homes.map(home => assess(layout, home))
+}
+
+pub fn all_meet(assessments: [Assessment]) -> Bool {
+  assessments.all(home => home.verdict is :meets)
+}
+
 pub data Contribution {
   source: Name,
   level: Decibels,  // what the listener would hear from this source alone

@@ -1,6 +1,6 @@
 // Looks for shorter working hours that bring every home within the limit.
 import ./energy { Energy }
-import ./predict { Assessment, assess, level_at }
+import ./predict { Assessment, all_meet, are_for, assess_all, level_at }
 import ./site { Home, Period, Site, Source, WorkingHours }
 import ./units { Hours }
 
@@ -28,11 +28,6 @@ pub spec fn is_schedule_for(changed: Site, layout: Site) -> Bool {
         and new.power == source.power
         and source.min_hours <= new.hours <= source.hours
     }
-}
-
-// Whether every home is assessed, in order.
-pub spec fn are_for(assessments: [Assessment], layout: Site, homes: [Home]) -> Bool {
-  assessments.size == homes.size and every i, home in homes { assessments[i].is_for(layout, home) }
 }
 
 // Whether any hours that the sources may have would leave a home over the limit.
@@ -110,14 +105,6 @@ fn with_hours(layout: Site, hours: [WorkingHours]) -> Site {
     sources: List.filled_by(hours.size, i => Source { ..layout.sources[i], hours: hours[i] }),
   }
 }
-
-fn assess_all(layout: Site, homes: [Home]) -> List<Assessment> {
-  claim are_for(result, layout, homes)
-
-  homes.map(home => assess(layout, home))
-}
-
-fn all_meet(assessments: [Assessment]) -> Bool { assessments.all(home => home.verdict is :meets) }
 
 // What one home hears.
 type Listener {

@@ -163,13 +163,13 @@ spec fn answers_schedule_call(reply: Reply, layout: Site, homes: [Home]) -> Bool
     :schedule(offer) => offer.limit == layout.limit and any changed: Site {
       schedule.is_schedule_for(changed, layout)
         and are_shifts_of(offer.sources, changed, layout)
-        and schedule.are_for(offer.homes, changed, homes)
+        and predict.are_for(offer.homes, changed, homes)
         and every home in homes { predict.level_at(changed, home.position()) <= layout.limit }
     }
     :no_schedule(refusal) => refusal.limit == layout.limit
       and schedule.has_no_schedule(layout, homes)
       and any least: Site {
-        schedule.is_at_minimums(least, layout) and schedule.are_for(refusal.homes, least, homes)
+        schedule.is_at_minimums(least, layout) and predict.are_for(refusal.homes, least, homes)
       }
     else => false
   }
