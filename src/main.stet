@@ -6,14 +6,16 @@ import cli
 import net
 import tasks
 import server/listener
+import ./raise
 import ./room { Ledger, Room }
 import ./schedule
 import ./session
 import ./survey
 import ./talk
 
-// Schedules and maps are only worked out on a helper thread, so they don't hold up others' homes.
+// Slow calls are only worked out on a helper thread, so they don't hold up others' homes.
 claim before schedule.find(_, _) inside session.in_background { true }
+claim before raise.find(_, _) inside session.in_background { true }
 claim before survey.read_square(_, _) inside session.in_background { true }
 
 data Options is cli.Cli {

@@ -362,7 +362,7 @@ test "a height that's out of range closes the connection" with scenarios {
 }
 
 fn wall_at(y: Int, height: Str, west: Int = -300, east: Int = 300) -> Text {
-  `{"from":{"x":WEST,"y":Y},"to":{"x":EAST,"y":Y},"height":TOP}`
+  `{"name":"bund","from":{"x":WEST,"y":Y},"to":{"x":EAST,"y":Y},"height":TOP}`
     .replace("WEST", "{west}")
     .replace("EAST", "{east}")
     .replace("Y", "{y}")
@@ -429,10 +429,7 @@ test "with path losses, it matters where a wall stands, and not where the datum 
 }
 
 // Sends a site with these walls, and returns the farm's reply.
-fn farm_behind(walls: [Text]) -> Text {
-  _ = call("a", path_site(walls))
-  call("a", home_call(far_farm))
-}
+fn farm_behind(walls: [Text]) -> Text { call_on(path_site(walls), home_call(far_farm)) }
 
 test "a wall screens if its top reaches the line of sight" with scenarios {
   with_server(() => {
@@ -484,6 +481,7 @@ test "with path losses, a call that lacks a height gets an error, and keeps its 
     for (line, what) in [
       (home_call(barn), `the home \"barn\"`),
       (schedule_for([far_farm, barn]), `the home \"barn\"`),
+      (raise_for([far_farm, barn]), `the home \"barn\"`),
       (Text(yard_map), "a map"),
     ] {
       expect call("a", line) == needs_height(what)
@@ -500,6 +498,99 @@ test "a site with path losses needs its sources' heights, and no barrier losses"
     expect call("a", layout.replace(`"path"`, `"barrier":[],"path"`)).contains(`"reply":"site"`)
     expect call("a", quarry.replace(`"barrier":`, `"path":[],"barrier":`))
       .contains(`"reply":"site"`)
+  })
+}
+
+fn raise_for(homes: [Str], max_height: Str = "8") -> Text {
+  `{"call":"raise","barrier":"bund","max_height":MAX,"homes":[HOMES]}`
+    .replace("MAX", max_height)
+    .replace("HOMES", homes.join(","))
+}
+
+fn assessed(name: Str, level: Str, verdict: Str = "meets") -> Text {
+  [`{"name":"`, name, `","level":`, level, `,"verdict":"`, verdict, `"}`].join("")
+}
+
+fn raised_to(height: Str, homes: [Text]) -> Text {
+  `{"reply":"raise","limit":45.00,"height":` + height + `,"homes":[` + homes.join(",") + "]}"
+}
+
+fn no_raise(homes: [Text]) -> Text {
+  `{"reply":"no_raise","limit":45.00,"homes":[` + homes.join(",") + "]}"
+}
+
+fn call_on(layout: Str, line: Str) -> Text {
+  _ = call("a", layout)
+  call("a", line)
+}
+
+test "a raise gives the least height, and leaves the site as it was" with scenarios {
+  with_server(() => {
+    expect call("a", raise_for([far_farm])).contains("send a site first")
+    before = farm_behind([wall_at(20, "3")])
+    expect call("a", raise_for([far_farm])) == raised_to("5.08", [assessed("farm", "44.99")])
+    expect call("a", home_call(far_farm)) == before
+  })
+}
+
+test "a raise goes from the wall's own height up to max_height" with scenarios {
+  with_server(() => {
+    _ = call("a", path_site([wall_at(5, "4")]))
+    for max_height in ["8", "4"] {
+      expect call("a", raise_for([far_farm], max_height))
+        == raised_to("4.00", [assessed("farm", "44.43")])
+    }
+
+    _ = call("a", path_site([wall_at(200, "3")]))
+    expect call("a", raise_for([far_farm])) == no_raise([assessed("farm", "45.02", "exceeds")])
+    expect call("a", raise_for([far_farm], "8.01"))
+      == raised_to("8.01", [assessed("farm", "45.00")])
+  })
+}
+
+test "a raise works with barrier losses, with or without heights" with scenarios {
+  layout = path_site([wall_at(20, "3")]).replace(path_rows, barrier_rows)
+  reply = raised_to("4.40", [assessed("farm", "45.00")])
+  with_server(() => {
+    line = raise_for([far_farm])
+    expect call_on(layout, line) == reply
+    expect call_on(layout.replace(`,"height":2.5`, ""), line.replace(`,"height":1.5`, "")) == reply
+  })
+}
+
+test "a raise lifts each lower piece that has the name, and no other" with scenarios {
+  (west, east) = (wall_at(20, "3", east: 5), wall_at(20, "3", west: 5))
+  with_server(() => {
+    line = raise_for([far_farm, mill])
+    expect call_on(path_site([west, east]), line)
+      == raised_to("5.35", [assessed("farm", "44.50"), assessed("mill", "45.00")])
+    expect call_on(path_site([west, wall_at(20, "7", west: 5)]), line)
+      == raised_to("5.08", [assessed("farm", "44.99"), assessed("mill", "41.75")])
+    expect call_on(path_site([west, east.replace("bund", "fence")]), line)
+      == no_raise([assessed("farm", "40.02"), assessed("mill", "50.70", "exceeds")])
+  })
+}
+
+test "a raise that doesn't fit the site gets an error, and keeps its connection" with scenarios {
+  with_server(() => {
+    usual = farm_behind([wall_at(5, "4")])
+    for (line, message) in [
+      (raise_for([far_farm]).replace("bund", "fence"), `no barrier is named \"fence\"`),
+      (raise_for([far_farm], "3.99"), "max_height is below the wall's lowest piece, at 4.00 m"),
+    ] {
+      expect call("a", line) == `{"reply":"error","message":"` + message + `"}`
+      expect call("a", home_call(far_farm)) == usual
+    }
+  })
+}
+
+test "a raise that's out of range closes the connection" with scenarios {
+  with_server(() => {
+    expect refusal(raise_for([])).contains("needs 1 to 500 homes")
+    expect refusal(raise_for(List.filled(501, far_farm))).contains("needs 1 to 500 homes")
+    expect refusal(raise_for([far_farm], "10000.01")).contains("max_height")
+    expect refusal(raise_for([far_farm], "-0.01")).contains("max_height")
+    expect refusal(raise_for([far_farm]).replace("bund", "")).contains("barrier")
   })
 }
 

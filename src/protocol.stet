@@ -2,13 +2,21 @@
 import json { Json }
 import ./noise_map { Ending, Plan, Split }
 import ./predict { Assessment, Contribution, Verdict }
+import ./raise
 import ./site { Home, Level, Name, Site }
 import ./survey { Reading }
-import ./units { Decibels, Hours }
+import ./units { Decibels, Height, Hours }
 
 pub const max_line_size = 1 << 18
 
-pub type Call = site(Site) | home(Home) | map(Plan) | stop | schedule(Neighbors)
+pub type Call =
+  | site(Site)
+  | home(Home)
+  | map(Plan)
+  | stop
+  | schedule(Neighbors)
+  | raise(raise.Request)
+
 pub Call is Json { tag = :member("call") }
 
 pub data Neighbors { homes: List<Home> } where 1 <= homes.size <= 500, "needs 1 to 500 homes"
@@ -22,6 +30,8 @@ pub type Reply =
   | map_end(MapEnd)
   | schedule(Schedule)
   | no_schedule(NoSchedule)
+  | raise(Raise)
+  | no_raise(NoRaise)
   | error(Problem)
 
 pub Reply is Json { tag = :member("reply") }
@@ -41,6 +51,8 @@ pub data MapEnd { reason: Ending, squares: Int }
 pub data Shift { name: Name, hours: Hours, cut: Hours }
 pub data Schedule { limit: Level, sources: List<Shift>, homes: List<Assessment> }
 pub data NoSchedule { limit: Level, homes: List<Assessment> }
+pub data Raise { limit: Level, height: Height, homes: List<Assessment> }
+pub data NoRaise { limit: Level, homes: List<Assessment> }
 pub data Problem { message: Text }
 
 // Unknown fields are refused, since a misspelled one would silently change a prediction.

@@ -38,7 +38,7 @@ pub spec fn Request.allows(self, layout: Site, height: Height) -> Bool {
 }
 
 // Whether these are the homes, in order, with the wall at this height.
-pub spec fn Request.gives(self, layout: Site, height: Height, assessments: [Assessment]) -> Bool {
+spec fn Request.gives(self, layout: Site, height: Height, assessments: [Assessment]) -> Bool {
   opaque
 
   any changed: Site {
@@ -47,7 +47,7 @@ pub spec fn Request.gives(self, layout: Site, height: Height, assessments: [Asse
 }
 
 // Whether a home is over the limit with the wall at this height.
-pub spec fn Request.falls_short(self, layout: Site, height: Height) -> Bool {
+spec fn Request.falls_short(self, layout: Site, height: Height) -> Bool {
   opaque
 
   every changed: Site {
@@ -57,25 +57,40 @@ pub spec fn Request.falls_short(self, layout: Site, height: Height) -> Bool {
   }
 }
 
-pub spec fn Outcome.answers(self, layout: Site, request: Request) -> Bool {
-  match self {
-    :found(height, assessments) => request.allows(layout, height)
-      and request.gives(layout, height, assessments)
-      and assessments.all(home => home.level <= layout.limit)
-      and every lower: Height {
-        if request.allows(layout, lower) and lower < height { request.falls_short(layout, lower) }
-      }
-    :impossible(assessments) => request.allows(layout, request.max_height)
-      and request.gives(layout, request.max_height, assessments)
-      and every height: Height {
-        if request.allows(layout, height) { request.falls_short(layout, height) }
-      }
-    :no_such_wall | :already_taller(_) => not request.allows(layout, request.max_height)
-  }
+// Every home meets the limit at this height, and at no lower one that's allowed.
+pub spec fn Request.is_met_by(
+  self,
+  layout: Site,
+  height: Height,
+  assessments: [Assessment],
+) -> Bool {
+  opaque
+
+  @allows(layout, height)
+    and @gives(layout, height, assessments)
+    and assessments.all(home => home.level <= layout.limit)
+    and every lower: Height {
+      if @allows(layout, lower) and lower < height { @falls_short(layout, lower) }
+    }
+}
+
+// No height that's allowed will do, and these are the homes at max_height.
+pub spec fn Request.is_impossible(self, layout: Site, assessments: [Assessment]) -> Bool {
+  opaque
+
+  @allows(layout, @max_height)
+    and @gives(layout, @max_height, assessments)
+    and every height: Height {
+      if @allows(layout, height) { @falls_short(layout, height) }
+    }
 }
 
 pub fn find(layout: Site, request: Request) -> Outcome {
-  claim result.answers(layout, request)
+  claim match result {
+    :found(height, assessments) => request.is_met_by(layout, height, assessments)
+    :impossible(assessments) => request.is_impossible(layout, assessments)
+    :no_such_wall | :already_taller(_) => not request.allows(layout, request.max_height)
+  }
 
   lowest = lowest_piece(layout.barriers, request.barrier) else return :no_such_wall
   if lowest > request.max_height { return :already_taller(lowest) }

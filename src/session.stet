@@ -4,8 +4,10 @@ import cores
 import ./noise_map { Batch, Ending, NoiseMap, Split, hides_nothing_near, is_map_of }
 import ./predict
 import ./protocol {
-  Accepted, Call, CoarseMap, HomeReport, MapEnd, NoSchedule, Reply, Schedule, Shift, problem,
+  Accepted, Call, CoarseMap, HomeReport, MapEnd, NoRaise, NoSchedule, Raise, Reply, Schedule, Shift,
+  problem,
 }
+import ./raise
 import ./room { Share }
 import ./schedule
 import ./site { Home, Site, is_missing }
@@ -53,6 +55,14 @@ pub fn Session.answer(edit self, take call: Call) -> Reply {
       result is :error(_)
     } else {
       answers_schedule_call(result, layout, neighbors.homes)
+    }
+  }
+
+  claim if succeeds and call is :raise(request) and old @site is some(layout) {
+    if request.homes.any(home => is_missing(home.height, layout.losses)) {
+      result is :error(_)
+    } else {
+      answers_raise_call(result, layout, request)
     }
   }
 
@@ -111,6 +121,10 @@ pub fn Session.answer(edit self, take call: Call) -> Reply {
       layout = @site else return no_site()
       check_heights(layout, neighbors.homes)
         else in_background(() => report_schedule(layout, neighbors.homes))
+    }
+    :raise(request) => {
+      layout = @site else return no_site()
+      check_heights(layout, request.homes) else in_background(() => report_raise(layout, request))
     }
   }
 }
@@ -200,6 +214,30 @@ fn report_schedule(layout: Site, homes: [Home]) -> Reply {
       :schedule(Schedule { limit: layout.limit, sources, homes: assessments })
     }
     :impossible(assessments) => :no_schedule(NoSchedule { limit: layout.limit, homes: assessments })
+  }
+}
+
+spec fn answers_raise_call(reply: Reply, layout: Site, request: raise.Request) -> Bool {
+  opaque
+
+  match reply {
+    :raise(offer) =>
+      offer.limit == layout.limit and request.is_met_by(layout, offer.height, offer.homes)
+    :no_raise(refusal) =>
+      refusal.limit == layout.limit and request.is_impossible(layout, refusal.homes)
+    :error(_) => not request.allows(layout, request.max_height)
+    else => false
+  }
+}
+
+fn report_raise(layout: Site, request: raise.Request) -> Reply {
+  claim answers_raise_call(result, layout, request)
+
+  match raise.find(layout, request) {
+    :found(height, homes) => :raise(Raise { limit: layout.limit, height, homes })
+    :impossible(homes) => :no_raise(NoRaise { limit: layout.limit, homes })
+    :no_such_wall => problem("no barrier is named \"{request.barrier}\"")
+    :already_taller(lowest) => problem("max_height is below the wall's lowest piece, at {lowest} m")
   }
 }
 
