@@ -105,12 +105,10 @@ pub fn Barrier.may_screen(self, source: Point, corners: [Point; 4]) -> Bool {
 
 // Returns the least and the greatest offset of the part of the square that's beyond the wall.
 pub fn Barrier.offsets_beyond(self, source: Point, corners: [Point; 4]) -> (Offset, Offset) {
-  [a, b, c, d] = arrays.map(corners, corner => @offset_beyond(source, corner))
-  (min(min(a, b), min(c, d)), max(max(a, b), max(c, d)))
-}
-
-fn Barrier.offset_beyond(self, source: Point, point: Point) -> Offset {
-  if @separates(source, point) { @offset(point) } else { 0 }
+  [a, b, c, d] = arrays.map(corners, corner => twice_area(@from, @to, corner))
+  (low, high) = (min(min(a, b), min(c, d)), max(max(a, b), max(c, d)))
+  (least, greatest) = if turn(@from, @to, source) < 0 { (low, high) } else { (-high, -low) }
+  (max(least, 0), max(greatest, 0))
 }
 
 // Returns the right end, and then the left one.

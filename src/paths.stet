@@ -91,9 +91,11 @@ fn Fan.new(source: Position, square: Square, height: Height) -> Fan {
   }
 }
 
-// Returns the earliest and the latest that the wall could cut any of the lines.
-fn Fan.cuts(self, wall: Barrier) -> (Cut, Cut) {
+// Returns the earliest and the latest that the wall could cut any of the lines, or none if the
+// source stands on its line.
+fn Fan.cuts(self, wall: Barrier) -> (Cut, Cut)? {
   before = wall.offset(@shortest.source.at)
+  if before == 0 { return none }
   (least, greatest) = wall.offsets_beyond(@shortest.source.at, @corners)
   (Cut { before, beyond: greatest }, Cut { before, beyond: least })
 }
@@ -102,7 +104,7 @@ fn Fan.cuts(self, wall: Barrier) -> (Cut, Cut) {
 fn Fan.greatest_over(self, wall: Barrier) -> PathDifference? {
   if not wall.may_screen(@shortest.source.at, @corners) { return none }
 
-  (early, late) = @cuts(wall)
+  (early, late) = try @cuts(wall)
   profile = @shortest.profile(wall)
   if not (profile.is_blocked(early) or profile.is_blocked(late)) { return none }
   run = @shortest.run
@@ -111,9 +113,7 @@ fn Fan.greatest_over(self, wall: Barrier) -> PathDifference? {
 
 // Returns none unless the wall screens wherever it's in the way.
 fn Fan.least_over(self, wall: Barrier) -> PathDifference? {
-  if not wall.may_screen(@shortest.source.at, @corners) { return none }
-
-  (early, late) = @cuts(wall)
+  (early, late) = try @cuts(wall)
   profile = @shortest.profile(wall)
   if not (profile.is_blocked(early) and profile.is_blocked(late)) { return none }
   run = @longest.run

@@ -13,8 +13,8 @@ pub const options: listener.Options = listener.Options {
   files_per_connection: 0,
   memory_per_connection: 1 << 20,
 
-  // The slowest coarse map takes about 4 s, on a helper thread.
-  limits: tasks.Limits { cpu: :per_slice(60s), memory: 64 << 20 },
+  // The slowest coarse map takes about 20 s, on a helper thread.
+  limits: tasks.Limits { cpu: :per_slice(5m), memory: 64 << 20 },
 }
 
 // A line that isn't a call closes the connection. Otherwise the calls behind a refused site would

@@ -23,9 +23,11 @@ pub fn hypotenuse(a: Rise, b: Rise) -> Int {
   claim 0 <= result <= 2 * longest
   claim result * result <= a * a + b * b < (result + 1) * (result + 1)
 
-  // Floats give a close guess, and the loops make it exact.
+  // Floats give a guess, and the loops make it exact. Past a float's 53 bits, a step of Newton's
+  // method keeps them short.
   square = i128(a) * a + i128(b) * b
   var side = (F64(a) * F64(a) + F64(b) * F64(b)).sqrt().to_int_clamped(0, 2 * longest)
+  if side > 1 << 53 { side = Int(min((side + square / side) / 2, 2 * longest)) }
   while i128(side) * side > square { side -= 1 }
   while i128(side + 1) * (side + 1) <= square { side += 1 }
   side
