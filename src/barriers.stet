@@ -10,6 +10,18 @@ import ./units { Length, Meters, Point }
 pub data Barrier is Json { from: Point, to: Point, height: Length, name: Name? = none }
   where from != to, "needs two different ends", height > 0, "needs a height above 0"
 
+// Whether it stands in the same place, and is at least as tall.
+pub spec fn Barrier.covers(self, other: Barrier) -> Bool {
+  @from == other.from and @to == other.to and @height >= other.height
+}
+
+// Whether `more` can be had from `less` by adding walls, making them taller, or both.
+pub spec fn cover_all(more: [Barrier], less: [Barrier]) -> Bool {
+  every low in less {
+    any tall in more { tall.covers(low) }
+  }
+}
+
 // Twice the area of the triangle, which is negative if it runs clockwise.
 spec fn sweep(eye: Point, a: Point, b: Point) -> Int {
   opaque

@@ -56,6 +56,26 @@ pub proof fn longer_never_loses_less(curve: Curve, shorter: FineMeters, longer: 
   rows_rise(curve)
 }
 
+pub proof fn taller_never_loses_less(site_losses: Losses, low: Length, tall: Length) {
+  require low <= tall
+  claim site_losses.behind_wall(low) <= site_losses.behind_wall(tall)
+
+  longer_never_loses_less(site_losses.barrier, to_fine(low), to_fine(tall))
+}
+
+pub proof fn longer_path_never_loses_less(
+  site_losses: Losses,
+  less: PathDifference?,
+  more: PathDifference?,
+) {
+  require paths.is_at_most(less, more)
+  claim site_losses.over_wall(less) <= site_losses.over_wall(more)
+
+  if less is some(short) and more is some(long) {
+    longer_never_loses_less(site_losses.path, short, long)
+  }
+}
+
 proof fn rows_rise(curve: Curve) {
   claim every j in 0..curve.size {
     every i in 0..j { curve[i].m < curve[j].m and curve[i].db <= curve[j].db }

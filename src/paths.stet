@@ -1,7 +1,9 @@
 // Works out how much farther sound has to go over a wall than straight through it.
+part proofs/paths
+
 import ./barriers { Barrier, Offset }
 import ./squares { Square }
-import ./triangles { Run, angstroms, excess, hypotenuse, per_millimeter }
+import ./triangles { Rise, Run, angstroms, excess, hypotenuse, per_millimeter }
 import ./units { FineMeters, Height, Length, Point, Position }
 
 pub type PathDifference = FineMeters where it >= 0
@@ -10,7 +12,12 @@ pub type PathDifference = FineMeters where it >= 0
 data Cut { before: Offset, beyond: Offset } where before > 0
 
 // Returns the part of a run that's on the source's side of the wall.
-fn Cut.part_before(self, run: Run) -> Run { Int(i128(run) * @before / (i128(@before) + @beyond)) }
+fn Cut.part_before(self, run: Run) -> Run {
+  claim result <= run
+  claim result * (@before + @beyond) <= run * @before < (result + 1) * (@before + @beyond)
+
+  Int(i128(run) * @before / (i128(@before) + @beyond))
+}
 
 fn Cut.part_beyond(self, run: Run) -> Run { run - @part_before(run) }
 
@@ -37,7 +44,7 @@ fn rounded(difference: Int) -> PathDifference {
 }
 
 // The straight line from a source to a listener, with the lengths that all walls share.
-data Sightline { source: Position, listener: Position, run: Run, excess: Int }
+data Sightline { source: Position, listener: Position, run: Run, excess: Run }
 
 fn Sightline.new(source: Position, listener: Position) -> Sightline {
   run = run_between(source.at, listener.at)
@@ -55,6 +62,8 @@ fn Sightline.profile(self, wall: Barrier) -> Profile {
 
 // Returns none if the wall doesn't screen.
 fn Sightline.difference_over(self, wall: Barrier) -> PathDifference? {
+  claim never panics
+
   if not wall.is_in_the_way(@source.at, @listener.at) { return none }
 
   cut = Cut { before: wall.offset(@source.at), beyond: wall.offset(@listener.at) }
@@ -63,14 +72,44 @@ fn Sightline.difference_over(self, wall: Barrier) -> PathDifference? {
   rounded(profile.excess_over_top(cut.part_before(@run), cut.part_beyond(@run)) - @excess)
 }
 
+spec fn difference_over(wall: Barrier, source: Position, listener: Position) -> PathDifference? {
+  Sightline.new(source, listener).difference_over(wall)
+}
+
+// None, which is no screening at all, is less than any path difference.
+pub spec fn is_at_most(less: PathDifference?, more: PathDifference?) -> Bool {
+  if less is some(small) { more is some(large) and small <= large } else { true }
+}
+
 // The wall that counts, by its position in the list.
 pub data Screen { barrier: Size, difference: PathDifference }
 
 // Returns the first of the walls with the greatest path difference, or none if no wall screens.
 pub fn best_screen(walls: [Barrier], source: Position, listener: Position) -> Screen? {
+  claim every wall in walls {
+    is_at_most(difference_over(wall, source, listener), result?.difference)
+  }
+
+  claim if result is some(screen) {
+    screen.barrier < walls.size
+      and difference_over(walls[screen.barrier], source, listener) == screen.difference
+      and every i in 0..screen.barrier {
+        not is_at_most(screen.difference, difference_over(walls[i], source, listener))
+      }
+  }
+
   line = Sightline.new(source, listener)
   var best: Screen? = none
   for barrier, wall in walls {
+    invariant every i in 0..barrier { is_at_most(line.difference_over(walls[i]), best?.difference) }
+    invariant if best is some(screen) {
+      screen.barrier < barrier
+        and line.difference_over(walls[screen.barrier]) == screen.difference
+        and every i in 0..screen.barrier {
+          not is_at_most(screen.difference, line.difference_over(walls[i]))
+        }
+    }
+
     difference = line.difference_over(wall) else continue
     if best is some(screen) and screen.difference >= difference { continue }
     best = Screen { barrier, difference }
@@ -102,6 +141,8 @@ fn Fan.cuts(self, wall: Barrier) -> (Cut, Cut)? {
 
 // Returns none if the wall screens no part of the square.
 fn Fan.greatest_over(self, wall: Barrier) -> PathDifference? {
+  claim never panics
+
   if not wall.may_screen(@shortest.source.at, @corners) { return none }
 
   (early, late) = try @cuts(wall)
@@ -113,6 +154,8 @@ fn Fan.greatest_over(self, wall: Barrier) -> PathDifference? {
 
 // Returns none unless the wall screens wherever it's in the way.
 fn Fan.least_over(self, wall: Barrier) -> PathDifference? {
+  claim never panics
+
   (early, late) = try @cuts(wall)
   profile = @shortest.profile(wall)
   if not (profile.is_blocked(early) and profile.is_blocked(late)) { return none }
@@ -127,9 +170,15 @@ pub fn greatest_difference(
   square: Square,
   height: Height,
 ) -> PathDifference? {
+  claim every wall in walls {
+    is_at_most(Fan.new(source, square, height).greatest_over(wall), result)
+  }
+
   fan = Fan.new(source, square, height)
   var greatest: PathDifference? = none
-  for wall in walls {
+  for done, wall in walls {
+    invariant every i in 0..done { is_at_most(fan.greatest_over(walls[i]), greatest) }
+
     difference = fan.greatest_over(wall) else continue
     greatest = max(difference, greatest else difference)
   }
@@ -145,6 +194,15 @@ pub fn least_difference(
   square: Square,
   height: Height,
 ) -> PathDifference? {
+  claim every point: Point {
+    if result is not none and barriers.is_within(point, square.corners()) {
+      any wall in walls {
+        wall.is_in_the_way(source.at, point)
+          and is_at_most(result, Fan.new(source, square, height).least_over(wall))
+      }
+    }
+  }
+
   fan = Fan.new(source, square, height)
   least =
     try barriers.least_rating(walls, source.at, fan.corners, wall => fan.least_over(wall)?.units)

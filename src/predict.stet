@@ -135,6 +135,55 @@ pub proof fn adding_a_source_never_lowers_a_level(
   )
 }
 
+pub proof fn more_wall_never_raises_a_level(before: Site, after: Site, listener: Position) {
+  require barriers.cover_all(after.barriers, before.barriers)
+  require before.period == after.period, before.losses == after.losses
+  require before.sources == after.sources
+  claim level_at(after, listener) <= level_at(before, listener)
+
+  prove every source in after.sources {
+    dose_at(after.losses, after.barriers, source, listener)
+      <= dose_at(before.losses, before.barriers, source, listener)
+  } by {
+    more_wall_gives_less_dose(before, after, source, listener)
+  }
+
+  sum_le(
+    after.sources,
+    source => dose_at(after.losses, after.barriers, source, listener),
+    source => dose_at(before.losses, before.barriers, source, listener),
+  )
+  energy.more_dose_is_never_quieter(
+    total_dose(after, listener),
+    total_dose(before, listener),
+    after.period,
+  )
+}
+
+proof fn more_wall_gives_less_dose(before: Site, after: Site, source: Source, listener: Position) {
+  require barriers.cover_all(after.barriers, before.barriers), before.losses == after.losses
+  claim dose_at(after.losses, after.barriers, source, listener)
+    <= dose_at(before.losses, before.barriers, source, listener)
+
+  from = source.position()
+  paths.more_wall_screens_no_less(before.barriers, after.barriers, from, listener)
+  losses.longer_path_never_loses_less(
+    after.losses,
+    best_screen(before.barriers, from, listener)?.difference,
+    best_screen(after.barriers, from, listener)?.difference,
+  )
+  losses.taller_never_loses_less(
+    after.losses,
+    screening_height(before.barriers, from.at, listener.at),
+    screening_height(after.barriers, from.at, listener.at),
+  )
+  more_loss_gives_less_dose(
+    source,
+    route(before.losses, before.barriers, from, listener),
+    route(after.losses, after.barriers, from, listener),
+  )
+}
+
 // Whether these are the same machines, each running no longer in `shorter` than in `longer`.
 pub spec fn run_no_longer(shorter: [Source], longer: [Source]) -> Bool {
   shorter.size == longer.size and every i in 0..longer.size {

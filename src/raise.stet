@@ -100,27 +100,63 @@ pub fn find(layout: Site, request: Request) -> Outcome {
   var homes = copy request.homes, rng = random.new(0)
   rng.shuffle(edit homes)
   var height: Height = lowest
-  for home in homes { height = least_height(layout, request, home, height) }
+  for done, home in homes {
+    invariant lowest <= height <= request.max_height
+    invariant height == request.max_height
+      or every i in 0..done { meets(layout, request.barrier, height, homes[i]) }
+    invariant height == lowest
+      or any other in request.homes { not meets(layout, request.barrier, height - 0.01, other) }
+
+    needed = least_height(layout, request, home, height)
+    prove every i in 0..done {
+      if meets(layout, request.barrier, height, homes[i]) {
+        meets(layout, request.barrier, needed, homes[i])
+      }
+    } by {
+      taller_still_meets(layout, request.barrier, height, needed, homes[i])
+    }
+
+    height = needed
+  }
+
+  proof if height > lowest { lower_falls_short(layout, request, height - 0.01) }
 
   assessments = assess_all(raised(layout, request.barrier, height), request.homes)
-  if all_meet(assessments) { :found(height, assessments) } else { :impossible(assessments) }
+  prove request.gives(layout, height, assessments)
+  prove request.allows(layout, height)
+  if all_meet(assessments) { return :found(height, assessments) }
+  prove any home in request.homes { not meets(layout, request.barrier, height, home) }
+  prove height == request.max_height
+  proof lower_falls_short(layout, request, height)
+  :impossible(assessments)
 }
 
 fn lowest_piece(walls: [Barrier], name: Name) -> Length? {
+  claim every wall in walls {
+    if wall.name == name { result is some(lowest) and lowest <= wall.height }
+  }
+
+  claim if result is some(lowest) {
+    any wall in walls { wall.name == name and wall.height == lowest }
+  }
+
   walls.filter(wall => wall.name == name).map(wall => wall.height).min()
 }
 
 // Returns the least height from `start` up at which the home meets the limit, or else max_height.
 fn least_height(layout: Site, request: Request, home: Home, start: Height) -> Height {
   require start <= request.max_height
+  claim start <= result <= request.max_height
+  claim result == request.max_height or meets(layout, request.barrier, result, home)
+  claim result == start or not meets(layout, request.barrier, result - 0.01, home)
 
   var low = start, high = request.max_height, tried = start
   while low < high {
-    if level_at(raised(layout, request.barrier, tried), home.position()) <= layout.limit {
-      high = tried
-    } else {
-      low = tried + 0.01
-    }
+    invariant start <= low <= tried <= high <= request.max_height and (low == high or tried < high)
+    invariant high == request.max_height or meets(layout, request.barrier, high, home)
+    invariant low == start or not meets(layout, request.barrier, low - 0.01, home)
+
+    if meets(layout, request.barrier, tried, home) { high = tried } else { low = tried + 0.01 }
 
     tried = Meters.units((low + high).units / 2)
   }
@@ -128,7 +164,12 @@ fn least_height(layout: Site, request: Request, home: Home, start: Height) -> He
   low
 }
 
+fn meets(layout: Site, name: Name, height: Height, home: Home) -> Bool {
+  level_at(raised(layout, name, height), home.position()) <= layout.limit
+}
+
 fn raised(layout: Site, name: Name, height: Height) -> Site {
+  claim never panics
   claim is_raised(result, layout, name, height)
 
   walls = layout.barriers.map(wall => {
@@ -136,4 +177,47 @@ fn raised(layout: Site, name: Name, height: Height) -> Site {
   })
 
   Site { ..layout, barriers: walls }
+}
+
+proof fn taller_is_quieter(
+  layout: Site,
+  name: Name,
+  low: Height,
+  tall: Height,
+  lower: Site,
+  home: Home,
+) {
+  require low <= tall, is_raised(lower, layout, name, low)
+  claim level_at(raised(layout, name, tall), home.position()) <= level_at(lower, home.position())
+
+  taller = raised(layout, name, tall)
+  prove every i in 0..lower.barriers.size { taller.barriers[i].covers(lower.barriers[i]) }
+  predict.more_wall_never_raises_a_level(lower, taller, home.position())
+}
+
+proof fn taller_still_meets(layout: Site, name: Name, low: Height, tall: Height, home: Home) {
+  require low <= tall, meets(layout, name, low, home)
+  claim meets(layout, name, tall, home)
+
+  taller_is_quieter(layout, name, low, tall, raised(layout, name, low), home)
+}
+
+proof fn lower_falls_short(layout: Site, request: Request, height: Height) {
+  require any home in request.homes { not meets(layout, request.barrier, height, home) }
+  claim every lower: Height {
+    if lower <= height { request.falls_short(layout, lower) }
+  }
+
+  prove every lower: Height {
+    every changed: Site {
+      every home in request.homes {
+        if lower <= height and is_raised(changed, layout, request.barrier, lower) {
+          level_at(raised(layout, request.barrier, height), home.position())
+            <= level_at(changed, home.position())
+        }
+      }
+    }
+  } by {
+    taller_is_quieter(layout, request.barrier, lower, height, changed, home)
+  }
 }

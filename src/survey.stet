@@ -1,7 +1,7 @@
 // Works out the range of levels in a square. A sample from its center could miss a machine in its
 // corner or a gap between two walls, so the range covers every point, including the edges.
 import ./barriers
-import ./energy { Dose }
+import ./energy
 import ./losses { Loss }
 import ./paths
 import ./predict { Route }
@@ -46,9 +46,20 @@ pub fn read_square(layout: Site, square: Square, height: Height) -> Reading {
       }
     }
 
-    (quietest, loudest) = dose_range(layout, source, square, height)
+    (clearest, faintest) = route_range(layout, source.position(), square, height)
+    (quietest, loudest) = (faintest.dose_from(source), clearest.dose_from(source))
     least += quietest
     most += loudest
+
+    prove every point: Point {
+      if square.holds(point) {
+        quietest
+          <= predict.dose_at(layout.losses, layout.barriers, source, Position { at: point, height })
+          <= loudest
+      }
+    } by {
+      dose_is_in_range(layout, source, square, Position { at: point, height })
+    }
   }
 
   Reading {
@@ -59,50 +70,13 @@ pub fn read_square(layout: Site, square: Square, height: Height) -> Reading {
   }
 }
 
-// Returns the least and the most that any point of the square could get from the source.
-fn dose_range(layout: Site, source: Source, square: Square, height: Height) -> (Dose, Dose) {
-  claim every point: Point {
-    if square.holds(point) {
-      result.0
-        <= predict.dose_at(layout.losses, layout.barriers, source, Position { at: point, height })
-        <= result.1
-    }
-  }
-
-  (least_loss, greatest_loss) = barrier_loss_range(layout, source.position(), square, height)
-  clearest =
-    Route.new(layout.losses, source.at.distance_to(square.nearest_to(source.at)), least_loss)
-  faintest =
-    Route.new(layout.losses, source.at.distance_to(square.farthest_from(source.at)), greatest_loss)
-
-  prove every point: Point {
-    if square.holds(point) {
-      faintest.dose_from(source)
-        <= predict.dose_at(layout.losses, layout.barriers, source, Position { at: point, height })
-        <= clearest.dose_from(source)
-    }
-  } by {
-    way = predict.route(layout.losses, layout.barriers, source.position(), Position {
-      at: point,
-      height,
-    })
-
-    squares.distance_is_in_range(square, source.at, point)
-    losses.longer_never_loses_less(
-      layout.losses.distance,
-      to_fine(clearest.distance),
-      to_fine(way.distance),
-    )
-    losses.longer_never_loses_less(
-      layout.losses.distance,
-      to_fine(way.distance),
-      to_fine(faintest.distance),
-    )
-    predict.more_loss_gives_less_dose(source, clearest, way)
-    predict.more_loss_gives_less_dose(source, way, faintest)
-  }
-
-  (faintest.dose_from(source), clearest.dose_from(source))
+// Returns a route that loses no more than the one to any point of the square, and then a route that
+// loses no less.
+fn route_range(layout: Site, source: Position, square: Square, height: Height) -> (Route, Route) {
+  nearest = source.at.distance_to(square.nearest_to(source.at))
+  farthest = source.at.distance_to(square.farthest_from(source.at))
+  (least, greatest) = barrier_loss_range(layout, source, square, height)
+  (Route.new(layout.losses, nearest, least), Route.new(layout.losses, farthest, greatest))
 }
 
 fn barrier_loss_range(
@@ -111,13 +85,6 @@ fn barrier_loss_range(
   square: Square,
   height: Height,
 ) -> (Loss, Loss) {
-  claim every point: Point {
-    if square.holds(point) {
-      way = predict.route(layout.losses, layout.barriers, source, Position { at: point, height })
-      result.0 <= way.barrier_loss <= result.1
-    }
-  }
-
   if layout.losses.is_by_path() {
     least = paths.least_difference(layout.barriers, source, square, height)
     greatest = paths.greatest_difference(layout.barriers, source, square, height)
@@ -128,6 +95,58 @@ fn barrier_loss_range(
     tallest = barriers.greatest_screening(layout.barriers, source.at, corners)
     (layout.losses.behind_wall(lowest), layout.losses.behind_wall(tallest))
   }
+}
+
+proof fn barrier_loss_is_in_range(
+  layout: Site,
+  source: Position,
+  square: Square,
+  listener: Position,
+) {
+  require square.holds(listener.at)
+
+  claim if barrier_loss_range(layout, source, square, listener.height) returns range {
+    range.0
+      <= predict.route(layout.losses, layout.barriers, source, listener).barrier_loss
+      <= range.1
+  }
+
+  walls = layout.barriers
+  if layout.losses.is_by_path() {
+    difference = paths.best_screen(walls, source, listener)?.difference
+    least = paths.least_difference(walls, source, square, listener.height)
+    greatest = paths.greatest_difference(walls, source, square, listener.height)
+    paths.difference_is_in_range(walls, source, square, listener)
+    losses.longer_path_never_loses_less(layout.losses, least, difference)
+    losses.longer_path_never_loses_less(layout.losses, difference, greatest)
+  } else {
+    height = barriers.screening_height(walls, source.at, listener.at)
+    lowest = barriers.least_screening(walls, source.at, square.corners())
+    tallest = barriers.greatest_screening(walls, source.at, square.corners())
+    prove barriers.is_within(listener.at, square.corners())
+    losses.taller_never_loses_less(layout.losses, lowest, height)
+    losses.taller_never_loses_less(layout.losses, height, tallest)
+  }
+}
+
+proof fn dose_is_in_range(layout: Site, source: Source, square: Square, listener: Position) {
+  require square.holds(listener.at)
+
+  claim if route_range(layout, source.position(), square, listener.height) returns range {
+    range.1.dose_from(source)
+      <= predict.dose_at(layout.losses, layout.barriers, source, listener)
+      <= range.0.dose_from(source)
+  }
+
+  (clearest, faintest) = route_range(layout, source.position(), square, listener.height)
+  way = predict.route(layout.losses, layout.barriers, source.position(), listener)
+  curve = layout.losses.distance
+  barrier_loss_is_in_range(layout, source.position(), square, listener)
+  squares.distance_is_in_range(square, source.at, listener.at)
+  losses.longer_never_loses_less(curve, to_fine(clearest.distance), to_fine(way.distance))
+  losses.longer_never_loses_less(curve, to_fine(way.distance), to_fine(faintest.distance))
+  predict.more_loss_gives_less_dose(source, clearest, way)
+  predict.more_loss_gives_less_dose(source, way, faintest)
 }
 
 // Returns whether the square may have a level that's within the margin of the limit.

@@ -1,5 +1,7 @@
 // Right triangles in whole angstroms. A path difference is a small gap between long lengths, so it
 // needs a fine unit, and whole numbers let its rules be proved, rounding and all.
+part proofs/triangles
+
 import ./units { Meters }
 
 pub const per_millimeter = 10_000_000
@@ -34,4 +36,8 @@ pub fn hypotenuse(a: Rise, b: Rise) -> Int {
 }
 
 // Returns how much longer a slope is than the ground that it covers.
-pub fn excess(run: Run, rise: Rise) -> Int { hypotenuse(run, rise) - run }
+pub fn excess(run: Run, rise: Rise) -> Run {
+  claim never panics
+
+  hypotenuse(run, rise) - run
+}

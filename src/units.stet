@@ -26,7 +26,7 @@ pub data Position { at: Point, height: Height }
 
 // It's rounded down to a centimeter.
 pub fn Point.distance_to(self, other: Point) -> Meters {
-  claim result >= 0
+  claim 0 <= result <= 30_000_000
   claim result.units * result.units <= @squared_distance_to(other)
   claim @squared_distance_to(other) < (result.units + 1) * (result.units + 1)
 

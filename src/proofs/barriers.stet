@@ -20,7 +20,7 @@ proof fn shadow_is_between_ends(wall: Barrier, source: Point, point: Point) {
       and sweep(source, wall.ends_seen_from(source).1, point) <= 0)
 }
 
-proof fn no_shadow_is_missed(wall: Barrier, source: Point, corners: [Point; 4], point: Point) {
+pub proof fn no_shadow_is_missed(wall: Barrier, source: Point, corners: [Point; 4], point: Point) {
   require is_within(point, corners), wall.is_in_the_way(source, point)
   claim wall.may_screen(source, corners)
 
@@ -31,7 +31,16 @@ proof fn no_shadow_is_missed(wall: Barrier, source: Point, corners: [Point; 4], 
   corners_are_extreme(source, left, corners, point)
 }
 
-// The rest is about the sweep in `least_screening`. Directions only have an order while they're
+pub proof fn offset_is_in_range(wall: Barrier, source: Point, corners: [Point; 4], point: Point) {
+  require is_within(point, corners), wall.is_in_the_way(source, point)
+  claim wall.offsets_beyond(source, corners).0
+    <= wall.offset(point)
+    <= wall.offsets_beyond(source, corners).1
+
+  corners_are_extreme(wall.from, wall.to, corners, point)
+}
+
+// The rest is about the sweep in `lowest_on_skyline`. Directions only have an order while they're
 // within half a turn of each other, as those that face one wall are.
 
 proof fn sweep_reverses(eye: Point, a: Point, b: Point) {
