@@ -13,7 +13,7 @@ pub const options: listener.Options = listener.Options {
   files_per_connection: 0,
   memory_per_connection: 1 << 20,
 
-  // The slowest coarse map takes about 20 s, on a helper thread.
+  // The slowest coarse map takes about 30 s, on a helper thread.
   limits: tasks.Limits { cpu: :per_slice(5m), memory: 64 << 20 },
 }
 

@@ -9,6 +9,7 @@ import time
 
 PORT = int(os.environ["PORT"])
 LIMIT = 55
+WALL = "w" * 100
 
 
 def point(x, y):
@@ -49,6 +50,21 @@ def slowest_site():
         barrier["from"] = point(-9000 + i * 37 % 500, 200 + i)
         barrier["to"] = point(9000 - i * 91 % 500, 200 + i)
     return layout
+
+
+def by_path(layout):
+    """The same site with path losses, and with all of its barriers as one wall."""
+    path = [{"m": i / 100, "db": (50 + i) / 10} for i in range(200)]
+    return {
+        **layout,
+        "sources": [{**source, "height": 1} for source in layout["sources"]],
+        "barriers": [{**barrier, "name": WALL} for barrier in layout["barriers"]],
+        "losses": {"distance": layout["losses"]["distance"], "path": path},
+    }
+
+
+def raise_for(homes):
+    return {"call": "raise", "barrier": WALL, "max_height": 10_000, "homes": homes}
 
 
 def grid(across, side, finest, **more):
