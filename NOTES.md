@@ -48,8 +48,8 @@
   a small map can be refused or ended while large ones hold it all.
 - Neither a schedule nor a raise asks for room. Rule 8 holds within the limit that README.md gives for them.
 - A square's range may be wider than its true levels, so some squares beside the margin are split too.
-- On the largest sites, a schedule, a raise or a map's coarse squares take seconds, or longer if many
-  clients ask at once.
+- On the largest sites, a schedule, a raise or a map's coarse squares take longer than README.md says
+  if many clients ask at once.
 - A client that closes only its sending side still gets the rest of its map. Its last call needs no
   newline, and one that's cut short is refused like any malformed line.
 - A connection is closed after 30 minutes of silence with no map streaming, if one line takes over a
