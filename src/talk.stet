@@ -121,6 +121,8 @@ fn answer_until(
   watch: tasks.Watch,
 ) {
   proved require client.is_streaming()
+  claim before Session.answer(_, _) { is_all_flushed() }
+  claim if succeeds { listener.Connection.send never failed and is_all_flushed() }
   claim client.map is none or identical(client.map, old client.map)
 
   loop {
