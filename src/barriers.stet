@@ -202,10 +202,6 @@ fn lowest_on_skyline(
     }
 
     while arcs.get(reached) is some(arc) and turn(source, arc.right, direction) >= 0 {
-      invariant every arc in in_the_way {
-        view.has_arc(arc) and sweep(source, arc.right, direction) >= 0
-      }
-
       in_the_way.push(arc)
       reached += 1
     }

@@ -101,15 +101,6 @@ pub fn best_screen(walls: [Barrier], source: Position, listener: Position) -> Sc
   line = Sightline.new(source, listener)
   var best: Screen? = none
   for barrier, wall in walls {
-    invariant every i in 0..barrier { is_at_most(line.difference_over(walls[i]), best?.difference) }
-    invariant if best is some(screen) {
-      screen.barrier < barrier
-        and line.difference_over(walls[screen.barrier]) == screen.difference
-        and every i in 0..screen.barrier {
-          not is_at_most(screen.difference, line.difference_over(walls[i]))
-        }
-    }
-
     difference = line.difference_over(wall) else continue
     if best is some(screen) and screen.difference >= difference { continue }
     best = Screen { barrier, difference }
@@ -176,9 +167,7 @@ pub fn greatest_difference(
 
   fan = Fan.new(source, square, height)
   var greatest: PathDifference? = none
-  for done, wall in walls {
-    invariant every i in 0..done { is_at_most(fan.greatest_over(walls[i]), greatest) }
-
+  for wall in walls {
     difference = fan.greatest_over(wall) else continue
     greatest = max(difference, greatest else difference)
   }

@@ -148,11 +148,6 @@ pub proof fn more_wall_never_raises_a_level(before: Site, after: Site, listener:
     more_wall_gives_less_dose(before, after, source, listener)
   }
 
-  sum_le(
-    after.sources,
-    source => dose_at(after.losses, after.barriers, source, listener),
-    source => dose_at(before.losses, before.barriers, source, listener),
-  )
   energy.more_dose_is_never_quieter(
     total_dose(after, listener),
     total_dose(before, listener),

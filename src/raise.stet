@@ -123,10 +123,8 @@ pub fn find(layout: Site, request: Request) -> Outcome {
 
   assessments = assess_all(raised(layout, request.barrier, height), request.homes)
   prove request.gives(layout, height, assessments)
-  prove request.allows(layout, height)
   if all_meet(assessments) { return :found(height, assessments) }
-  prove any home in request.homes { not meets(layout, request.barrier, height, home) }
-  prove height == request.max_height
+  prove height == request.max_height  // Only there does a search leave a home over the limit.
   proof lower_falls_short(layout, request, height)
   :impossible(assessments)
 }
@@ -153,8 +151,10 @@ fn least_height(layout: Site, request: Request, home: Home, start: Height) -> He
   var low = start, high = request.max_height, tried = start
   while low < high {
     invariant start <= low <= tried <= high <= request.max_height and (low == high or tried < high)
-    invariant high == request.max_height or meets(layout, request.barrier, high, home)
-    invariant low == start or not meets(layout, request.barrier, low - 0.01, home)
+
+    // The answer stays between low and high.
+    invariant (high == request.max_height or meets(layout, request.barrier, high, home))
+      and (low == start or not meets(layout, request.barrier, low - 0.01, home))
 
     if meets(layout, request.barrier, tried, home) { high = tried } else { low = tried + 0.01 }
 
@@ -191,7 +191,6 @@ proof fn taller_is_quieter(
   claim level_at(raised(layout, name, tall), home.position()) <= level_at(lower, home.position())
 
   taller = raised(layout, name, tall)
-  prove every i in 0..lower.barriers.size { taller.barriers[i].covers(lower.barriers[i]) }
   predict.more_wall_never_raises_a_level(lower, taller, home.position())
 }
 

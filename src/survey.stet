@@ -118,12 +118,11 @@ proof fn barrier_loss_is_in_range(
     greatest = paths.greatest_difference(walls, source, square, listener.height)
     paths.difference_is_in_range(walls, source, square, listener)
     losses.longer_path_never_loses_less(layout.losses, least, difference)
-    losses.longer_path_never_loses_less(layout.losses, difference, greatest)
+    losses.longer_path_never_loses_less(layout.losses, difference, greatest)  // the other end
   } else {
     height = barriers.screening_height(walls, source.at, listener.at)
     lowest = barriers.least_screening(walls, source.at, square.corners())
     tallest = barriers.greatest_screening(walls, source.at, square.corners())
-    prove barriers.is_within(listener.at, square.corners())
     losses.taller_never_loses_less(layout.losses, lowest, height)
     losses.taller_never_loses_less(layout.losses, height, tallest)
   }

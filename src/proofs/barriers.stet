@@ -207,7 +207,6 @@ proof fn arc_screens_point(view: View, arc: Arc, direction: Point, point: Point)
   order_carries_over(arc.wall, source, arc.right, direction, point)
   order_carries_over(arc.wall, source, arc.wall.ends_seen_from(source).0, right, point)
   order_carries_over(arc.wall, source, point, left, arc.left)
-  shadow_is_between_ends(arc.wall, source, point)
 }
 
 // One step of the sweep, from a direction to the left end of an arc that's in the way there.

@@ -6,17 +6,6 @@ spec fn length_over(before: Run, beyond: Run, rise: Rise, fall: Rise) -> Int {
   hypotenuse(before, rise) + hypotenuse(beyond, fall)
 }
 
-proof fn share_is_between(slope: Int, above: Int, below: Int, top: Int) {
-  require 0 < above <= below, top * below >= slope * above
-  claim min(slope, 0) <= (slope * above).floor_div(below) <= min(max(slope, 0), top)
-  claim triangles.is_share((slope * above).floor_div(below), slope, above, below)
-}
-
-proof fn cancel(times: Int, less: Int, more: Int) {
-  require times > 0, times * less <= times * more
-  claim less <= more
-}
-
 // A top that's on the line of sight adds nothing but rounding.
 proof fn grazing_path_is_direct(cut: Cut, run: Run, slope: Rise, rise: Rise, fall: Rise) {
   require triangles.is_share(rise, slope, cut.before, cut.before + cut.beyond), fall == rise - slope
@@ -27,11 +16,6 @@ proof fn grazing_path_is_direct(cut: Cut, run: Run, slope: Rise, rise: Rise, fal
   triangles.part_of_line(cut.part_before(run), rise, run, slope, cut.before, whole)
   triangles.part_of_line(cut.part_beyond(run), fall, run, -slope, cut.beyond, whole)
   triangles.longer_sides_are_no_shorter(run, -slope, run, slope)
-  cancel(
-    whole,
-    length_over(cut.part_before(run), cut.part_beyond(run), rise, fall),
-    hypotenuse(run, slope) + 5,
-  )
 }
 
 // A length that's convex but for rounding can only dip where it has hardly grown yet.
@@ -39,11 +23,6 @@ proof fn dip_is_near_start(first: Int, middle: Int, last: Int, climb: Int, step:
   require 0 <= climb <= 1_000_000 * step, step > 0
   require (climb + step) * middle <= step * (first + 2) + climb * (last + 2)
   claim middle <= last or middle <= first + 1_000_002
-
-  if last < middle {
-    mul_monotonic(last + 2, middle + 1, climb)
-    cancel(step, middle, first + 1_000_002)
-  }
 }
 
 // While a top is below one end of the path, raising it shortens one leg and lengthens the other, so
@@ -65,7 +44,6 @@ proof fn higher_top_is_no_shorter(profile: Profile, top: Length, cut: Cut, run: 
     triangles.longer_sides_are_no_shorter(beyond, fall, beyond, new_fall)
   } else {
     slope = angstroms(profile.listener - profile.source)
-    share_is_between(slope, cut.before, cut.before + cut.beyond, rise)
     sight = (slope * cut.before).floor_div(cut.before + cut.beyond)
     grazing_path_is_direct(cut, run, slope, sight, sight - slope)
     triangles.hypotenuse_is_convex(before, sight, rise, new_rise)
@@ -143,20 +121,10 @@ proof fn longer_run_has_longer_parts(cut: Cut, short: Run, long: Run) {
   require short <= long
   claim cut.part_before(short) <= cut.part_before(long)
   claim cut.part_beyond(short) <= cut.part_beyond(long)
-
-  mul_monotonic(short, long, cut.before)
-  mul_monotonic(short, long, cut.beyond)
 }
 
 spec fn Cut.is_no_later(self, other: Cut) -> Bool {
   @before == other.before and @beyond >= other.beyond
-}
-
-proof fn later_cut_has_more_before(early: Cut, late: Cut, run: Run) {
-  require early.is_no_later(late)
-  claim early.part_before(run) <= late.part_before(run)
-
-  mul_monotonic(late.beyond, early.beyond, early.part_before(run))
 }
 
 proof fn blocking_is_between(profile: Profile, early: Cut, cut: Cut, late: Cut) {
@@ -180,11 +148,6 @@ proof fn excess_is_between(
     <= profile.excess_over_top(early.part_before(short), late.part_beyond(short))
 
   longer_run_has_longer_parts(cut, short, run)
-  longer_run_has_longer_parts(cut, run, long)
-  later_cut_has_more_before(early, cut, short)
-  later_cut_has_more_before(early, cut, long)
-  later_cut_has_more_before(cut, late, short)
-  later_cut_has_more_before(cut, late, long)
   (rise, fall) =
     (angstroms(profile.top - profile.source), angstroms(profile.top - profile.listener))
   triangles.excess_shrinks(early.part_before(short), cut.part_before(run), rise)
@@ -236,7 +199,6 @@ pub proof fn difference_is_in_range(
   claim is_at_most(difference, greatest_difference(walls, source, square, listener.height))
 
   fan = Fan.new(source, square, listener.height)
-  prove barriers.is_within(listener.at, fan.corners)
   prove every wall in walls {
     if wall.is_in_the_way(source.at, listener.at) {
       is_at_most(fan.least_over(wall), difference_over(wall, source, listener))

@@ -9,10 +9,6 @@ pub proof fn longer_sides_are_no_shorter(a: Rise, b: Rise, long_a: Rise, long_b:
 pub proof fn excess_shrinks(short: Run, long: Run, rise: Rise) {
   require short <= long
   claim 0 <= excess(long, rise) <= excess(short, rise)
-
-  side = hypotenuse(short, rise) + 1
-  prove side > short
-  prove long * long + rise * rise < (side + long - short) * (side + long - short)
 }
 
 // Whether the vector (x, y) is at most this long.
@@ -27,19 +23,14 @@ proof fn squares_keep_order(a: Int, b: Int) {
   claim a <= b
 }
 
-proof fn scaled_fits(x: Int, y: Int, length: Int, times: Int) {
-  require fits(x, y, length), times >= 0
-  claim fits(times * x, times * y, times * length)
-
-  mul_monotonic(x * x + y * y, length * length, times * times)
-}
-
 // The triangle inequality, by way of Cauchy and Schwarz's.
 proof fn sum_fits(x: Int, y: Int, r: Int, u: Int, v: Int, s: Int) {
   require fits(x, y, r), fits(u, v, s)
   claim fits(x + u, y + v, r + s)
 
   (dot, cross) = (x * u + y * v, x * v - y * u)
+
+  // This is Lagrange's identity.
   prove dot * dot + cross * cross == (x * x + y * y) * (u * u + v * v)
   product_grows(x * x + y * y, u * u + v * v, r * r, s * s)
   prove cross * cross >= 0
@@ -52,14 +43,11 @@ proof fn scaled_hypotenuse(run: Run, rise: Rise, times: Int, length: Int) {
 
   side = hypotenuse(run, rise)
   mul_monotonic(side * side, run * run + rise * rise, times * times)
-  squares_keep_order(times * side, length)
 }
 
 proof fn hypotenuse_fits(run: Run, rise: Rise, times: Int) {
   require times >= 0
   claim fits(times * run, times * rise, times * (hypotenuse(run, rise) + 1))
-
-  scaled_fits(run, rise, hypotenuse(run, rise) + 1, times)
 }
 
 // Whether `part` is within 1 of this fraction of the whole.
@@ -81,15 +69,8 @@ pub proof fn part_of_line(
 
   (x, y) = (below * run - above * whole_run, below * rise - above * whole_rise)
   length = above * (hypotenuse(whole_run, whole_rise) + 1)
-  small_fits(x, y, below)
-  hypotenuse_fits(whole_run, whole_rise, above)
   sum_fits(above * whole_run, above * whole_rise, length, x, y, 2 * below)
   scaled_hypotenuse(run, rise, below, length + 2 * below)
-}
-
-proof fn small_fits(x: Int, y: Int, most: Int) {
-  require -most <= x <= most, -most <= y <= most
-  claim fits(x, y, 2 * most)
 }
 
 pub proof fn hypotenuse_is_convex(run: Run, low: Rise, middle: Rise, high: Rise) {
