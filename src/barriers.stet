@@ -1,7 +1,6 @@
 // Finds the screening walls that stand between a source and a listener.
 part proofs/barriers
 
-import arrays
 import json { Json }
 import ./site { Name }
 import ./units { Length, Meters, Point }
@@ -117,7 +116,8 @@ pub fn Barrier.may_screen(self, source: Point, corners: [Point; 4]) -> Bool {
 
 // Returns the least and the greatest offset of the part of the square that's beyond the wall.
 pub fn Barrier.offsets_beyond(self, source: Point, corners: [Point; 4]) -> (Offset, Offset) {
-  [a, b, c, d] = arrays.map(corners, corner => twice_area(@from, @to, corner))
+  (a, b) = (twice_area(@from, @to, corners[0]), twice_area(@from, @to, corners[1]))
+  (c, d) = (twice_area(@from, @to, corners[2]), twice_area(@from, @to, corners[3]))
   (low, high) = (min(min(a, b), min(c, d)), max(max(a, b), max(c, d)))
   (least, greatest) = if turn(@from, @to, source) < 0 { (low, high) } else { (-high, -low) }
   (max(least, 0), max(greatest, 0))
