@@ -2,13 +2,16 @@
 
 ## Open questions about the spec
 
-- **Should a barrier's top be allowed at height 0 with `path`?** Heights are now above a datum, so 0 no
-  longer means that there's no wall. It's still refused, as it always was. A lower datum gets around it.
+- **Should a machine's screen also shelter the other machines behind it?** A barrier in its place would.
+  But then adding a quiet pump with a screen could lower the level from a loud crusher, which rule 2
+  forbids. So a screen only counts for its own machine, which can read too loud but never too quiet. To
+  shelter several machines, list it as a barrier. If screens should do that, rule 2 has to be narrowed to
+  sources that have none.
 
 ## Rules that must always hold
 
 1. A home's verdict is calculated at its own position, and never read from a square of a map.
-2. Adding a source never lowers a predicted level.
+2. Adding a source never lowers a predicted level, even if it brings a screen.
 3. At every stage, the current squares cover the map exactly once.
 4. A finished map never hides a place near the limit inside a coarse square.
 5. A schedule that I'm given meets the limit at every home that I listed, and keeps each machine
@@ -22,7 +25,8 @@
 9. Adding a wall, or making one taller, never raises a level.
 10. A height that I'm given meets the limit at every home that I listed, and no lower one in my range
     does. I only get `no_raise` if none does.
-11. Every point of a square, at the map's height, is between its `low` and `high`.
+11. Every point of a square, at the map's height, is between its `low` and `high`, behind a screen too.
+12. Giving a machine a screen, or making its screen taller, never raises a level.
 
 ## Other rules
 
@@ -33,13 +37,17 @@
   any other machine tips it over, and a schedule may shut that machine down.
 - A barrier is in the way when the straight line from source to listener crosses it in plan, which
   includes its ends. A source or a listener that stands exactly on a barrier's line isn't screened by it.
-- An empty `path` list is the same as none, and a `height` or a barrier's `name` that's null is left out.
+- For its own machine, a screen is one more barrier, which comes after those that are listed.
+- A screen's offsets may be as large as it takes, so long as its ends are in the range of coordinates.
+- An empty `path` list is the same as none. A `height`, a `screen` or a barrier's `name` that's null is
+  left out.
 - Path differences are compared once they're rounded down, so of two barriers in the same millimeter,
   the first listed counts.
 - Barriers that share a name are one wall, whether or not they touch. A source may have that name too.
 - A raise whose `barrier` is empty or over 100 bytes is out of range, so it closes the connection.
 - A site is refused if two sources share a name, if one runs longer than the period or for less than
-  its minimum, if a barrier has no length or height, or if it has barriers and no losses for them.
+  its minimum, if a barrier or a screen has no length or height, or if it has either and no losses for
+  them. A top at height 0 is refused with `path` too.
 - In a list of losses, `m` has to rise from row to row, and `db` may never fall.
 - A schedule may cut a machine to 0 hours, which shuts it down. Spare time goes back to sources in the
   order listed.
