@@ -82,28 +82,28 @@ pub spec fn is_at_most(less: PathDifference?, more: PathDifference?) -> Bool {
 }
 
 // The wall that counts, by its position in the list.
-pub data Screen { barrier: Size, difference: PathDifference }
+pub data Detour { barrier: Size, difference: PathDifference }
 
 // Returns the first of the walls with the greatest path difference, or none if no wall screens.
-pub fn best_screen(walls: [Barrier], source: Position, listener: Position) -> Screen? {
+pub fn longest_detour(walls: [Barrier], source: Position, listener: Position) -> Detour? {
   claim every wall in walls {
     is_at_most(difference_over(wall, source, listener), result?.difference)
   }
 
-  claim if result is some(screen) {
-    screen.barrier < walls.size
-      and difference_over(walls[screen.barrier], source, listener) == screen.difference
-      and every i in 0..screen.barrier {
-        not is_at_most(screen.difference, difference_over(walls[i], source, listener))
+  claim if result is some(detour) {
+    detour.barrier < walls.size
+      and difference_over(walls[detour.barrier], source, listener) == detour.difference
+      and every i in 0..detour.barrier {
+        not is_at_most(detour.difference, difference_over(walls[i], source, listener))
       }
   }
 
   line = Sightline.new(source, listener)
-  var best: Screen? = none
+  var best: Detour? = none
   for barrier, wall in walls {
     difference = line.difference_over(wall) else continue
-    if best is some(screen) and screen.difference >= difference { continue }
-    best = Screen { barrier, difference }
+    if best is some(detour) and detour.difference >= difference { continue }
+    best = Detour { barrier, difference }
   }
 
   best

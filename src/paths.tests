@@ -10,7 +10,7 @@ fn bund(y: Coordinate, height: Length) -> Barrier {
 }
 
 fn over(wall: Barrier, source: Position = crusher, listener: Position = farm) -> PathDifference? {
-  best_screen([wall], source, listener)?.difference
+  longest_detour([wall], source, listener)?.difference
 }
 
 expect over(bund(5, 4)) == 0.226
@@ -22,9 +22,9 @@ expect over(bund(0, 4)) is none
 expect over(bund(400, 4)) is none
 
 test "the greatest path difference counts, and of equals the first" {
-  expect best_screen([bund(200, 6), bund(5, 4)], crusher, farm)?.barrier == 1
-  expect best_screen([bund(5, 4), bund(200, 6)], crusher, farm)?.barrier == 0
-  expect best_screen([bund(200, 1), bund(200, 2), bund(200, 2.1)], crusher, farm)?.barrier == 1
+  expect longest_detour([bund(200, 6), bund(5, 4)], crusher, farm)?.barrier == 1
+  expect longest_detour([bund(5, 4), bund(200, 6)], crusher, farm)?.barrier == 0
+  expect longest_detour([bund(200, 1), bund(200, 2), bund(200, 2.1)], crusher, farm)?.barrier == 1
 }
 
 test "a path can span the world" {
@@ -137,8 +137,8 @@ test "every path difference in a square is within its range" (
     greatest = greatest_difference(walls, source, square, height)?.units else -1
     for x in square.x..=square.x + side by side / 5 {
       for y in square.y..=square.y + side by side / 5 {
-        screen = best_screen(walls, source, Position { at: at(Meters(x), Meters(y)), height })
-        expect least <= (screen?.difference.units else -1) <= greatest
+        detour = longest_detour(walls, source, Position { at: at(Meters(x), Meters(y)), height })
+        expect least <= (detour?.difference.units else -1) <= greatest
       }
     }
   }

@@ -2,7 +2,7 @@
 import ./barriers { Barrier, screening_height }
 import ./energy { Dose, Energy }
 import ./losses { Loss, Losses, loss_at }
-import ./paths { PathDifference, Screen, best_screen }
+import ./paths { PathDifference, Detour, longest_detour }
 import ./site { Home, Level, Name, Site, Source }
 import ./units { Decibels, Meters, Position, to_fine }
 
@@ -11,26 +11,26 @@ pub data Route {
   distance: Meters,
   distance_loss: Loss,
   barrier_loss: Loss,
-  screen: Screen?,  // only where losses go by path difference
+  detour: Detour?,  // only where losses go by path difference
 }
 
 pub fn Route.new(
   site_losses: Losses,
   distance: Meters,
   barrier_loss: Loss,
-  screen: Screen? = none,
+  detour: Detour? = none,
 ) -> Route {
   require distance >= 0
 
   distance_loss = loss_at(site_losses.distance, to_fine(distance))
-  Route { distance, distance_loss, barrier_loss, screen }
+  Route { distance, distance_loss, barrier_loss, detour }
 }
 
 pub fn route(site_losses: Losses, walls: [Barrier], from: Position, to: Position) -> Route {
   distance = from.at.distance_to(to.at)
   if site_losses.is_by_path() {
-    screen = best_screen(walls, from, to)
-    Route.new(site_losses, distance, site_losses.over_wall(screen?.difference), screen)
+    detour = longest_detour(walls, from, to)
+    Route.new(site_losses, distance, site_losses.over_wall(detour?.difference), detour)
   } else {
     Route.new(
       site_losses,
@@ -164,8 +164,8 @@ proof fn more_wall_gives_less_dose(before: Site, after: Site, source: Source, li
   paths.more_wall_screens_no_less(before.barriers, after.barriers, from, listener)
   losses.longer_path_never_loses_less(
     after.losses,
-    best_screen(before.barriers, from, listener)?.difference,
-    best_screen(after.barriers, from, listener)?.difference,
+    longest_detour(before.barriers, from, listener)?.difference,
+    longest_detour(after.barriers, from, listener)?.difference,
   )
   losses.taller_never_loses_less(
     after.losses,
@@ -284,8 +284,8 @@ pub fn contributions(layout: Site, listener: Position) -> List<Contribution> {
       distance: way.distance,
       distance_loss: way.distance_loss,
       barrier_loss: way.barrier_loss,
-      path_difference: if is_by_path { some(way.screen?.difference) } else { none },
-      barrier: if is_by_path { some(way.screen?.barrier) } else { none },
+      path_difference: if is_by_path { some(way.detour?.difference) } else { none },
+      barrier: if is_by_path { some(way.detour?.barrier) } else { none },
     }
   })
 

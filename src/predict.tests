@@ -52,7 +52,8 @@ fn plain_barrier_loss(layout: Site, source: Source, listener: Position) -> F64 {
   }
 
   from = Position { at: source.at, height: source.height else panic("path losses need it") }
-  differences = layout.barriers.filter_map(wall => best_screen([wall], from, listener)?.difference)
+  differences =
+    layout.barriers.filter_map(wall => longest_detour([wall], from, listener)?.difference)
   plain_loss(layout.losses.path, F64(differences.max() else return 0.0))
 }
 

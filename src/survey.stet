@@ -113,7 +113,7 @@ proof fn barrier_loss_is_in_range(
 
   walls = layout.barriers
   if layout.losses.is_by_path() {
-    difference = paths.best_screen(walls, source, listener)?.difference
+    difference = paths.longest_detour(walls, source, listener)?.difference
     least = paths.least_difference(walls, source, square, listener.height)
     greatest = paths.greatest_difference(walls, source, square, listener.height)
     paths.difference_is_in_range(walls, source, square, listener)

@@ -82,13 +82,13 @@ pub proof fn more_wall_screens_no_less(
 ) {
   require barriers.cover_all(more, less), less.size <= 1 << 48, more.size <= 1 << 48
   claim is_at_most(
-    best_screen(less, source, listener)?.difference,
-    best_screen(more, source, listener)?.difference,
+    longest_detour(less, source, listener)?.difference,
+    longest_detour(more, source, listener)?.difference,
   )
 
-  if best_screen(less, source, listener) is some(screen)
-      and more.first_where(wall => wall.covers(less[screen.barrier])) is some(tall) {
-    taller_wall_screens_no_less(source, listener, less[screen.barrier], tall)
+  if longest_detour(less, source, listener) is some(detour)
+      and more.first_where(wall => wall.covers(less[detour.barrier])) is some(tall) {
+    taller_wall_screens_no_less(source, listener, less[detour.barrier], tall)
   }
 }
 
@@ -194,7 +194,7 @@ pub proof fn difference_is_in_range(
 ) {
   require square.holds(listener.at), walls.size <= 1 << 48
 
-  spec difference = best_screen(walls, source, listener)?.difference
+  spec difference = longest_detour(walls, source, listener)?.difference
   claim is_at_most(least_difference(walls, source, square, listener.height), difference)
   claim is_at_most(difference, greatest_difference(walls, source, square, listener.height))
 
