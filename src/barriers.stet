@@ -3,11 +3,25 @@ part proofs/barriers
 
 import json { Json }
 import ./site { Name }
-import ./units { Length, Meters, Point }
+import ./units { Displacement, Length, Meters, Point }
 
 // A straight wall. A bent one is several of these that share their ends, and any name.
 pub data Barrier is Json { from: Point, to: Point, height: Length, name: Name? = none }
   where from != to, "needs two different ends", height > 0, "needs a height above 0"
+
+// A barrier that moves with a machine. Its ends are measured from the machine, but not its height.
+pub data Screen is Json { from: Displacement, to: Displacement, height: Length }
+  where from != to, "needs two different ends", height > 0, "needs a height above 0"
+
+pub fn Screen.fits_at(self, machine: Point) -> Bool {
+  machine.can_move_by(@from) and machine.can_move_by(@to)
+}
+
+pub fn Screen.placed_at(self, machine: Point) -> Barrier {
+  require @fits_at(machine)
+
+  Barrier { from: machine.moved_by(@from), to: machine.moved_by(@to), height: @height }
+}
 
 // Whether it stands in the same place, and is at least as tall.
 pub spec fn Barrier.covers(self, other: Barrier) -> Bool {

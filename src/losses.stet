@@ -22,6 +22,8 @@ pub data Losses is Json {
 
 pub fn Losses.is_by_path(self) -> Bool { not @path.is_empty() }
 
+pub fn Losses.has_rows_for_walls(self) -> Bool { not @barrier.is_empty() or @is_by_path() }
+
 fn is_rising(rows: [Row]) -> Bool {
   every i in 1..rows.size { rows[i - 1].m < rows[i].m and rows[i - 1].db <= rows[i].db }
 }

@@ -1,4 +1,5 @@
 // These tests run the real main on a simulated network and clock.
+import json
 import tasks
 import server/scenarios { checkpoint, send_sigterm, wait, write_bytes, write_bytes_until }
 
@@ -591,6 +592,135 @@ test "a raise that's out of range closes the connection" with scenarios {
     expect refusal(raise_for([far_farm], "10000.01")).contains("max_height")
     expect refusal(raise_for([far_farm], "-0.01")).contains("max_height")
     expect refusal(raise_for([far_farm]).replace("bund", "")).contains("barrier")
+  })
+}
+
+const screen = `{"from":{"x":-10,"y":5},"to":{"x":10,"y":5},"height":4}`
+
+fn screen_of(height: Str) -> Text { screen.replace(`"height":4`, `"height":` + height) }
+
+fn screened_site(walls: [Text] = [], own: Str = screen, at: Str = `"x":0,"y":0`) -> Text {
+  path_site(walls).replace(`"at":{"x":0,"y":0}`, `"at":{` + at + `},"screen":` + own)
+}
+
+fn home_at(name: Str, x: Int, y: Int) -> Text {
+  home_call(far_farm).replace("farm", name).replace(`"x":0,"y":400`, "\"x\":{x},\"y\":{y}")
+}
+
+fn unscreened(name: Str) -> Text { reads(name, "56.00", "exceeds", "0.00", "null", "null") }
+
+fn behind_screen(name: Str) -> Text { reads(name, "44.43", "meets", "11.57", "0.226", "null") }
+
+test "a machine's screen shelters the homes behind it" with scenarios {
+  with_server(() => {
+    expect call("a", screened_site()) == `{"reply":"site","sources":1,"barriers":0}`
+    expect call("a", home_call(far_farm)) == behind_screen("farm")
+    expect call("a", home_call(mill)) == reads("mill", "44.95", "meets", "11.05", "0.184", "null")
+    expect call("a", home_at("inn", 400, 0)) == unscreened("inn")
+    for own in [screen_of("2"), "null"] {
+      expect call_on(screened_site(own: own), home_call(far_farm)) == unscreened("farm")
+    }
+  })
+}
+
+test "a screen moves with its machine" with scenarios {
+  with_server(() => {
+    _ = call("a", screened_site(at: `"x":100,"y":200`))
+    expect call("a", home_at("north", 100, 600)) == behind_screen("north")
+    expect call("a", home_at("south", 100, -200)) == unscreened("south")
+  })
+}
+
+test "the greatest path difference counts, and of equals a listed barrier" with scenarios {
+  with_server(() => {
+    for (y, reply) in [
+      (150, behind_screen("farm")),
+      (395, reads("farm", "40.70", "meets", "15.30", "0.591", "0")),
+      (5, reads("farm", "44.43", "meets", "11.57", "0.226", "0")),
+    ] {
+      expect call("a", screened_site([wall_at(y, "4")]))
+        == `{"reply":"site","sources":1,"barriers":1}`
+      expect call("a", home_call(far_farm)) == reply
+    }
+  })
+}
+
+test "with barrier losses, the taller of a screen and a wall counts" with scenarios {
+  with_server(() => {
+    for (wall, level, verdict, loss) in [
+      (Text(""), "46.00", "exceeds", "10.00"),
+      (wall_at(200, "3"), "46.00", "exceeds", "10.00"),
+      (wall_at(200, "5"), "43.50", "meets", "12.50"),
+    ] {
+      expect call_on(screened_site([wall]).replace(path_rows, barrier_rows), home_call(far_farm))
+        == reads("farm", level, verdict, loss, "", "").replace(`,"path_difference":,"barrier":`, "")
+    }
+  })
+}
+
+test "a schedule counts a screen" with scenarios {
+  with_server(() => {
+    expect call_on(screened_site(own: screen_of("3")), home_call(far_farm))
+      .contains(`"name":"farm","level":49.70`)
+    expect call("a", schedule_for([far_farm]))
+      == [
+        `{"reply":"schedule","limit":45.00,"sources":[{"name":"crusher","hours":3.25,"cut":6.75}],`,
+        `"homes":[{"name":"farm","level":44.82,"verdict":"meets"}]}`,
+      ].join("")
+  })
+}
+
+test "a raise counts a screen, and never changes it" with scenarios {
+  bund = wall_at(20, "3")
+  with_server(() => {
+    expect call_on(screened_site([bund]), raise_for([far_farm]))
+      == raised_to("3.00", [assessed("farm", "44.43")])
+    expect call_on(screened_site([bund], screen_of("3")), raise_for([far_farm]))
+      == raised_to("5.08", [assessed("farm", "44.99")])
+    expect call("a", raise_for([far_farm]).replace("bund", "crusher"))
+      .contains("no barrier is named")
+  })
+}
+
+test "a map counts a screen" with scenarios {
+  with_server(() => {
+    reply = call_on(screened_site(), with_height(yard_map, "1.5"))
+    map = json.parse(reply.lines()[0])
+    square = map.at("squares").item(0)
+    expect square.at("level").float() == 44.43 and square.at("low").float() <= 44.33
+    expect 44.75 <= square.at("high").float() <= 45.0
+  })
+}
+
+test "a screen isn't one of the 500 barriers, and may reach the edge of the world" with scenarios {
+  with_server(() => {
+    expect call("a", screened_site(List.filled(500, wall_at(150, "4"))))
+      == `{"reply":"site","sources":1,"barriers":500}`
+    expect call("a", home_call(far_farm)) == behind_screen("farm")
+
+    _ = call("a", screened_site(at: `"x":9999990,"y":0`))
+    expect call("a", home_at("farm", 9_999_990, 400)) == behind_screen("farm")
+
+    across = `{"from":{"x":0,"y":5},"to":{"x":-20000000,"y":5},"height":4}`
+    _ = call("a", screened_site(own: across, at: `"x":10000000,"y":0`))
+    expect call("a", home_at("farm", 10_000_000, 400)) == behind_screen("farm")
+  })
+}
+
+test "a bad screen is refused with the reason, and closes the connection" with scenarios {
+  with_server(() => {
+    for (line, reason) in [
+      (screened_site(own: screen.replace("-10", "10")), "two different ends"),
+      (screened_site(own: screen_of("0")), "a height above 0"),
+      (screened_site(own: screen.replace(`"from"`, `"name":"bund","from"`)), "isn't allowed"),
+      (screened_site().replace(",{path_rows}", ""), "has a screen, but no losses for it"),
+      (screened_site(at: `"x":9999990.01,"y":0`), "reaches past 10,000 km"),
+      (screened_site(at: `"x":-9999990.01,"y":0`), "reaches past 10,000 km"),
+      (screened_site(at: `"x":0,"y":9999995.01`), "reaches past 10,000 km"),
+      (screened_site(own: screen.replace("-10", "-92233720368547758")), "screen.from.x"),
+    ] {
+      expect refusal(line).contains(reason)
+    }
   })
 }
 

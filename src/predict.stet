@@ -26,7 +26,16 @@ pub fn Route.new(
   Route { distance, distance_loss, barrier_loss, detour }
 }
 
-pub fn route(site_losses: Losses, walls: [Barrier], from: Position, to: Position) -> Route {
+pub fn route(site_losses: Losses, listed: [Barrier], source: Source, to: Position) -> Route {
+  // Only a source that has a screen pays for a copy of the list.
+  if source.screen is none {
+    return route_past(site_losses, listed, source.position(), to)
+  }
+
+  route_past(site_losses, source.walls(listed), source.position(), to)
+}
+
+pub fn route_past(site_losses: Losses, walls: [Barrier], from: Position, to: Position) -> Route {
   distance = from.at.distance_to(to.at)
   if site_losses.is_by_path() {
     detour = longest_detour(walls, from, to)
@@ -55,13 +64,13 @@ pub proof fn more_loss_gives_less_dose(source: Source, clear: Route, lossy: Rout
 }
 
 pub fn dose_at(site_losses: Losses, walls: [Barrier], source: Source, listener: Position) -> Dose {
-  route(site_losses, walls, source.position(), listener).dose_from(source)
+  route(site_losses, walls, source, listener).dose_from(source)
 }
 
 // Returns the energy that reaches the listener from each source while it's running.
 pub fn running_energies(layout: Site, listener: Position) -> List<Energy> {
   layout.sources.map(
-    source => route(layout.losses, layout.barriers, source.position(), listener).energy_from(source)
+    source => route(layout.losses, layout.barriers, source, listener).energy_from(source)
   )
 }
 
@@ -96,7 +105,7 @@ pub proof fn total_is_on_scale(layout: Site, listener: Position) {
   prove every source in layout.sources {
     dose_at(layout.losses, layout.barriers, source, listener) <= most
   } by {
-    way = route(layout.losses, layout.barriers, source.position(), listener)
+    way = route(layout.losses, layout.barriers, source, listener)
     energy.louder_is_more_energy(source.power - way.distance_loss - way.barrier_loss, 160)
   }
 
@@ -174,8 +183,8 @@ proof fn more_wall_gives_less_dose(before: Site, after: Site, source: Source, li
   )
   more_loss_gives_less_dose(
     source,
-    route(before.losses, before.barriers, from, listener),
-    route(after.losses, after.barriers, from, listener),
+    route(before.losses, before.barriers, source, listener),
+    route(after.losses, after.barriers, source, listener),
   )
 }
 
@@ -268,7 +277,7 @@ pub data Contribution {
   barrier_loss: Loss,
 
   // These are left out unless losses go by path difference, and then they're null if no wall
-  // screens.
+  // screens. The barrier is also null if it's the source's own screen that counts.
   path_difference: PathDifference??,
   barrier: Size??,
 }
@@ -277,7 +286,13 @@ pub data Contribution {
 pub fn contributions(layout: Site, listener: Position) -> List<Contribution> {
   is_by_path = layout.losses.is_by_path()
   parts = layout.sources.map(source => {
-    way = route(layout.losses, layout.barriers, source.position(), listener)
+    way = route(layout.losses, layout.barriers, source, listener)
+    listed = if way.detour is some(detour) and detour.barrier < layout.barriers.size {
+      some(detour.barrier)
+    } else {
+      none
+    }
+
     Contribution {
       source: source.name,
       level: energy.average_level(way.dose_from(source), layout.period),
@@ -285,7 +300,7 @@ pub fn contributions(layout: Site, listener: Position) -> List<Contribution> {
       distance_loss: way.distance_loss,
       barrier_loss: way.barrier_loss,
       path_difference: if is_by_path { some(way.detour?.difference) } else { none },
-      barrier: if is_by_path { some(way.detour?.barrier) } else { none },
+      barrier: if is_by_path { some(listed) } else { none },
     }
   })
 

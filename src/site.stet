@@ -1,7 +1,7 @@
 // A proposed layout, as a client describes it. These types refuse anything out of range as it's
 // read.
 import json { Json }
-import ./barriers { Barrier }
+import ./barriers { Barrier, Screen }
 import ./losses { Losses }
 import ./units { Decibels, Height, Hours, Point, Position }
 
@@ -20,7 +20,10 @@ pub data Source is Json {
   power: Level,                 // its sound power level while it runs
   hours: WorkingHours,          // how long it runs in each period
   min_hours: WorkingHours = 0,  // the least that a schedule may leave it
-} where min_hours <= hours, "has more min_hours than hours"
+  screen: Screen? = none,
+}
+  where min_hours <= hours, "has more min_hours than hours",
+    screen is not some(own) or own.fits_at(at), "has a screen that reaches past 10,000 km"
 
 pub data Site is Json {
   limit: Level,
@@ -31,8 +34,9 @@ pub data Site is Json {
 }
   where sources.size <= max_sources, "can have at most 200 sources",
     barriers.size <= max_barriers, "can have at most 500 barriers",
-    barriers.is_empty() or not losses.barrier.is_empty() or losses.is_by_path(),
-    "has barriers, but no losses for them",
+    barriers.is_empty() or losses.has_rows_for_walls(), "has barriers, but no losses for them",
+    sources.all(source => source.screen is none) or losses.has_rows_for_walls(),
+    "has a screen, but no losses for it",
     sources.all(source => not is_missing(source.height, losses)),
     "has path losses, and a source with no height",
     sources.all(source => source.hours <= period), "has a source that runs longer than the period",
@@ -49,6 +53,13 @@ pub fn height_or_any(height: Height?) -> Height { height else 0 }
 
 pub fn Source.position(self) -> Position { Position { at: @at, height: height_or_any(@height) } }
 pub fn Home.position(self) -> Position { Position { at: @at, height: height_or_any(@height) } }
+
+// Returns the listed barriers, and then its own screen. Other machines' screens don't count, or
+// adding a source could lower a level.
+pub fn Source.walls(self, listed: [Barrier]) -> List<Barrier> {
+  screen = @screen else return listed
+  listed + [screen.placed_at(@at)]
+}
 
 fn has_distinct_names(sources: [Source]) -> Bool {
   Set.of(sources.map(source => source.name)).size == sources.size

@@ -1,8 +1,8 @@
 // Works out the range of levels in a square. A sample from its center could miss a machine in its
 // corner or a gap between two walls, so the range covers every point, including the edges.
-import ./barriers
+import ./barriers { Barrier }
 import ./energy
-import ./losses { Loss }
+import ./losses { Loss, Losses }
 import ./paths
 import ./predict { Route }
 import ./site { Level, Site, Source }
@@ -46,7 +46,7 @@ pub fn read_square(layout: Site, square: Square, height: Height) -> Reading {
       }
     }
 
-    (clearest, faintest) = route_range(layout, source.position(), square, height)
+    (clearest, faintest) = route_range(layout, source, square, height)
     (quietest, loudest) = (faintest.dose_from(source), clearest.dose_from(source))
     least += quietest
     most += loudest
@@ -72,75 +72,93 @@ pub fn read_square(layout: Site, square: Square, height: Height) -> Reading {
 
 // Returns a route that loses no more than the one to any point of the square, and then a route that
 // loses no less.
-fn route_range(layout: Site, source: Position, square: Square, height: Height) -> (Route, Route) {
+fn route_range(layout: Site, source: Source, square: Square, height: Height) -> (Route, Route) {
   nearest = source.at.distance_to(square.nearest_to(source.at))
   farthest = source.at.distance_to(square.farthest_from(source.at))
-  (least, greatest) = barrier_loss_range(layout, source, square, height)
+
+  // As for one route, only a source that has a screen pays for a copy of the list.
+  (least, greatest) = if source.screen is none {
+    barrier_loss_range(layout.losses, layout.barriers, source.position(), square, height)
+  } else {
+    barrier_loss_range(
+      layout.losses,
+      source.walls(layout.barriers),
+      source.position(),
+      square,
+      height,
+    )
+  }
+
   (Route.new(layout.losses, nearest, least), Route.new(layout.losses, farthest, greatest))
 }
 
 fn barrier_loss_range(
-  layout: Site,
+  site_losses: Losses,
+  walls: [Barrier],
   source: Position,
   square: Square,
   height: Height,
 ) -> (Loss, Loss) {
-  if layout.losses.is_by_path() {
-    least = paths.least_difference(layout.barriers, source, square, height)
-    greatest = paths.greatest_difference(layout.barriers, source, square, height)
-    (layout.losses.over_wall(least), layout.losses.over_wall(greatest))
+  if site_losses.is_by_path() {
+    least = paths.least_difference(walls, source, square, height)
+    greatest = paths.greatest_difference(walls, source, square, height)
+    (site_losses.over_wall(least), site_losses.over_wall(greatest))
   } else {
     corners = square.corners()
-    lowest = barriers.least_screening(layout.barriers, source.at, corners)
-    tallest = barriers.greatest_screening(layout.barriers, source.at, corners)
-    (layout.losses.behind_wall(lowest), layout.losses.behind_wall(tallest))
+    lowest = barriers.least_screening(walls, source.at, corners)
+    tallest = barriers.greatest_screening(walls, source.at, corners)
+    (site_losses.behind_wall(lowest), site_losses.behind_wall(tallest))
   }
 }
 
 proof fn barrier_loss_is_in_range(
-  layout: Site,
+  site_losses: Losses,
+  walls: [Barrier],
   source: Position,
   square: Square,
   listener: Position,
 ) {
   require square.holds(listener.at)
 
-  claim if barrier_loss_range(layout, source, square, listener.height) returns range {
-    range.0
-      <= predict.route(layout.losses, layout.barriers, source, listener).barrier_loss
-      <= range.1
+  claim if barrier_loss_range(site_losses, walls, source, square, listener.height) returns range {
+    range.0 <= predict.route_past(site_losses, walls, source, listener).barrier_loss <= range.1
   }
 
-  walls = layout.barriers
-  if layout.losses.is_by_path() {
+  if site_losses.is_by_path() {
     difference = paths.longest_detour(walls, source, listener)?.difference
     least = paths.least_difference(walls, source, square, listener.height)
     greatest = paths.greatest_difference(walls, source, square, listener.height)
     paths.difference_is_in_range(walls, source, square, listener)
-    losses.longer_path_never_loses_less(layout.losses, least, difference)
-    losses.longer_path_never_loses_less(layout.losses, difference, greatest)  // the other end
+    losses.longer_path_never_loses_less(site_losses, least, difference)
+    losses.longer_path_never_loses_less(site_losses, difference, greatest)  // the other end
   } else {
     height = barriers.screening_height(walls, source.at, listener.at)
     lowest = barriers.least_screening(walls, source.at, square.corners())
     tallest = barriers.greatest_screening(walls, source.at, square.corners())
-    losses.taller_never_loses_less(layout.losses, lowest, height)
-    losses.taller_never_loses_less(layout.losses, height, tallest)
+    losses.taller_never_loses_less(site_losses, lowest, height)
+    losses.taller_never_loses_less(site_losses, height, tallest)
   }
 }
 
 proof fn dose_is_in_range(layout: Site, source: Source, square: Square, listener: Position) {
   require square.holds(listener.at)
 
-  claim if route_range(layout, source.position(), square, listener.height) returns range {
+  claim if route_range(layout, source, square, listener.height) returns range {
     range.1.dose_from(source)
       <= predict.dose_at(layout.losses, layout.barriers, source, listener)
       <= range.0.dose_from(source)
   }
 
-  (clearest, faintest) = route_range(layout, source.position(), square, listener.height)
-  way = predict.route(layout.losses, layout.barriers, source.position(), listener)
+  (clearest, faintest) = route_range(layout, source, square, listener.height)
+  way = predict.route(layout.losses, layout.barriers, source, listener)
   curve = layout.losses.distance
-  barrier_loss_is_in_range(layout, source.position(), square, listener)
+  barrier_loss_is_in_range(
+    layout.losses,
+    source.walls(layout.barriers),
+    source.position(),
+    square,
+    listener,
+  )
   squares.distance_is_in_range(square, source.at, listener.at)
   losses.longer_never_loses_less(curve, to_fine(clearest.distance), to_fine(way.distance))
   losses.longer_never_loses_less(curve, to_fine(way.distance), to_fine(faintest.distance))

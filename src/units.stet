@@ -18,6 +18,21 @@ pub type Coordinate = Meters where -10_000_000 <= it <= 10_000_000
 
 pub data Point is Json { x: Coordinate, y: Coordinate }
 
+// It reaches from any coordinate to any other.
+pub type Span = Meters where -20_000_000 <= it <= 20_000_000
+
+pub data Displacement is Json { x: Span, y: Span }
+
+pub fn Point.can_move_by(self, step: Displacement) -> Bool {
+  Coordinate.of(@x + step.x) is not none and Coordinate.of(@y + step.y) is not none
+}
+
+pub fn Point.moved_by(self, step: Displacement) -> Point {
+  require @can_move_by(step)
+
+  Point { x: @x + step.x, y: @y + step.y }
+}
+
 // It's above a datum that the client chooses.
 pub type Height = Meters where 0 <= it <= 10_000
 
