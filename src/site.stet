@@ -58,7 +58,11 @@ pub fn Home.position(self) -> Position { Position { at: @at, height: height_or_a
 // adding a source could lower a level.
 pub fn Source.walls(self, listed: [Barrier]) -> List<Barrier> {
   screen = @screen else return listed
-  listed + [screen.placed_at(@at)]
+
+  // Names don't screen anything, and copying them would take longer than the geometry does.
+  var walls = listed.map(wall => Barrier { from: wall.from, to: wall.to, height: wall.height })
+  walls.push(screen.placed_at(@at))
+  walls
 }
 
 fn has_distinct_names(sources: [Source]) -> Bool {
