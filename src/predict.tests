@@ -1,5 +1,7 @@
+import ./barriers { Screen }
 import ./losses { Row }
-import ./samples { Sketch, Spot, at, on_ground, site_of }
+import ./samples { Sketch, Spot, at, on_ground, site_of, with_screen_listed }
+import ./units { Displacement }
 
 fn verdict_for(power: Level) -> Verdict {
   layout = site_of([Source { name: "crusher", at: at(0, 0), power, hours: 10 }])
@@ -46,14 +48,14 @@ fn plain_loss(rows: [Row], meters: F64) -> F64 {
 }
 
 fn plain_barrier_loss(layout: Site, source: Source, listener: Position) -> F64 {
+  walls = with_screen_listed(layout, source).barriers
   if layout.losses.path.is_empty() {
-    height = F64(screening_height(layout.barriers, source.at, listener.at))
+    height = F64(screening_height(walls, source.at, listener.at))
     return if height == 0.0 { 0.0 } else { plain_loss(layout.losses.barrier, height) }
   }
 
   from = Position { at: source.at, height: source.height else panic("path losses need it") }
-  differences =
-    layout.barriers.filter_map(wall => longest_detour([wall], from, listener)?.difference)
+  differences = walls.filter_map(wall => longest_detour([wall], from, listener)?.difference)
   plain_loss(layout.losses.path, F64(differences.max() else return 0.0))
 }
 
@@ -107,4 +109,47 @@ test "adding a wall, or making one taller, never raises a level" (sketch: Sketch
     walls.remove(i)
     expect level_at(Site { ..layout, barriers: walls }, listener) >= level
   }
+}
+
+test "a screen does for its machine what the last barrier would" (sketch: Sketch, spot: Spot) {
+  layout = sketch.site()
+  listener = sketch.listener(sketch.place(spot))
+  parts = contributions(layout, listener)
+  for source in layout.sources {
+    var part = copy contributions(with_screen_listed(layout, source), listener)[0]
+    if part.barrier == some(some(layout.barriers.size)) { part.barrier = some(none) }
+    expect parts.has(part)
+  }
+}
+
+test "adding a screen, or making one taller, never raises a level" (sketch: Sketch, spot: Spot) {
+  layout = sketch.site()
+  listener = sketch.listener(sketch.place(spot))
+  level = level_at(layout, listener)
+  for i, source in layout.sources {
+    screen = source.screen else continue
+    var sources = layout.sources
+    for height in [screen.height + 0.01, screen.height + 1, 1_000_000] {
+      sources[i] = Source { ..source, screen: Screen { ..screen, height } }
+      expect level_at(Site { ..layout, sources }, listener) <= level
+    }
+
+    sources[i] = Source { ..source, screen: none }
+    expect level_at(Site { ..layout, sources }, listener) >= level
+  }
+}
+
+test "a quiet machine's screen doesn't lower the level from a loud one behind it" {
+  crusher = Source { name: "crusher", at: at(0, 0), power: 116, hours: 10 }
+  screen = Screen {
+    from: Displacement { x: -10, y: 5 },
+    to: Displacement { x: 10, y: 5 },
+    height: 4,
+  }
+
+  pump = Source { name: "pump", at: at(1, 0), power: 80, hours: 10, screen }
+  farm = on_ground(0, 100)
+  expect level_at(site_of([crusher]), farm) == 68
+  expect level_at(site_of([crusher, pump]), farm) == 68.01
+  expect contributions(site_of([crusher, pump]), farm).map(part => part.barrier_loss) == [0, 10]
 }

@@ -1,9 +1,9 @@
 // Sites for the tests to share.
 import random
-import ./barriers { Barrier }
+import ./barriers { Barrier, Screen }
 import ./losses { Losses, Row }
 import ./site { Level, Period, Site, Source }
-import ./units { Decibels, Height, Hours, Meters, Point, Position }
+import ./units { Decibels, Displacement, Height, Hours, Meters, Point, Position }
 
 // A small grid, so that generated things often coincide or line up.
 pub type Step = Int where -8 <= it <= 8
@@ -25,6 +25,7 @@ pub data Machine {
   loudness: Loudness,
   working: Percent,
   spare: Percent,
+  screen: Wall?,
 }
 
 pub type WallHeight = Int where 1 <= it <= 6
@@ -57,6 +58,7 @@ pub fn Sketch.site(self) -> Site {
       power: min(@limit + Decibels(30 + machine.loudness), 160),
       hours: @share_of_period(machine.working),
       min_hours: @share_of_period(max(machine.working - machine.spare, 0)),
+      screen: if machine.screen is some(wall) { @screen(wall) } else { none },
     })
   }
 
@@ -67,6 +69,32 @@ pub fn Sketch.site(self) -> Site {
 
   losses = @losses_seed.map(seed => own_losses(seed, @is_by_path)) else usual_losses(@is_by_path)
   Site { limit: @limit, period: @period, sources, barriers: walls, losses }
+}
+
+fn Sketch.screen(self, wall: Wall) -> Screen? {
+  barrier = try wall.barrier()
+  (from, to) = (@place(wall.from), @place(wall.to))
+  Screen {
+    from: Displacement { x: from.x, y: from.y },
+    to: Displacement { x: to.x, y: to.y },
+    height: barrier.height,
+  }
+}
+
+// The site with this source alone, and its screen listed as the last barrier, as a client used to.
+pub fn with_screen_listed(layout: Site, source: Source) -> Site {
+  screen = source.screen else return Site { ..layout, sources: [source] }
+  wall = Barrier {
+    from: at(source.at.x + screen.from.x, source.at.y + screen.from.y),
+    to: at(source.at.x + screen.to.x, source.at.y + screen.to.y),
+    height: screen.height,
+  }
+
+  Site {
+    ..layout,
+    sources: [Source { ..source, screen: none }],
+    barriers: layout.barriers + [wall],
+  }
 }
 
 // A spot always moves to the same place, so walls that shared an end still do.

@@ -1,6 +1,6 @@
-import ./barriers { Barrier }
-import ./samples { Sketch, Spot, at, site_of }
-import ./units { Meters }
+import ./barriers { Barrier, Screen }
+import ./samples { Sketch, Spot, at, site_of, with_screen_listed }
+import ./units { Displacement, Meters }
 
 const crusher: Source = Source { name: "crusher", at: at(0, 0), power: 110, hours: 10 }
 
@@ -20,6 +20,18 @@ test "a square that's all in a shadow, or all outside it, has a narrow range" {
   expect levels(layout, Square { x: -5, y: 100, side: 10 }) == [51.78, 51.89, 52]
   expect levels(layout, Square { x: -5, y: -110, side: 10 }) == [61.78, 61.89, 62]
   expect levels(layout, Square { x: 100, y: -5, side: 10 }) == [61.78, 61.89, 62]
+}
+
+test "a screen and a wall that meet hide a square together" {
+  screen = Screen {
+    from: Displacement { x: -50, y: 50 },
+    to: Displacement { x: 0, y: 50 },
+    height: 4,
+  }
+
+  wall = Barrier { from: at(0, 50), to: at(50, 50), height: 4 }
+  layout = site_of([Source { ..crusher, screen }], [wall])
+  expect levels(layout, Square { x: -5, y: 100, side: 10 }) == [51.78, 51.89, 52]
 }
 
 test "near means within the margin, on either side of the limit" {
@@ -52,11 +64,24 @@ test "in the open, a machine's range is just that of the square's points" (
   whole = sketch.site()
   square = Square { x: corner.east * 20, y: corner.north * 20, side: span * 5 }
   for source in whole.sources {
-    layout = Site { ..whole, sources: [source], barriers: [] }
+    layout = Site { ..whole, sources: [Source { ..source, screen: none }], barriers: [] }
     points = [square.nearest_to(source.at)] + square.corners().map(point => point)
     heard = points.map(point => predict.level_at(layout, sketch.listener(point)))
     reading = read_square(layout, square, sketch.height)
     expect heard.min() == reading.low and heard.max() == reading.high
+  }
+}
+
+test "a screen gives a square the range that a barrier would" (
+  sketch: Sketch,
+  corner: Spot,
+  span: Span,
+) {
+  layout = sketch.site()
+  square = Square { x: corner.east * 20, y: corner.north * 20, side: span * 5 }
+  for source in layout.sources {
+    expect levels(Site { ..layout, sources: [source] }, square, sketch.height)
+      == levels(with_screen_listed(layout, source), square, sketch.height)
   }
 }
 
