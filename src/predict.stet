@@ -109,12 +109,8 @@ pub proof fn total_is_on_scale(layout: Site, listener: Position) {
     energy.louder_is_more_energy(source.power - way.distance_loss - way.barrier_loss, 160)
   }
 
-  sum_bounds(
-    layout.sources,
-    source => dose_at(layout.losses, layout.barriers, source, listener),
-    0,
-    most,
-  )
+  doses = layout.sources.map(source => dose_at(layout.losses, layout.barriers, source, listener))
+  sum_bounds(doses, dose => dose, 0, most)
 
   // This is where the limits on sources and their power meet the top of the scale.
   energy.loudest_site_fits(total_dose(layout, listener), layout.period)
@@ -169,18 +165,9 @@ proof fn more_wall_gives_less_dose(before: Site, after: Site, source: Source, li
   claim dose_at(after.losses, after.barriers, source, listener)
     <= dose_at(before.losses, before.barriers, source, listener)
 
-  from = source.position()
-  paths.more_wall_screens_no_less(before.barriers, after.barriers, from, listener)
-  losses.longer_path_never_loses_less(
-    after.losses,
-    longest_detour(before.barriers, from, listener)?.difference,
-    longest_detour(after.barriers, from, listener)?.difference,
-  )
-  losses.taller_never_loses_less(
-    after.losses,
-    screening_height(before.barriers, from.at, listener.at),
-    screening_height(after.barriers, from.at, listener.at),
-  )
+  (less, more) = (source.walls(before.barriers), source.walls(after.barriers))
+  prove barriers.cover_all(more, less)
+  more_wall_loses_no_less(after.losses, less, more, source.position(), listener)
   more_loss_gives_less_dose(
     source,
     route(before.losses, before.barriers, source, listener),
@@ -188,10 +175,100 @@ proof fn more_wall_gives_less_dose(before: Site, after: Site, source: Source, li
   )
 }
 
+proof fn more_wall_loses_no_less(
+  site_losses: Losses,
+  less: [Barrier],
+  more: [Barrier],
+  from: Position,
+  to: Position,
+) {
+  require barriers.cover_all(more, less), less.size <= 1 << 48, more.size <= 1 << 48
+  claim route_past(site_losses, less, from, to).barrier_loss
+    <= route_past(site_losses, more, from, to).barrier_loss
+
+  paths.more_wall_screens_no_less(less, more, from, to)
+  losses.longer_path_never_loses_less(
+    site_losses,
+    longest_detour(less, from, to)?.difference,
+    longest_detour(more, from, to)?.difference,
+  )
+  losses.taller_never_loses_less(
+    site_losses,
+    screening_height(less, from.at, to.at),
+    screening_height(more, from.at, to.at),
+  )
+}
+
+// This is proved for any number of the machines at once.
+pub proof fn more_screen_never_raises_a_level(before: Site, after: Site, listener: Position) {
+  require after.sources.size == before.sources.size
+  require every i, source in before.sources { after.sources[i].is_no_less_screened(source) }
+  require before.period == after.period, before.losses == after.losses
+  require before.barriers == after.barriers
+  claim level_at(after, listener) <= level_at(before, listener)
+
+  prove every i, source in before.sources {
+    dose_at(after.losses, after.barriers, after.sources[i], listener)
+      <= dose_at(after.losses, after.barriers, source, listener)
+  } by {
+    more_screen_gives_less_dose(after, source, after.sources[i], listener)
+  }
+
+  doses_add_up(after.losses, after.barriers, after.sources, before.sources, listener)
+  energy.more_dose_is_never_quieter(
+    total_dose(after, listener),
+    total_dose(before, listener),
+    after.period,
+  )
+}
+
+proof fn more_screen_gives_less_dose(
+  layout: Site,
+  before: Source,
+  after: Source,
+  listener: Position,
+) {
+  require after.is_no_less_screened(before)
+  claim dose_at(layout.losses, layout.barriers, after, listener)
+    <= dose_at(layout.losses, layout.barriers, before, listener)
+
+  (less, more) = (before.walls(layout.barriers), after.walls(layout.barriers))
+  prove every i, wall in less { more[i].covers(wall) }
+  more_wall_loses_no_less(layout.losses, less, more, before.position(), listener)
+  more_loss_gives_less_dose(
+    before,
+    route(layout.losses, layout.barriers, before, listener),
+    route(layout.losses, layout.barriers, after, listener),
+  )
+}
+
+proof fn doses_add_up(
+  site_losses: Losses,
+  walls: [Barrier],
+  quieter: [Source],
+  louder: [Source],
+  listener: Position,
+) {
+  require quieter.size == louder.size, walls.size <= site.max_barriers
+  require every i, source in louder {
+    dose_at(site_losses, walls, quieter[i], listener)
+      <= dose_at(site_losses, walls, source, listener)
+  }
+
+  claim quieter.sum(source => dose_at(site_losses, walls, source, listener))
+    <= louder.sum(source => dose_at(site_losses, walls, source, listener))
+
+  if louder.size > 0 {
+    last = louder.size - 1
+    doses_add_up(site_losses, walls, quieter[..last], louder[..last], listener)
+  }
+}
+
 // Whether these are the same machines, each running no longer in `shorter` than in `longer`.
 pub spec fn run_no_longer(shorter: [Source], longer: [Source]) -> Bool {
   shorter.size == longer.size and every i in 0..longer.size {
     shorter[i].position() == longer[i].position()
+      and shorter[i].screen == longer[i].screen
       and shorter[i].power == longer[i].power
       and shorter[i].hours <= longer[i].hours
   }

@@ -25,6 +25,7 @@ pub spec fn is_schedule_for(changed: Site, layout: Site) -> Bool {
       new.name == source.name
         and new.at == source.at
         and new.height == source.height
+        and new.screen == source.screen
         and new.power == source.power
         and source.min_hours <= new.hours <= source.hours
     }

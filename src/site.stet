@@ -54,9 +54,28 @@ pub fn height_or_any(height: Height?) -> Height { height else 0 }
 pub fn Source.position(self) -> Position { Position { at: @at, height: height_or_any(@height) } }
 pub fn Home.position(self) -> Position { Position { at: @at, height: height_or_any(@height) } }
 
+// Whether it's the same machine, but that it may have gained a screen, or a taller one.
+pub spec fn Source.is_no_less_screened(self, other: Source) -> Bool {
+  self == Source { ..other, screen: @screen }
+    and if other.screen is some(low) {
+      @screen is some(tall)
+        and tall.from == low.from
+        and tall.to == low.to
+        and tall.height >= low.height
+    }
+}
+
 // Returns the listed barriers, and then its own screen. Other machines' screens don't count, or
 // adding a source could lower a level.
 pub fn Source.walls(self, listed: [Barrier]) -> List<Barrier> {
+  claim result.size == listed.size + if @screen is none { 0 } else { 1 }
+  claim every i, wall in listed { result[i].covers(wall) and wall.covers(result[i]) }
+  claim if @screen is some(own) {
+    result[listed.size] == own.placed_at(@at)
+  } else {
+    result == listed
+  }
+
   screen = @screen else return listed
 
   // Names don't screen anything, and copying them would take longer than the geometry does.
