@@ -166,7 +166,6 @@ proof fn more_wall_gives_less_dose(before: Site, after: Site, source: Source, li
     <= dose_at(before.losses, before.barriers, source, listener)
 
   (less, more) = (source.walls(before.barriers), source.walls(after.barriers))
-  prove barriers.cover_all(more, less)
   more_wall_loses_no_less(after.losses, less, more, source.position(), listener)
   more_loss_gives_less_dose(
     source,
@@ -233,7 +232,6 @@ proof fn more_screen_gives_less_dose(
     <= dose_at(layout.losses, layout.barriers, before, listener)
 
   (less, more) = (before.walls(layout.barriers), after.walls(layout.barriers))
-  prove every i, wall in less { more[i].covers(wall) }
   more_wall_loses_no_less(layout.losses, less, more, before.position(), listener)
   more_loss_gives_less_dose(
     before,
