@@ -63,6 +63,12 @@ def by_path(layout):
     }
 
 
+def with_screens(layout):
+    """The same site, with a screen to the north of every machine."""
+    screen = {"from": point(-10, 5), "to": point(10, 5), "height": 4}
+    return {**layout, "sources": [{**source, "screen": screen} for source in layout["sources"]]}
+
+
 def raise_for(homes):
     return {"call": "raise", "barrier": WALL, "max_height": 10_000, "homes": homes}
 
