@@ -81,3 +81,48 @@ These can cost hours or walls that aren't needed:
 
 And **schedules don't ask for room.** With 16 MB, 4 of 8 clients that asked for the largest schedule at
 once were reset with no reply. With 32 MB and a large map streaming, 7 of 15 were.
+
+## 2027-01-08, at cac4eed
+
+No new bug. The code hasn't changed since the review above, so its two bugs are still open.
+
+### What I tried, on the built server
+
+- 54,000 runs of the samples with one line mutated. Each ended in an `error` or a `map_end`.
+- 21,000 sites made of the extremes of each range, with maps up to the whole world. Nothing panicked,
+  ranges held, and reordering sources and walls, or swapping a wall's ends, changed no level.
+- 30,000 pipelines of maps, stops, homes, schedules and sites, sent in random pieces by 8 clients at once.
+  Every call got its one reply, in order. So did 5,000 homes ahead of a bad line, when read 5 s late.
+- The build from before screens (670aca3). On 1,000 sites without screens, its replies were the same,
+  byte for byte. On the largest sites, the median times were within 7%.
+- Quarries in pits up to 90 m deep, inside a jagged bund. Every map was complete in about a second or less,
+  and at least 87% of its finest squares had centers within 3 dB of the limit.
+- Homes beside floods of the slowest homes, sites, schedules and maps, on four cores and on one. None took
+  over 20 ms. Also 3,000 clients at once, who each got a whole map or "the server is full".
+- 1,050 maps abandoned in seven ways, with 60 MB. No room or memory leaked.
+- Clients that read 1 to 200 lines a second, and shutdowns with calls queued (both below).
+
+### For the owner to decide
+
+None of these gives a wrong `meets`. In the first two, NOTES.md promises more than happens. I don't count
+them as bugs, since they're the server library's ways of holding off callers and of stopping.
+
+- **A client that reads steadily but slowly is reset.** On samples/quarry.jsonl's map, clients that read
+  1 to 5 lines a second were reset after about 320 lines, with no `error` or `map_end`. At 6 a second they
+  were served. NOTES.md only says that this happens if a client "reads nothing" for a minute.
+- **A shutdown can reset a client that's still reading.** Send `by_path(slowest_site())`, from
+  test/clients.py, and 2,000 homes at (1, 1000), and then SIGTERM a second later. In 6 runs of 6, about 350
+  to 550 were answered, and then came a reset. NOTES.md says that each such client is sent an error.
+- **A slow reader's home waits behind about 1,100 splits** that are already on their way. That took 6 s
+  at 200 lines a second, and 108 s at 10. README.md's advice to use a second connection doesn't mention it.
+- **One slow reader can keep everyone else from a map.** With 60 MB, one client asked for the largest map,
+  read 50,000 splits, and went on at 20 lines a second. The sample's map was refused for memory throughout
+  the two minutes that I tried. At that pace, the large one had another 25 minutes to go.
+- **A blank line ends a streaming map.** Send samples/quarry.jsonl with one more newline, and the map gets
+  "must be JSON, but is empty" and a closed connection. Should blank lines be skipped?
+- **A sparse table can cut hours for nothing.** Take the distance rows under "site" in README.md, a limit of
+  55, a 116 dB crusher for all 10 hours, and a home 500 m away. It reads 59.12, and a schedule cuts 6.25 hours.
+  With the true row added, of 500 m and 61.98 dB, it reads 54.02 and meets.
+- **A schedule can cost more hours than it has to.** With the same rows and a limit of 58, put a 110 dB
+  crusher and four 100 dB trucks 100 m from a home, for 10 hours each. It keeps 33 of the 50 hours. Giving
+  the crusher half an hour less than that schedule does would keep 37.5.
