@@ -597,6 +597,8 @@ test "a raise that's out of range closes the connection" with scenarios {
 
 const screen = `{"from":{"x":-10,"y":5},"to":{"x":10,"y":5},"height":4}`
 
+fn screen_with(top: Str) -> Text { screen.replace(`"height":4`, top) }
+
 fn screen_of(height: Str) -> Text { screen.replace(`"height":4`, `"height":` + height) }
 
 fn screened_site(walls: [Text] = [], own: Str = screen, at: Str = `"x":0,"y":0`) -> Text {
@@ -628,6 +630,34 @@ test "a screen moves with its machine" with scenarios {
     _ = call("a", screened_site(at: `"x":100,"y":200`))
     expect call("a", home_at("north", 100, 600)) == behind_screen("north")
     expect call("a", home_at("south", 100, -200)) == unscreened("south")
+  })
+}
+
+test "with path losses, a screen's top goes up and down with its machine" with scenarios {
+  with_server(() => {
+    for (crusher, above, home, level, difference) in [
+      ("22.5", "0.5", "21.5", "49.70", "0.026"),
+      ("2.5", "0.5", "21.5", "50.70", "0.006"),
+      ("2.5", "1.5", "1.5", "44.43", "0.226"),
+      ("102.5", "1.5", "101.5", "44.43", "0.226"),
+      ("22.5", "0", "1.5", "50.70", "0.006"),
+      ("22.5", "-0.26", "1.5", "51.00", "0.000"),
+      ("22.5", "-0.27", "1.5", "56.00", "null"),
+    ] {
+      layout = screened_site(own: screen_with(`"above":` + above)).replace("2.5", crusher)
+      expect call("a", layout) == `{"reply":"site","sources":1,"barriers":0}`
+      reply = call("a", home_call(far_farm).replace("1.5", home))
+      expect reply.contains(`"farm","level":` + level)
+      expect reply.contains(`"path_difference":` + difference)
+    }
+  })
+}
+
+test "with path losses, a screen's top can't be given from the datum" with scenarios {
+  with_server(() => {
+    for top in [`"height":4`, `"height":4,"above":1.5`, `"height":4,"above":null`] {
+      expect refusal(screened_site(own: screen_with(top))).contains("`above`")
+    }
   })
 }
 
