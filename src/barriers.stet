@@ -35,6 +35,15 @@ pub spec fn cover_all(more: [Barrier], less: [Barrier]) -> Bool {
   }
 }
 
+// Whether these are the same walls, with each top this much higher.
+pub spec fn are_lifted(lifted: [Barrier], walls: [Barrier], lift: Meters) -> Bool {
+  lifted.size == walls.size and every i, wall in walls {
+    lifted[i].from == wall.from
+      and lifted[i].to == wall.to
+      and lifted[i].height.units == wall.height.units + lift.units
+  }
+}
+
 // Twice the area of the triangle, which is negative if it runs clockwise.
 spec fn sweep(eye: Point, a: Point, b: Point) -> Int {
   opaque

@@ -4,7 +4,7 @@ part proofs/paths
 import ./barriers { Barrier, Offset }
 import ./squares { Square }
 import ./triangles { Rise, Run, angstroms, excess, hypotenuse, per_millimeter }
-import ./units { FineMeters, Height, Length, Point, Position }
+import ./units { FineMeters, Height, Length, Meters, Point, Position }
 
 pub type PathDifference = FineMeters where it >= 0
 

@@ -262,6 +262,58 @@ proof fn doses_add_up(
   }
 }
 
+// Nothing has a height of its own that's left behind when the sources, the listed barriers and the
+// listener all go up or down together.
+pub proof fn datum_changes_no_level(
+  before: Site,
+  after: Site,
+  lift: Meters,
+  listener: Position,
+  lifted: Position,
+) {
+  require before.losses.is_by_path(), before.losses == after.losses, before.period == after.period
+  require after.sources.size == before.sources.size
+  require every i, source in before.sources { after.sources[i].is_lifted(source, lift) }
+  require barriers.are_lifted(after.barriers, before.barriers, lift)
+  require lifted.is_lifted(listener, lift)
+  claim level_at(after, lifted) == level_at(before, listener)
+
+  prove every i, source in before.sources {
+    dose_at(after.losses, after.barriers, after.sources[i], lifted)
+      == dose_at(before.losses, before.barriers, source, listener)
+  } by {
+    datum_changes_no_dose(before, after, lift, source, after.sources[i], listener, lifted)
+  }
+
+  prove after.sources.map(source => dose_at(after.losses, after.barriers, source, lifted))
+    == before.sources.map(source => dose_at(before.losses, before.barriers, source, listener))
+}
+
+proof fn datum_changes_no_dose(
+  before: Site,
+  after: Site,
+  lift: Meters,
+  source: Source,
+  moved: Source,
+  listener: Position,
+  lifted: Position,
+) {
+  require before.losses.is_by_path(), before.losses == after.losses
+  require before.sources.has(source), moved.is_lifted(source, lift)
+  require barriers.are_lifted(after.barriers, before.barriers, lift)
+  require lifted.is_lifted(listener, lift)
+  claim dose_at(after.losses, after.barriers, moved, lifted)
+    == dose_at(before.losses, before.barriers, source, listener)
+
+  paths.datum_changes_no_detour(
+    source.walls(before.barriers),
+    moved.walls(after.barriers),
+    lift,
+    (source.position(), listener),
+    (moved.position(), lifted),
+  )
+}
+
 // Whether these are the same machines, each running no longer in `shorter` than in `longer`.
 pub spec fn run_no_longer(shorter: [Source], longer: [Source]) -> Bool {
   shorter.size == longer.size and every i in 0..longer.size {

@@ -3,7 +3,7 @@
 import json { Json }
 import ./barriers { Barrier, Screen }
 import ./losses { Losses }
-import ./units { Decibels, Height, Hours, Point, Position }
+import ./units { Decibels, Height, Hours, Meters, Point, Position }
 
 pub const max_sources = 200
 pub const max_barriers = 500
@@ -63,6 +63,11 @@ pub spec fn Source.is_no_less_screened(self, other: Source) -> Bool {
         and tall.to == low.to
         and tall.height >= low.height
     }
+}
+
+// Whether it's the same machine, but this much higher.
+pub spec fn Source.is_lifted(self, other: Source, lift: Meters) -> Bool {
+  self == Source { ..other, height: @height } and @position().is_lifted(other.position(), lift)
 }
 
 // Returns the listed barriers, and then its own screen. Other machines' screens don't count, or

@@ -39,6 +39,10 @@ pub type Height = Meters where 0 <= it <= 10_000
 // Where a source or a listener is.
 pub data Position { at: Point, height: Height }
 
+pub spec fn Position.is_lifted(self, other: Position, lift: Meters) -> Bool {
+  @at == other.at and @height.units == other.height.units + lift.units
+}
+
 // It's rounded down to a centimeter.
 pub fn Point.distance_to(self, other: Point) -> Meters {
   claim 0 <= result <= 30_000_000

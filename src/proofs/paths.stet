@@ -1,4 +1,5 @@
-// Why a taller wall never has a smaller path difference, and why a square's range holds them all.
+// Why a taller wall never has a smaller path difference, why the datum doesn't matter, and why a
+// square's range holds them all.
 part of paths
 
 // The length from the source up to a top, and down to the listener.
@@ -89,6 +90,24 @@ pub proof fn more_wall_screens_no_less(
   if longest_detour(less, source, listener) is some(detour)
       and more.first_where(wall => wall.covers(less[detour.barrier])) is some(tall) {
     taller_wall_screens_no_less(source, listener, less[detour.barrier], tall)
+  }
+}
+
+// Each path is a source and a listener.
+pub proof fn datum_changes_no_detour(
+  walls: [Barrier],
+  lifted: [Barrier],
+  lift: Meters,
+  path: (Position, Position),
+  moved: (Position, Position),
+) {
+  require barriers.are_lifted(lifted, walls, lift), walls.size <= 1 << 48
+  require moved.0.is_lifted(path.0, lift), moved.1.is_lifted(path.1, lift)
+  claim longest_detour(lifted, moved.0, moved.1)?.difference
+    == longest_detour(walls, path.0, path.1)?.difference
+
+  prove every i, wall in walls {
+    difference_over(lifted[i], moved.0, moved.1) == difference_over(wall, path.0, path.1)
   }
 }
 
