@@ -2,11 +2,7 @@
 
 ## Open questions about the spec
 
-- **Should a machine's screen also shelter the other machines behind it?** A barrier in its place would.
-  But then adding a quiet pump with a screen could lower the level from a loud crusher, which rule 2
-  forbids. So a screen only counts for its own machine, which can read too loud but never too quiet. To
-  shelter several machines, list it as a barrier. If screens should do that, rule 2 has to be narrowed to
-  sources that have none.
+None.
 
 ## Rules that must always hold
 
@@ -27,6 +23,8 @@
     does. I only get `no_raise` if none does.
 11. Every point of a square, at the map's height, is between its `low` and `high`, behind a screen too.
 12. Giving a machine a screen, or making its screen taller, never raises a level.
+13. With `path`, adding the same amount to the height of every source, listener and listed barrier
+    changes no level.
 
 ## Other rules
 
@@ -39,8 +37,8 @@
   includes its ends. A source or a listener that stands exactly on a barrier's line isn't screened by it.
 - For its own machine, a screen is one more barrier, which comes after those that are listed.
 - A screen's offsets may be as large as it takes, so long as its ends are in the range of coordinates.
-- An empty `path` list is the same as none. A `height`, a `screen` or a barrier's `name` that's null is
-  left out.
+- An empty `path` list is the same as none. A `height`, an `above`, a `screen` or a barrier's `name`
+  that's null is left out.
 - Path differences are compared once they're rounded down, so of two barriers in the same millimeter,
   the first listed counts.
 - Barriers that share a name are one wall, whether or not they touch. A source may have that name too.

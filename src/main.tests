@@ -1,5 +1,4 @@
 // These tests run the real main on a simulated network and clock.
-import json
 import tasks
 import server/scenarios { checkpoint, send_sigterm, wait, write_bytes, write_bytes_until }
 
@@ -595,14 +594,18 @@ test "a raise that's out of range closes the connection" with scenarios {
   })
 }
 
-const screen = `{"from":{"x":-10,"y":5},"to":{"x":10,"y":5},"height":4}`
+const screen = `{"from":{"x":-10,"y":5},"to":{"x":10,"y":5},"above":1.5}`
 
-fn screen_with(top: Str) -> Text { screen.replace(`"height":4`, top) }
+fn screen_with(top: Str) -> Text { screen.replace(`"above":1.5`, top) }
 
-fn screen_of(height: Str) -> Text { screen.replace(`"height":4`, `"height":` + height) }
+fn screen_of(above: Str) -> Text { screen_with(`"above":` + above) }
 
 fn screened_site(walls: [Text] = [], own: Str = screen, at: Str = `"x":0,"y":0`) -> Text {
   path_site(walls).replace(`"at":{"x":0,"y":0}`, `"at":{` + at + `},"screen":` + own)
+}
+
+fn with_barrier_rows(top: Str, walls: [Text] = []) -> Text {
+  screened_site(walls, screen_with(top)).replace(path_rows, barrier_rows)
 }
 
 fn home_at(name: Str, x: Int, y: Int) -> Text {
@@ -619,7 +622,7 @@ test "a machine's screen shelters the homes behind it" with scenarios {
     expect call("a", home_call(far_farm)) == behind_screen("farm")
     expect call("a", home_call(mill)) == reads("mill", "44.95", "meets", "11.05", "0.184", "null")
     expect call("a", home_at("inn", 400, 0)) == unscreened("inn")
-    for own in [screen_of("2"), "null"] {
+    for own in [screen_of("-0.5"), "null"] {
       expect call_on(screened_site(own: own), home_call(far_farm)) == unscreened("farm")
     }
   })
@@ -644,7 +647,7 @@ test "with path losses, a screen's top goes up and down with its machine" with s
       ("22.5", "-0.26", "1.5", "51.00", "0.000"),
       ("22.5", "-0.27", "1.5", "56.00", "null"),
     ] {
-      layout = screened_site(own: screen_with(`"above":` + above)).replace("2.5", crusher)
+      layout = screened_site(own: screen_of(above)).replace("2.5", crusher)
       expect call("a", layout) == `{"reply":"site","sources":1,"barriers":0}`
       reply = call("a", home_call(far_farm).replace("1.5", home))
       expect reply.contains(`"farm","level":` + level)
@@ -657,6 +660,19 @@ test "with path losses, a screen's top can't be given from the datum" with scena
   with_server(() => {
     for top in [`"height":4`, `"height":4,"above":1.5`, `"height":4,"above":null`] {
       expect refusal(screened_site(own: screen_with(top))).contains("`above`")
+    }
+  })
+}
+
+test "a screen's top may be wherever a barrier's may, and a null is left out" with scenarios {
+  with_server(() => {
+    for (layout, level) in [
+      (screened_site(own: screen_with(`"above":-2.49,"height":null`)), "56.00"),
+      (screened_site(own: screen_of("999997.5")), "36.00"),
+      (screened_site(own: screen_of("-9999.99")).replace("2.5", "10000"), "56.00"),
+      (with_barrier_rows(`"height":4,"above":null`), "46.00"),
+    ] {
+      expect call_on(layout, home_call(far_farm)).contains(`"farm","level":` + level)
     }
   })
 }
@@ -682,7 +698,7 @@ test "with barrier losses, the taller of a screen and a wall counts" with scenar
       (wall_at(200, "3"), "46.00", "exceeds", "10.00"),
       (wall_at(200, "5"), "43.50", "meets", "12.50"),
     ] {
-      expect call_on(screened_site([wall]).replace(path_rows, barrier_rows), home_call(far_farm))
+      expect call_on(with_barrier_rows(`"height":4`, [wall]), home_call(far_farm))
         == reads("farm", level, verdict, loss, "", "").replace(`,"path_difference":,"barrier":`, "")
     }
   })
@@ -690,7 +706,7 @@ test "with barrier losses, the taller of a screen and a wall counts" with scenar
 
 test "a schedule counts a screen" with scenarios {
   with_server(() => {
-    expect call_on(screened_site(own: screen_of("3")), home_call(far_farm))
+    expect call_on(screened_site(own: screen_of("0.5")), home_call(far_farm))
       .contains(`"name":"farm","level":49.70`)
     expect call("a", schedule_for([far_farm]))
       == [
@@ -705,7 +721,7 @@ test "a raise counts a screen, and never changes it" with scenarios {
   with_server(() => {
     expect call_on(screened_site([bund]), raise_for([far_farm]))
       == raised_to("3.00", [assessed("farm", "44.43")])
-    expect call_on(screened_site([bund], screen_of("3")), raise_for([far_farm]))
+    expect call_on(screened_site([bund], screen_of("0.5")), raise_for([far_farm]))
       == raised_to("5.08", [assessed("farm", "44.99")])
     expect call("a", raise_for([far_farm]).replace("bund", "crusher"))
       .contains("no barrier is named")
@@ -715,10 +731,7 @@ test "a raise counts a screen, and never changes it" with scenarios {
 test "a map counts a screen" with scenarios {
   with_server(() => {
     reply = call_on(screened_site(), with_height(yard_map, "1.5"))
-    map = json.parse(reply.lines()[0])
-    square = map.at("squares").item(0)
-    expect square.at("level").float() == 44.43 and square.at("low").float() <= 44.33
-    expect 44.75 <= square.at("high").float() <= 45.0
+    expect reply.contains(`"level":44.43,"low":44.22,"high":44.85`)
   })
 }
 
@@ -731,7 +744,7 @@ test "a screen isn't one of the 500 barriers, and may reach the edge of the worl
     _ = call("a", screened_site(at: `"x":9999990,"y":0`))
     expect call("a", home_at("farm", 9_999_990, 400)) == behind_screen("farm")
 
-    across = `{"from":{"x":0,"y":5},"to":{"x":-20000000,"y":5},"height":4}`
+    across = `{"from":{"x":0,"y":5},"to":{"x":-20000000,"y":5},"above":1.5}`
     _ = call("a", screened_site(own: across, at: `"x":10000000,"y":0`))
     expect call("a", home_at("farm", 10_000_000, 400)) == behind_screen("farm")
   })
@@ -741,7 +754,14 @@ test "a bad screen is refused with the reason, and closes the connection" with s
   with_server(() => {
     for (line, reason) in [
       (screened_site(own: screen.replace("-10", "10")), "two different ends"),
-      (screened_site(own: screen_of("0")), "a height above 0"),
+      (screened_site(own: screen_of("-2.5")), "a height above 0"),
+      (screened_site(own: screen_of("999997.51")), "at most 1,000,000"),
+      (screened_site(own: screen_of("92233720368547758")), "screen.above"),
+      (screened_site(own: screen.replace(`,"above":1.5`, "")), "just one of"),
+      (screened_site(own: screen_with(`"height":null,"above":null`)), "just one of"),
+      (with_barrier_rows(`"height":0`), "a height above 0"),
+      (with_barrier_rows(`"above":1.5`), "`height` in place of `above`"),
+      (with_barrier_rows(`"height":4,"above":1.5`), "just one of"),
       (screened_site(own: screen.replace(`"from"`, `"name":"bund","from"`)), "isn't allowed"),
       (screened_site().replace(",{path_rows}", ""), "has a screen, but no losses for it"),
       (screened_site(at: `"x":9999990.01,"y":0`), "reaches past 10,000 km"),

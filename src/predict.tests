@@ -1,6 +1,6 @@
 import ./barriers { Screen }
 import ./losses { Row }
-import ./samples { Sketch, Spot, at, on_ground, site_of, with_screen_listed }
+import ./samples { Sketch, Spot, at, on_ground, screen_top, site_of, with_screen_listed }
 import ./units { Displacement }
 
 fn verdict_for(power: Level) -> Verdict {
@@ -129,8 +129,9 @@ test "adding a screen, or making one taller, never raises a level" (sketch: Sket
   for i, source in layout.sources {
     screen = source.screen else continue
     var sources = layout.sources
-    for height in [screen.height + 0.01, screen.height + 1, 1_000_000] {
-      sources[i] = Source { ..source, screen: Screen { ..screen, height } }
+    for more in [0.01, 1, 1_000_000 - screen_top(source)] {
+      (height, above) = (screen.height.map(was => was + more), screen.above.map(was => was + more))
+      sources[i] = Source { ..source, screen: Screen { ..screen, height, above } }
       expect level_at(Site { ..layout, sources }, listener) <= level
     }
 

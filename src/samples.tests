@@ -58,7 +58,7 @@ pub fn Sketch.site(self) -> Site {
       power: min(@limit + Decibels(30 + machine.loudness), 160),
       hours: @share_of_period(machine.working),
       min_hours: @share_of_period(max(machine.working - machine.spare, 0)),
-      screen: if machine.screen is some(wall) { @screen(wall) } else { none },
+      screen: if machine.screen is some(wall) { @screen(wall, machine.height) } else { none },
     })
   }
 
@@ -71,14 +71,20 @@ pub fn Sketch.site(self) -> Site {
   Site { limit: @limit, period: @period, sources, barriers: walls, losses }
 }
 
-fn Sketch.screen(self, wall: Wall) -> Screen? {
+fn Sketch.screen(self, wall: Wall, machine: Height) -> Screen? {
   barrier = try wall.barrier()
   (from, to) = (@place(wall.from), @place(wall.to))
   Screen {
     from: Displacement { x: from.x, y: from.y },
     to: Displacement { x: to.x, y: to.y },
-    height: barrier.height,
+    height: if @is_by_path { none } else { barrier.height },
+    above: if @is_by_path { barrier.height - machine } else { none },
   }
+}
+
+pub fn screen_top(source: Source) -> Meters {
+  screen = source.screen else panic("it needs a screen")
+  screen.height else (source.position().height + (screen.above else panic("it has no height")))
 }
 
 // The site with this source alone, and its screen listed as the last barrier, as a client used to.
@@ -87,7 +93,7 @@ pub fn with_screen_listed(layout: Site, source: Source) -> Site {
   wall = Barrier {
     from: at(source.at.x + screen.from.x, source.at.y + screen.from.y),
     to: at(source.at.x + screen.to.x, source.at.y + screen.to.y),
-    height: screen.height,
+    height: screen_top(source),
   }
 
   Site {

@@ -23,7 +23,9 @@ pub data Source is Json {
   screen: Screen? = none,
 }
   where min_hours <= hours, "has more min_hours than hours",
-    screen is not some(own) or own.fits_at(at), "has a screen that reaches past 10,000 km"
+    screen is not some(own) or own.fits_at(at), "has a screen that reaches past 10,000 km",
+    screen is not some(own) or own.has_top_in_range(height_or_any(height)),
+    "has a screen whose top isn't at a height above 0 and at most 1,000,000"
 
 pub data Site is Json {
   limit: Level,
@@ -40,7 +42,11 @@ pub data Site is Json {
     sources.all(source => not is_missing(source.height, losses)),
     "has path losses, and a source with no height",
     sources.all(source => source.hours <= period), "has a source that runs longer than the period",
-    has_distinct_names(sources), "has two sources with the same name"
+    has_distinct_names(sources), "has two sources with the same name",
+    not losses.is_by_path() or sources.all(source => source.screen?.height is none),
+    "has path losses, so a screen needs `above` in place of `height`",
+    losses.is_by_path() or sources.all(source => source.screen?.above is none),
+    "has barrier losses, so a screen needs `height` in place of `above`"
 
 pub data Home is Json { name: Name, at: Point, height: Height? = none }
 
@@ -61,7 +67,8 @@ pub spec fn Source.is_no_less_screened(self, other: Source) -> Bool {
       @screen is some(tall)
         and tall.from == low.from
         and tall.to == low.to
-        and tall.height >= low.height
+        and (if low.height is some(was) { tall.height is some(now) and now >= was } else { true })
+        and (if low.above is some(was) { tall.above is some(now) and now >= was } else { true })
     }
 }
 
@@ -76,7 +83,7 @@ pub fn Source.walls(self, listed: [Barrier]) -> List<Barrier> {
   claim result.size == listed.size + if @screen is none { 0 } else { 1 }
   claim every i, wall in listed { result[i].covers(wall) and wall.covers(result[i]) }
   claim if @screen is some(own) {
-    result[listed.size] == own.placed_at(@at)
+    result[listed.size] == own.placed_at(@position())
   } else {
     result == listed
   }
@@ -85,7 +92,7 @@ pub fn Source.walls(self, listed: [Barrier]) -> List<Barrier> {
 
   // Names don't screen anything, and copying them would take longer than the geometry does.
   var walls = listed.map(wall => Barrier { from: wall.from, to: wall.to, height: wall.height })
-  walls.push(screen.placed_at(@at))
+  walls.push(screen.placed_at(@position()))
   walls
 }
 

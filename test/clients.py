@@ -65,7 +65,8 @@ def by_path(layout):
 
 def with_screens(layout):
     """The same site, with a screen to the north of every machine."""
-    screen = {"from": point(-10, 5), "to": point(10, 5), "height": 4}
+    top = {"above": 3} if "path" in layout["losses"] else {"height": 4}
+    screen = {"from": point(-10, 5), "to": point(10, 5), **top}
     return {**layout, "sources": [{**source, "screen": screen} for source in layout["sources"]]}
 
 
