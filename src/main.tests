@@ -804,6 +804,16 @@ test "a line that isn't a call closes the connection" with scenarios {
   })
 }
 
+test "a blank line gets no reply, and doesn't end a map" with scenarios {
+  blank = each("", " \t\r")
+  with_server(() => {
+    plain = call("plain", "{quarry}\n{farm}\n{large_map}")
+    expect call("a", blank) == ""
+    expect call("a", "{quarry}\n{blank}\n{farm}\n{large_map}\n{blank}") == plain
+    expect call("a", farm).contains(`"level":62.02`)
+  })
+}
+
 test "a web page's request gets no reply, even with a call in it" with scenarios {
   with_server(() => {
     expect refusal("POST / HTTP/1.1\r\nhost: localhost\r\n\r\n{quarry}") == ""

@@ -3,6 +3,7 @@ import contextlib
 import json
 import math
 import os
+import pathlib
 import socket
 import subprocess
 import time
@@ -10,6 +11,8 @@ import time
 PORT = int(os.environ["PORT"])
 LIMIT = 55
 WALL = "w" * 100
+SAMPLE = (pathlib.Path(__file__).parent.parent / "samples" / "quarry.jsonl").read_bytes()
+QUARRY, _, _, QUARRY_MAP = map(json.loads, SAMPLE.splitlines())
 
 
 def point(x, y):

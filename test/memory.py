@@ -1,12 +1,10 @@
 #!/usr/bin/env python3
 """Tries maps on a built server that's short of memory."""
-import json
-import pathlib
 import random
 import time
 from concurrent.futures import ThreadPoolExecutor
 
-from clients import Client, grid, point, run, running_server
+from clients import QUARRY, QUARRY_MAP, Client, grid, point, run, running_server
 
 CRUSHER = {
     "call": "site",
@@ -17,8 +15,6 @@ CRUSHER = {
 }
 FARM = {"call": "home", "name": "farm", "at": point(0, -100)}
 LARGEST_MAP = grid(32, 1024, 1, margin=160)
-SAMPLE = pathlib.Path(__file__).parent.parent / "samples" / "quarry.jsonl"
-QUARRY, _, _, QUARRY_MAP = map(json.loads, SAMPLE.read_text().splitlines())
 SHORT_OF_MEMORY = {"reply": "error", "message": "the server is short of memory, so ask for this map later"}
 
 
