@@ -814,6 +814,40 @@ test "a blank line gets no reply, and doesn't end a map" with scenarios {
   })
 }
 
+table Line | text: Str {
+  site     | quarry
+  home     | farm
+  map      | small_map
+  stop     | `{"call":"stop"}`
+  schedule | schedule_call
+}
+
+table Filler | text: Str {
+  space      | " "
+  tab        | "\t"
+  carriage   | "\r"
+  newline    | "\n"
+}
+
+fn blank_lines(fillers: [Filler]) -> Text { fillers.map(filler => filler.text).join("") + "\n" }
+
+test "blank lines between calls change no reply" (
+  first: List<Filler>,
+  lines: List<(Line, List<Filler>?)>,
+) with scenarios {
+  var plain = "{quarry}\n", padded = blank_lines(first) + plain
+  for (line, gap) in lines.first_items(8) {
+    plain += "{line.text}\n"
+    padded += "{line.text}\n" + (gap.map(fillers => blank_lines(fillers)) else "")
+  }
+
+  with_server(() => {
+    reply = write_bytes("padded", padded, 1s)
+    expect reply.bytes().utf8_lossy() == write_bytes("plain", plain, 1s).bytes().utf8_lossy()
+    expect not reply.is_closed()
+  })
+}
+
 test "a web page's request gets no reply, even with a call in it" with scenarios {
   with_server(() => {
     expect refusal("POST / HTTP/1.1\r\nhost: localhost\r\n\r\n{quarry}") == ""
