@@ -25,6 +25,7 @@ None.
 12. Giving a machine a screen, or making its screen taller, never raises a level.
 13. With `path`, adding the same amount to the height of every source, listener and listed barrier
     changes no level.
+14. Blank lines between calls change no reply.
 
 ## Other rules
 
@@ -59,6 +60,6 @@ None.
 - A client that closes only its sending side still gets the rest of its map. Its last call needs no
   newline, and one that's cut short is refused like any malformed line.
 - A connection is closed after 30 minutes of silence with no map streaming, if one line takes over a
-  minute to arrive, or if it reads nothing of what's waiting for a minute.
+  minute to arrive, or if it reads nothing of what's waiting for a minute. A blank line isn't silence.
 - A shutdown sends each client an error, which ends any map with no `map_end`. A schedule, a raise or a
   coarse map has about 3 s to finish first. A client that has stopped reading may be cut off without it.

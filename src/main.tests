@@ -237,6 +237,8 @@ test "a map that there's no room for is refused, and its client keeps its site" 
 const full_map =
   `{"call":"map","x":-512,"y":-512,"columns":2,"rows":2,"side":512,"finest":16,"margin":160}`
 
+const endless_map: Text = full_map.replace(`"finest":16`, `"finest":1`)
+
 const full_end = `{"reply":"map_end","reason":"complete","squares":4096}`
 
 fn ends_for_memory(stream: Str) -> Bool {
@@ -801,6 +803,9 @@ test "a line that isn't a call closes the connection" with scenarios {
     expect refusal("hello").starts_with(`{"reply":"error",`)
     expect refusal(`{"call":"dance"}`).starts_with(`{"reply":"error",`)
     expect refusal(" ".repeat(300_000)).contains("at most 262144 bytes")
+    for line in ["x", " x", "\u{b}", "\u{c}", "\u{a0}"] {
+      expect refusal("\n{line}").starts_with(`{"reply":"error",`)
+    }
   })
 }
 
@@ -848,6 +853,15 @@ test "blank lines between calls change no reply" (
   })
 }
 
+test "a blank line may be as long as any other, and no longer" with scenarios {
+  before = each("", large_map)
+  with_server(() => {
+    longest = " ".repeat(262_144)
+    expect call("a", "{quarry}\n{before}\n{longest}\n{farm}").contains(`"level":62.02`)
+    expect refusal("{quarry}\n{before}\n\n{longest} ").contains("at most 262144 bytes")
+  })
+}
+
 test "a web page's request gets no reply, even with a call in it" with scenarios {
   with_server(() => {
     expect refusal("POST / HTTP/1.1\r\nhost: localhost\r\n\r\n{quarry}") == ""
@@ -882,10 +896,39 @@ test "a line has a minute to arrive, even if more of it keeps coming" with scena
   })
 }
 
+test "a blank line has a minute to arrive, and each has its own" with scenarios {
+  piece = each("\n ", "\n\n ")
+  with_server(() => {
+    _ = call("a", "{quarry}\n")
+    wait(29m)
+    for _ in 0..3 {
+      reply = write_bytes("a", piece, 1s)
+      expect reply.bytes().is_empty() and not reply.is_closed()
+      wait(50s)
+    }
+
+    reply = write_bytes_until("a", "", 10s, _ => false)
+    expect reply.is_closed() and reply.bytes() == timed_out.bytes
+  })
+}
+
+test "each blank line has its own minute while a map streams, too" with scenarios {
+  piece = each("\n", "\n ", "\n\n ")
+  with_server(() => {
+    _ = write_bytes_until("a", "{quarry}\n{endless_map}\n", 0s, _ => true)
+    for _ in 0..4 {
+      wait(40s)
+      reply = write_bytes_until("a", piece, 0s, _ => true)
+      expect reply.bytes().contains("split") and not reply.bytes().contains("error")
+    }
+
+    expect call_until("a", `{"call":"stop"}` + "\n", "map_end").contains("stopped")
+  })
+}
+
 test "a line has a minute to arrive while a map streams, too" with scenarios {
   with_server(() => {
     _ = call("a", quarry)
-    endless_map = full_map.replace(`"finest":16`, `"finest":1`)
     _ = write_bytes_until("a", "{endless_map}\n" + `{"call":"ho`, 0s, _ => true)
     began = Clock.monotonic()
 
@@ -917,8 +960,10 @@ test "a client may stop reading its map for up to a minute" with scenarios {
 }
 
 test "a shutdown doesn't wait for an idle client" with scenarios {
+  last = each("", "\n")
   with_server(() => {
     _ = call("a", quarry)
+    _ = write_bytes("a", last, 1s)
     since = checkpoint()
     send_sigterm()
     expect since.exit_codes() == [0]

@@ -51,11 +51,16 @@ fn converse(edit connection: listener.Connection) {
       stream(edit connection, edit client, batch)
     } else {
       connection.idle_timeout = options.idle_timeout
+      skip_blank_lines(edit connection)
       line = connection.read_line(max_line_size) catch :closed {
         last_line(edit connection) else fail listener.EndReason.closed
       }
 
-      answer_line(edit connection, edit client, line)
+      if is_blank(line) {
+        end_blank_line(edit connection)
+      } else {
+        answer_line(edit connection, edit client, line)
+      }
     }
   }
 }
@@ -129,8 +134,14 @@ fn answer_until(
     invariant identical(client.map, old client.map)
     invariant listener.Connection.send never failed and is_all_flushed()
 
-    line = line_before(edit connection, ready, watch) catch :closed { last_line(edit connection) }
-    answer_line(edit connection, edit client, line else return)
+    line = (line_before(edit connection, ready, watch) catch :closed { last_line(edit connection) })
+      else return
+    if is_blank(line) {
+      end_blank_line(edit connection)
+    } else {
+      answer_line(edit connection, edit client, line)
+    }
+
     if not client.is_streaming() { return tasks.cancel_siblings() }
     if watch.was_woken() { return }  // A flood of calls doesn't hold up the map.
   }
@@ -146,7 +157,26 @@ fn line_before(
   // A line that's overdue is only noticed by a wait of at least 1ms, which a batch may not last.
   pause = if connection.buffered_size() == 0 { 50us } else { 1ms }
   _ = connection.wait_for_more_input_or(ready, pause, () => false)
+  skip_blank_lines(edit connection)
   connection.read_line_or(max_line_size, ready, () => watch.was_woken())
+}
+
+const blank = ascii_set(" \t\r\n")
+
+fn is_blank(line: [u8]) -> Bool { line.skip(0, blank) == line.size }
+
+fn end_blank_line(edit connection: listener.Connection) {
+  connection.mark_idle()  // The next line has its own time to arrive.
+  _ = tasks.sleep(50us)   // Otherwise a flood of them would keep the core for 1 ms at a time.
+}
+
+// Drops the blank lines that have already arrived. If they were read one at a time, each would give
+// a map a turn, and the call behind them would be answered later than without them.
+fn skip_blank_lines(edit connection: listener.Connection) {
+  ahead = connection.buffered().first_items(max_line_size)  // A longer line is left to be refused.
+  end = ahead[..ahead.skip(0, blank)].find_last('\n') else return
+  connection.skip(end + 1)
+  connection.mark_idle()
 }
 
 // A client may close just its sending side, as a script does, with no newline after its last call.

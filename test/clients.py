@@ -130,6 +130,17 @@ class Client:
         return reply
 
 
+def expect_quick_homes(who, client):
+    times = []
+    for _ in range(21):
+        start = time.monotonic()
+        client.call(HOME, "home")
+        times.append(time.monotonic() - start)
+    median = sorted(times)[10]
+    print(f"a home call from {who}: {median * 1000:.0f} ms")
+    assert median < 0.5
+
+
 @contextlib.contextmanager
 def running_server(**settings):
     command = [os.environ["PROGRAM"], "--listen", f"127.0.0.1:{PORT}"]

@@ -7,7 +7,7 @@ import time
 
 from clients import (
     ENDLESS_MAP, GOODBYE, HOME, LIMIT, MOST_HOMES, SLOWEST_COARSE_MAP, STOP,
-    Client, grid, run, running_server, site, slowest_site,
+    Client, expect_quick_homes, grid, run, running_server, site, slowest_site,
 )
 
 
@@ -108,17 +108,6 @@ def a_home_does_not_wait_for_the_map_behind_it():
     assert client.read()["reply"] == "map"
     map_time = time.monotonic() - start
     assert home_time < map_time / 2, (home_time, map_time)
-
-
-def expect_quick_homes(who, client):
-    times = []
-    for _ in range(21):
-        start = time.monotonic()
-        client.call(HOME, "home")
-        times.append(time.monotonic() - start)
-    median = sorted(times)[10]
-    print(f"a home call from {who}: {median * 1000:.0f} ms")
-    assert median < 0.5
 
 
 def many_clients_are_served_at_once():
