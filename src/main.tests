@@ -959,6 +959,19 @@ test "a client may stop reading its map for up to a minute" with scenarios {
   })
 }
 
+// A client's system takes in a step of the map, and no more until the client has read all of that.
+// So for as long as that takes, the server sees it read nothing.
+fn expect_whole_map(lines_in_step: Int, lines_a_second: Int) {
+  whole = call("quick", "{quarry}\n{large_map}")
+  start_large_map("slow")
+  wait(1s * lines_in_step / lines_a_second)
+  expect call_until("slow", "", "map_end").trim() == whole
+}
+
+test "a client that reads 2 lines a second gets its whole map" with scenarios {
+  with_server(() => expect_whole_map(lines_in_step: 334, lines_a_second: 2))
+}
+
 test "a shutdown doesn't wait for an idle client" with scenarios {
   last = each("", "\n")
   with_server(() => {
