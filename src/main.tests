@@ -972,6 +972,16 @@ test "a client that reads 2 lines a second gets its whole map" with scenarios {
   with_server(() => expect_whole_map(lines_in_step: 334, lines_a_second: 2))
 }
 
+// The listener's guide says that a step may be up to about 360 KB, and a split has at least 337
+// bytes.
+type StepLines = Int where 1 <= it <= 360_000 / 339
+type Pace = Int where 2 <= it <= 8
+
+test "so does any that reads as fast, whatever its system's steps" (step: StepLines, pace: Pace)
+    with scenarios {
+  with_server(() => expect_whole_map(step, pace))
+}
+
 test "a shutdown doesn't wait for an idle client" with scenarios {
   last = each("", "\n")
   with_server(() => {
