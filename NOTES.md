@@ -57,9 +57,10 @@ None.
 - A square's range may be wider than its true levels, so some squares beside the margin are split too.
 - On the largest sites, a schedule, a raise or a map's coarse squares take longer than README.md says
   if many clients ask at once.
-- A client that closes only its sending side still gets the rest of its map. Its last call needs no
-  newline, and one that's cut short is refused like any malformed line.
+- A client that closes only its sending side still gets the rest of its map, and keeps its place on
+  the server until its system has it all. Its last call needs no newline, and one that's cut short is
+  refused like any malformed line.
 - A connection is closed after 30 minutes of silence with no map streaming, if one line takes over a
-  minute to arrive, or if it reads nothing of what's waiting for a minute. A blank line isn't silence.
+  minute to arrive, or if it reads nothing of what's waiting for 9 minutes. A blank line isn't silence.
 - A shutdown sends each client an error, which ends any map with no `map_end`. A schedule, a raise or a
   coarse map has about 3 s to finish first. A client that has stopped reading may be cut off without it.

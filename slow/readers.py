@@ -48,6 +48,17 @@ def so_does_one_that_has_finished_sending():
 def a_client_that_reads_nothing_is_cut_off():
     client = Client(QUARRY)
     client.send(QUARRY_MAP)
+    expect_hangup(client)
+
+
+def so_is_one_that_has_finished_sending():
+    client = Client(QUARRY)
+    client.send({**QUARRY_MAP, "max_squares": 2400})
+    client.socket.shutdown(socket.SHUT_WR)
+    expect_hangup(client)
+
+
+def expect_hangup(client):
     hangups = select.poll()
     hangups.register(client.socket, select.POLLHUP)
     assert hangups.poll(600_000)
@@ -58,6 +69,7 @@ checks = [
     so_does_one_that_slows_down,
     so_does_one_that_has_finished_sending,
     a_client_that_reads_nothing_is_cut_off,
+    so_is_one_that_has_finished_sending,
 ]
 with running_server(), ThreadPoolExecutor(len(checks)) as threads:
     list(threads.map(run, checks))

@@ -271,7 +271,7 @@ test "a map's room is free for others, however it ends" with scenarios {
       :stops => expect call("a", `{"call":"stop"}`).contains("stopped")
       :sends_a_bad_line => expect call("a", "hello").contains("error")
       :disconnects => scenarios.close("a")
-      :never_reads => wait(61s)
+      :never_reads => wait(9m)
     }
 
     wait(1s)
@@ -947,11 +947,11 @@ test "a line has a minute to arrive while a map streams, too" with scenarios {
   })
 }
 
-test "a client may stop reading its map for up to a minute" with scenarios {
+test "a client may stop reading its map for up to 9 minutes" with scenarios {
   with_server(() => {
     start_large_map("slow")
     start_large_map("gone")
-    wait(50s)
+    wait(8m + 50s)
     expect call_until("slow", "", "map_end").contains("complete")
     wait(15s)
     reply = write_bytes_until("gone", "", 5s, _ => false)

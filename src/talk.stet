@@ -9,6 +9,10 @@ import ./session { Session }
 pub const options: listener.Options = listener.Options {
   idle_timeout: 30m,  // A consultant may study one answer for a while before the next call.
   request_read_timeout: 60s,
+
+  // A client's system reports its reading in steps of up to about 360 KB, and at 2 lines a second
+  // one of those takes nearly this long.
+  write_timeout: 9m,
   shutdown_timeout: 4s,
   files_per_connection: 0,
   memory_per_connection: 1 << 20,
@@ -26,8 +30,28 @@ pub fn handle_connection(edit connection: listener.Connection) {
     match e {
       BadLine(bad) => connection.send(problem(bad.message).line())
       session.Canceled(_) => fail listener.EndReason.draining  // Only a shutdown cancels work.
-      listener.EndReason(reason) => fail reason
+      listener.EndReason(reason) => {
+        if reason is :closed { finish_sending(connection.socket) }
+        fail reason
+      }
     }
+  }
+}
+
+// A client that has closed its sending side may still be reading. Once the socket is closed, the
+// system only waits a few minutes for it, so this waits as long as a write would.
+fn finish_sending(socket: net.ConnId) {
+  var left = Net.unacked_bytes(socket), last_read = Clock.monotonic()
+  if left == 0 { return }
+
+  Net.shutdown(socket)
+  loop {
+    still_left = Net.unacked_bytes(socket)
+    if still_left == 0 or Net.peek(socket) is :broken { return }
+    if still_left < left { (left, last_read) = (still_left, Clock.monotonic()) }
+    silence = Clock.monotonic() - last_read
+    if silence > options.write_timeout { fail listener.EndReason.aborted }
+    if tasks.sleep(1ms + silence / 1000) is not :woke { return }
   }
 }
 
