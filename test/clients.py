@@ -7,6 +7,7 @@ import pathlib
 import socket
 import subprocess
 import time
+from concurrent.futures import ThreadPoolExecutor
 
 PORT = int(os.environ["PORT"])
 LIMIT = 55
@@ -139,6 +140,11 @@ def expect_quick_homes(who, client):
     median = sorted(times)[10]
     print(f"a home call from {who}: {median * 1000:.0f} ms")
     assert median < 0.5
+
+
+def at_once(work, *lists):
+    with ThreadPoolExecutor(len(lists[0])) as threads:
+        return list(threads.map(work, *lists))
 
 
 @contextlib.contextmanager

@@ -2,9 +2,8 @@
 """Tries maps on a built server that's short of memory."""
 import random
 import time
-from concurrent.futures import ThreadPoolExecutor
 
-from clients import QUARRY, QUARRY_MAP, Client, grid, point, run, running_server
+from clients import QUARRY, QUARRY_MAP, Client, at_once, grid, point, run, running_server
 
 CRUSHER = {
     "call": "site",
@@ -26,11 +25,6 @@ def outcome(client, plan):
         return "refused", 0
     end = client.read_to_end(coarse)
     return end["reason"], end["squares"]
-
-
-def at_once(work, *lists):
-    with ThreadPoolExecutor(len(lists[0])) as threads:
-        return list(threads.map(work, *lists))
 
 
 def no_client_is_cut_off_when_many_ask_for_the_largest_map():

@@ -1,0 +1,63 @@
+#!/usr/bin/env python3
+"""Tries the largest calls on a built server that's full, and has little memory."""
+import json
+import socket
+import threading
+
+from clients import MOST_HOMES, PORT, Client, at_once, by_path, grid, run, running_server, site, with_screens
+
+LARGEST_SITE = with_screens(by_path(site(200, 500)))
+HOMES = [{**home, "height": 1.5} for home in MOST_HOMES]
+SCHEDULE = {"call": "schedule", "homes": HOMES}
+FULL = {"reply": "error", "message": "the server is full"}
+
+
+def line(call):
+    return json.dumps(call).encode() + b"\n"
+
+
+def replies_to(text):
+    with socket.create_connection(("127.0.0.1", PORT), timeout=120) as connection:
+        connection.sendall(text)
+        connection.shutdown(socket.SHUT_WR)
+        return [json.loads(reply) for reply in connection.makefile()]
+
+
+def expect_all_served(kinds, replies):
+    """Only a map may be told that memory is short, and one that starts has an end."""
+    answers = [reply for reply in replies if reply["reply"] not in ("split", "map_end")]
+    for kind, answer in zip(kinds, answers, strict=True):
+        is_refused_map = kind == "map" and "short of memory" in answer.get("message", "")
+        assert answer["reply"] == kind or is_refused_map, (kind, answer)
+    seen = [reply["reply"] for reply in replies]
+    assert seen.count("map") == seen.count("map_end")
+
+
+def hold_room(client, is_done):
+    """It reads 200 lines a second, and stops short of its map's end."""
+    for _ in range(4000):
+        is_done.wait(0.005)
+        client.lines.readline()
+
+
+def each_of_a_crowd_is_served_or_told_that_the_server_is_full():
+    calls = [LARGEST_SITE, grid(4, 64, 1, height=1.5, max_squares=100, margin=160), LARGEST_SITE, SCHEDULE]
+    text = b"".join(map(line, calls))
+    for megabytes, crowd, at_least in [(16, 7, 1), (32, 15, 3), (64, 31, 7)]:
+        with running_server(STET_MEMORY=f"{megabytes}M"):
+            holder, is_done = Client(site(3, 8)), threading.Event()
+            holder.send(grid(32, 1024, 1, margin=160, max_squares=min(4000 * megabytes, 250_000)))
+            for _ in range(750 * megabytes):
+                holder.lines.readline()
+            reader = threading.Thread(target=hold_room, args=(holder, is_done), daemon=True)
+            reader.start()
+            served = [each for each in at_once(replies_to, [text] * crowd) if each != [FULL]]
+            is_done.set()
+            reader.join()
+            holder.call(site(3, 8), "site")
+            assert len(served) >= at_least
+            for replies in served:
+                expect_all_served([call["call"] for call in calls], replies)
+
+
+run(each_of_a_crowd_is_served_or_told_that_the_server_is_full)
