@@ -87,16 +87,18 @@ def grid(across, side, finest, **more):
 HOME = {"call": "home", "name": "farm", "at": point(400, 300)}
 STOP = {"call": "stop"}
 GOODBYE = {"reply": "error", "message": "the server is shutting down"}
+FULL = {"reply": "error", "message": "the server is full"}
 MOST_HOMES = [{"name": str(i).ljust(100, "x"), "at": on_circle(i, 500, 300)} for i in range(500)]
 SLOWEST_COARSE_MAP = grid(32, 64, 64, y=1000)
 ENDLESS_MAP = grid(1, 2048, 1, y=1000, margin=160)  # It takes many minutes on the slowest site.
 
 
 class Client:
-    def __init__(self, layout):
+    def __init__(self, layout=None):
         self.socket = socket.create_connection(("127.0.0.1", PORT), timeout=120)
         self.lines = self.socket.makefile()
-        self.call(layout, "site")
+        if layout:
+            self.call(layout, "site")
 
     def send(self, *calls):
         self.socket.sendall(b"".join(json.dumps(call).encode() + b"\n" for call in calls))
@@ -140,6 +142,16 @@ def expect_quick_homes(who, client):
     median = sorted(times)[10]
     print(f"a home call from {who}: {median * 1000:.0f} ms")
     assert median < 0.5
+
+
+def expect_all_served(kinds, replies, is_cut_short=False):
+    """Only a map may be told that memory is short, and one that starts has an end unless a bad line came."""
+    answers = [reply for reply in replies if reply["reply"] not in ("split", "map_end")]
+    for kind, answer in zip(kinds, answers, strict=True):
+        is_refused_map = kind == "map" and "short of memory" in answer.get("message", "")
+        assert answer["reply"] == kind or is_refused_map, (kind, answer)
+    seen = [reply["reply"] for reply in replies]
+    assert is_cut_short or seen.count("map") == seen.count("map_end")
 
 
 def at_once(work, *lists):

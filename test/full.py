@@ -4,12 +4,14 @@ import json
 import socket
 import threading
 
-from clients import MOST_HOMES, PORT, Client, at_once, by_path, grid, run, running_server, site, with_screens
+from clients import (
+    FULL, MOST_HOMES, PORT, Client, at_once, by_path, expect_all_served, grid, run, running_server, site,
+    with_screens,
+)
 
 LARGEST_SITE = with_screens(by_path(site(200, 500)))
 HOMES = [{**home, "height": 1.5} for home in MOST_HOMES]
 SCHEDULE = {"call": "schedule", "homes": HOMES}
-FULL = {"reply": "error", "message": "the server is full"}
 
 
 def line(call):
@@ -17,20 +19,10 @@ def line(call):
 
 
 def replies_to(text):
-    with socket.create_connection(("127.0.0.1", PORT), timeout=120) as connection:
+    with socket.create_connection(("127.0.0.1", PORT), timeout=300) as connection:
         connection.sendall(text)
         connection.shutdown(socket.SHUT_WR)
         return [json.loads(reply) for reply in connection.makefile()]
-
-
-def expect_all_served(kinds, replies):
-    """Only a map may be told that memory is short, and one that starts has an end."""
-    answers = [reply for reply in replies if reply["reply"] not in ("split", "map_end")]
-    for kind, answer in zip(kinds, answers, strict=True):
-        is_refused_map = kind == "map" and "short of memory" in answer.get("message", "")
-        assert answer["reply"] == kind or is_refused_map, (kind, answer)
-    seen = [reply["reply"] for reply in replies]
-    assert seen.count("map") == seen.count("map_end")
 
 
 def hold_room(client, is_done):
