@@ -25,11 +25,22 @@ fn step_energy(step: Int) -> Energy {
   energy
 }
 
+// A place on the scale. It stands for an energy in an eighth of the memory.
+pub type Step = u16 where it < step_count
+
 // A sound that's below the scale counts as its bottom, which is too faint to change any level.
+pub fn step_of(level: Decibels) -> Step {
+  require level <= loudest
+
+  if level < quietest { 0 } else { u16((level - quietest).units) }
+}
+
+pub fn at_step(step: Step) -> Energy { scale.steps[step] }
+
 pub fn at_level(level: Decibels) -> Energy {
   require level <= loudest
 
-  if level < quietest { scale.steps[0] } else { scale.steps[(level - quietest).units] }
+  at_step(step_of(level))
 }
 
 // An energy times the hundredths of an hour that it lasts.

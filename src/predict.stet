@@ -1,6 +1,6 @@
 // Predicts the level at one point.
 import ./barriers { Barrier, screening_height }
-import ./energy { Dose, Energy }
+import ./energy { Dose }
 import ./losses { Loss, Losses, loss_at }
 import ./paths { PathDifference, Detour, longest_detour }
 import ./site { Home, Level, Name, Site, Source }
@@ -49,13 +49,13 @@ pub fn route_past(site_losses: Losses, walls: [Barrier], from: Position, to: Pos
   }
 }
 
-// Returns the energy that reaches the end of this route while the source is running.
-fn Route.energy_from(self, source: Source) -> Energy {
-  energy.at_level(source.power - @distance_loss - @barrier_loss)
+// Returns the level at the end of this route while the source is running.
+fn Route.level_from(self, source: Source) -> Decibels {
+  source.power - @distance_loss - @barrier_loss
 }
 
 pub fn Route.dose_from(self, source: Source) -> Dose {
-  energy.dose(@energy_from(source), source.hours)
+  energy.dose(energy.at_level(@level_from(source)), source.hours)
 }
 
 pub proof fn more_loss_gives_less_dose(source: Source, clear: Route, lossy: Route) {
@@ -68,10 +68,10 @@ pub fn dose_at(site_losses: Losses, walls: [Barrier], source: Source, listener: 
 }
 
 // Returns the energy that reaches the listener from each source while it's running.
-pub fn running_energies(layout: Site, listener: Position) -> List<Energy> {
-  layout.sources.map(
-    source => route(layout.losses, layout.barriers, source, listener).energy_from(source)
-  )
+pub fn running_energies(layout: Site, listener: Position) -> List<energy.Step> {
+  layout.sources.map(source => {
+    energy.step_of(route(layout.losses, layout.barriers, source, listener).level_from(source))
+  })
 }
 
 pub fn total_dose(layout: Site, listener: Position) -> i128 {

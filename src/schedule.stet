@@ -1,5 +1,5 @@
 // Looks for shorter working hours that bring every home within the limit.
-import ./energy { Energy }
+import ./energy
 import ./predict { Assessment, all_meet, are_for, assess_all, level_at }
 import ./site { Home, Period, Site, Source, WorkingHours }
 import ./units { Hours }
@@ -109,8 +109,8 @@ fn with_hours(layout: Site, hours: [WorkingHours]) -> Site {
 
 // What one home hears.
 type Listener {
-  energies: List<Energy>,  // from each source, while it runs
-  dose: i128,              // from all of them, with the hours that are being tried
+  energies: List<energy.Step>,  // from each source, while it runs
+  dose: i128,                   // from all of them, with the hours that are being tried
 }
 
 type Trial { hours: List<WorkingHours>, listeners: List<Listener>, allowed_dose: i128 }
@@ -127,7 +127,10 @@ fn Trial.new(layout: Site, homes: [Home]) -> Trial {
 
 fn Trial.set_hours(edit self, source: Size, hours: WorkingHours) {
   change = (hours - @hours[source]).units
-  for edit listener in @listeners { listener.dose += listener.energies[source] * change }
+  for edit listener in @listeners {
+    listener.dose += energy.at_step(listener.energies[source]) * change
+  }
+
   @hours[source] = hours
 }
 
@@ -141,7 +144,7 @@ fn Trial.worst_home(self) -> Size? {
 fn Trial.loudest_to_cut(self, home: Size, sources: [Source]) -> Size? {
   var loudest: Size? = none, greatest: i128 = 0
   for i, source in sources {
-    dose = energy.dose(@listeners[home].energies[i], @hours[i])
+    dose = energy.dose(energy.at_step(@listeners[home].energies[i]), @hours[i])
     if @hours[i] > source.min_hours and dose > greatest {
       loudest = i
       greatest = dose
