@@ -126,17 +126,19 @@ pub spec fn Split.applied_to(self, shown: [Reading]) -> [Reading] {
   shown.without(at) + @into
 }
 
-// The current squares.
+// The current squares. Only the client keeps their levels.
 type Frontier {
-  pending: Deque<Reading> = Deque(),  // those that are still to be split, largest first
-  settled: ProofOnly<List<Reading>> = proof_only([]),  // the rest, which only the client keeps
+  pending: ProofOnly<List<Reading>> = proof_only([]),  // those still to be split, largest first
+  settled: ProofOnly<List<Reading>> = proof_only([]),  // the rest
+  queue: Deque<Square> = Deque(),                      // where the pending ones are
 }
+  claim @queue.size == @pending.size, every i in 0..@queue.size { @queue[i] == @pending[i].square }
 
-spec fn Frontier.all(self) -> [Reading] { @settled + @pending.items() }
+spec fn Frontier.all(self) -> [Reading] { @settled + @pending }
 
 // Detail is added wherever it's needed, and nowhere else.
 spec fn Frontier.is_sorted_out(self, plan: Plan, limit: Level) -> Bool {
-  @pending.items().all(reading => plan.needs_detail(reading, limit))
+  @pending.all(reading => plan.needs_detail(reading, limit))
     and @settled.all(reading => not plan.needs_detail(reading, limit))
 }
 
@@ -149,11 +151,19 @@ fn Frontier.add(edit self, readings: [Reading], plan: Plan, limit: Level) {
     invariant is_permutation(@all(), (old self).all() + readings[..at])
 
     if plan.needs_detail(reading, limit) {
-      @pending.push_back(reading)
+      @queue.push_back(reading.square)
+      @pending = proof_only(@pending + [reading])
     } else {
       @settled = proof_only(@settled + [reading])
     }
   }
+}
+
+fn Frontier.remove_first(edit self) {
+  require @queue.size > 0
+
+  @queue.pop_front()
+  @pending = proof_only(@pending[1..])
 }
 
 pub type NoiseMap {
@@ -192,7 +202,7 @@ pub spec fn Batch.is_for(self, map: NoiseMap) -> Bool {
 pub fn NoiseMap.next_batch(self, count: Size) -> Batch {
   claim result.is_for(self)
 
-  squares = List.filled_by(min(count, @splits_ready()), i => @current.pending[i].square)
+  squares = List.filled_by(min(count, @splits_ready()), i => @current.queue[i])
   Batch { layout: @layout, height: @plan.listener_height(), squares }
 }
 
@@ -213,14 +223,14 @@ pub fn NoiseMap.batch_size(self) -> Size {
 }
 
 // These are the only squares that the server keeps.
-pub fn NoiseMap.waiting_count(self) -> Size { @current.pending.size }
+pub fn NoiseMap.waiting_count(self) -> Size { @current.queue.size }
 
 fn NoiseMap.splits_ready(self) -> Int {
-  min(@current.pending.size, (@plan.max_squares - @square_count) / 3)
+  min(@current.queue.size, (@plan.max_squares - @square_count) / 3)
 }
 
 pub fn NoiseMap.apply(edit self, split: Split) {
-  require @current.pending.size > 0, @current.pending[0].square == split.square
+  require @current.queue.size > 0, @current.queue[0] == split.square
   proved require split.is_true_of(@layout, @plan.listener_height())
   claim @layout == old @layout, @plan == old @plan, @shown == split.applied_to(old @shown)
   claim @waiting_count() <= (old self).waiting_count() + 3
@@ -228,7 +238,7 @@ pub fn NoiseMap.apply(edit self, split: Split) {
   spec before = @shown
   spec parent = @current.pending[0]
   proof splitting_keeps_the_map(before, parent, split, @layout, @plan)
-  @current.pending.pop_front()
+  @current.remove_first()
   @current.add(split.into, @plan, @layout.limit)
   @square_count += 3
   @shown = proof_only(split.applied_to(before))
@@ -244,7 +254,7 @@ pub fn NoiseMap.ending(self) -> Ending? {
   claim if result is some(:complete) { hides_nothing_near(@shown, @layout, @plan) }
   claim if result is some(:max_squares) { @shown.size + 3 > @plan.max_squares }
 
-  if @current.pending.is_empty() {
+  if @current.queue.is_empty() {
     :complete
   } else if @splits_ready() == 0 {
     :max_squares

@@ -3,7 +3,8 @@
 import runtime
 import tasks { Notify }
 
-// A square that's waiting to be split takes 56 bytes, and the rest is to spare.
+// A square that's waiting to be split takes 24 bytes. The rest is for the smaller queues that a map
+// has outgrown, which aren't freed at once, and to spare.
 const square_bytes = 60
 
 // A map's queue doubles whenever it's full, so that's how it's given room.
