@@ -26,6 +26,7 @@ None.
 13. With `path`, adding the same amount to the height of every source, listener and listed barrier
     changes no level.
 14. Blank lines between calls change no reply.
+15. A client that's let in is never reset for lack of memory, whatever calls it and the others send.
 
 ## Other rules
 
@@ -53,7 +54,7 @@ None.
 - A map keeps the site that it began with, even if another is sent while it streams.
 - Room for maps goes to whichever asks first. No map waits for room or is ended for another's sake, so
   a small map can be refused or ended while large ones hold it all.
-- Neither a schedule nor a raise asks for room. Rule 8 holds within the limit that README.md gives for them.
+- A client keeps its place on a full server even if it has sent nothing, until it times out.
 - A square's range may be wider than its true levels, so some squares beside the margin are split too.
 - On the largest sites, a schedule, a raise or a map's coarse squares take longer than README.md says
   if many clients ask at once.

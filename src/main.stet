@@ -29,10 +29,13 @@ fn main() {
 
 fn serve() {
   Options { listen: address } = cli.read<Options>("noise-maps")
+
+  // Unless it's given a number, the listener lets in a few more than fit, from new addresses.
+  max_connections = talk.options.effective_max_connections()
   has_listened = listener.serve(
     address.host,
     address.port,
-    talk.options,
+    listener.Options { ..talk.options, max_connections },
     port => Console.line("listening on {address.line_with_port(port)}"),
     connection => talk.handle_connection(edit connection),
     talk.send_goodbye,

@@ -15,7 +15,10 @@ pub const options: listener.Options = listener.Options {
   write_timeout: 9m,
   shutdown_timeout: 4s,
   files_per_connection: 0,
-  memory_per_connection: 1 << 20,
+
+  // The heaviest calls take up to about 3.7 MB, without their map's room. test/heavy.py tries them.
+  memory_per_connection: 4 << 20,
+  evict_when_full: :never,
 
   // The slowest coarse map takes about 30 s, on a helper thread.
   limits: tasks.Limits { cpu: :per_slice(5m), memory: 64 << 20 },

@@ -3,10 +3,11 @@
 import json
 import socket
 import threading
+import time
 
 from clients import (
-    FULL, MOST_HOMES, PORT, Client, at_once, by_path, expect_all_served, grid, run, running_server, site,
-    with_screens,
+    FULL, MOST_HOMES, PORT, QUARRY, QUARRY_MAP, Client, at_once, by_path, expect_all_served, grid, run,
+    running_server, site, with_screens,
 )
 
 LARGEST_SITE = with_screens(by_path(site(200, 500)))
@@ -52,4 +53,32 @@ def each_of_a_crowd_is_served_or_told_that_the_server_is_full():
                 expect_all_served([call["call"] for call in calls], replies)
 
 
-run(each_of_a_crowd_is_served_or_told_that_the_server_is_full)
+def a_client_is_let_in_for_each_8_mb_and_keeps_its_place():
+    for megabytes, places in [(16, 2), (31, 3), (64, 8)]:
+        with running_server(STET_MEMORY=f"{megabytes}M"):
+            clients = [Client() for _ in range(places)]
+            time.sleep(6 if megabytes == 16 else 0)  # By default, a silent client would lose its place.
+            assert Client().read() == FULL
+            for client in clients:
+                client.call(site(3, 8), "site")
+
+
+def a_client_that_has_gone_leaves_its_place():
+    """It has closed its sending side, with much of its map still to read."""
+    with running_server(STET_MEMORY="16M"):
+        stayer, leaver = Client(QUARRY), Client(QUARRY)
+        leaver.send({**QUARRY_MAP, "max_squares": 2400})
+        leaver.socket.shutdown(socket.SHUT_WR)
+        time.sleep(1)
+        leaver.lines.close()
+        leaver.socket.close()
+        time.sleep(1)
+        for client in [stayer, Client()]:
+            client.call(QUARRY, "site")
+
+
+run(
+    a_client_is_let_in_for_each_8_mb_and_keeps_its_place,
+    a_client_that_has_gone_leaves_its_place,
+    each_of_a_crowd_is_served_or_told_that_the_server_is_full,
+)

@@ -41,7 +41,7 @@ def no_client_is_cut_off_when_many_ask_for_the_largest_map():
 
 
 def many_ordinary_maps_fit_at_once():
-    with running_server(STET_MEMORY="128M"):
+    with running_server(STET_MEMORY="512M"):
         clients = [Client(QUARRY) for _ in range(64)]  # as many as are admitted
         outcomes = at_once(lambda client: outcome(client, QUARRY_MAP), clients)
         assert set(outcomes) == {("complete", 13_755)}, outcomes
@@ -67,9 +67,9 @@ def ask_for_maps(client, rng):
 
 def every_map_is_whole_or_says_why_not():
     """Whatever the server's memory and the maps, with as many clients as it admits."""
-    for megabytes in [16, 24, 50]:
+    for megabytes in [16, 24, 50, 128]:
         with running_server(STET_MEMORY=f"{megabytes}M"):
-            clients = [Client(CRUSHER) for _ in range(megabytes // 2)]
+            clients = [Client(CRUSHER) for _ in range(megabytes // 8)]
             at_once(ask_for_maps, clients, [random.Random(f"{megabytes} {i}") for i in range(len(clients))])
 
 
