@@ -54,6 +54,7 @@ None.
 - A map keeps the site that it began with, even if another is sent while it streams.
 - Room for maps goes to whichever asks first. No map waits for room or is ended for another's sake, so
   a small map can be refused or ended while large ones hold it all.
+- A client that's told that the server is full has half a second to send before it's closed.
 - A client keeps its place on a full server even if it has sent nothing, until it times out.
 - A square's range may be wider than its true levels, so some squares beside the margin are split too.
 - On the largest sites, a schedule, a raise or a map's coarse squares take longer than README.md says

@@ -253,4 +253,15 @@ pub fn send_goodbye(socket: net.Conn, reason: listener.EndReason) {
   }
 
   _ = Net.write(socket, problem(message).line())
+  if reason is :full { discard_calls(socket) }
+}
+
+// A client that's turned away may not have sent its first call yet. If the socket were closed by
+// then, the client would be reset as it sent, and might never read why.
+fn discard_calls(socket: net.Conn) {
+  Net.shutdown(socket)
+  var input = List<u8>()
+  tasks.limit_waits(500ms, () => {
+    while Net.read(socket, edit input, 16 << 10) is :ok(_) { input.clear() }
+  })
 }

@@ -19,8 +19,9 @@ def line(call):
     return json.dumps(call).encode() + b"\n"
 
 
-def replies_to(text):
+def replies_to(text, pause=0):
     with socket.create_connection(("127.0.0.1", PORT), timeout=300) as connection:
+        time.sleep(pause)
         connection.sendall(text)
         connection.shutdown(socket.SHUT_WR)
         return [json.loads(reply) for reply in connection.makefile()]
@@ -63,6 +64,15 @@ def a_client_is_let_in_for_each_8_mb_and_keeps_its_place():
                 client.call(site(3, 8), "site")
 
 
+def a_client_that_is_turned_away_has_time_to_send():
+    text = line(LARGEST_SITE) * 4
+    with running_server(STET_MEMORY="16M"):
+        clients = [Client(QUARRY) for _ in range(2)]
+        assert replies_to(text, pause=0.1) == [FULL]
+        for client in clients:
+            client.call(QUARRY, "site")
+
+
 def a_client_that_has_gone_leaves_its_place():
     """It has closed its sending side, with much of its map still to read."""
     with running_server(STET_MEMORY="16M"):
@@ -79,6 +89,7 @@ def a_client_that_has_gone_leaves_its_place():
 
 run(
     a_client_is_let_in_for_each_8_mb_and_keeps_its_place,
+    a_client_that_is_turned_away_has_time_to_send,
     a_client_that_has_gone_leaves_its_place,
     each_of_a_crowd_is_served_or_told_that_the_server_is_full,
 )
