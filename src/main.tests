@@ -596,6 +596,28 @@ test "a raise that's out of range closes the connection" with scenarios {
   })
 }
 
+test "a path difference of exactly 2 m reads as that, in every call" with scenarios {
+  wall = `{"name":"bund","from":{"x":7,"y":9},"to":{"x":9,"y":7},"height":12}`
+  layout = path_site([Text(wall)]).replace(`"limit":45`, `"limit":60.8`).replace("2.5", "8")
+  home = `{"name":"h","at":{"x":30,"y":30},"height":1}`
+  with_server(() => {
+    reply = call_on(layout, home_call(home))
+    expect reply.contains(`"level":60.80,"limit":60.80,"verdict":"meets"`)
+    expect reply.contains(`"barrier_loss":20.00,"path_difference":2.000`)
+    expect call("a", schedule_for([home])).contains(`"hours":10.00,"cut":0.00`)
+
+    _ = call("a", layout.replace(`"height":12`, `"height":10`))
+    for max_height in ["12", "13"] {
+      expect call("a", raise_for([home], max_height)).contains(`"height":12.00`)
+    }
+
+    farther = `{"from":{"x":9,"y":11},"to":{"x":11,"y":9},"height":10}`
+    _ = call("a", layout.replace(`"height":8`, `"height":5`).replace(wall, farther))
+    other = call("a", home_call(`{"name":"h","at":{"x":24,"y":24},"height":3}`))
+    expect other.contains(`"h","level":62.68`) and other.contains(`"path_difference":2.000`)
+  })
+}
+
 const screen = `{"from":{"x":-10,"y":5},"to":{"x":10,"y":5},"above":1.5}`
 
 fn screen_with(top: Str) -> Text { screen.replace(`"above":1.5`, top) }
