@@ -98,6 +98,43 @@ fn anywhere(edit rng: random.Rng, centimeters: Int) -> Position {
   Position { at: at(x, y), height: Meters.units(rng.between(0, min(centimeters, 1_000_000))) }
 }
 
+// A slope that's a whole number of units long, over some steps in plan.
+data Leg { steps: Int, rise: Int, length: Int }
+
+fn whole_leg(step_squared: Int, steps: Int, rise: Int) -> Leg? {
+  square = step_squared * steps * steps + rise * rise
+  length = square.isqrt()
+  if length * length == square { Leg { steps, rise, length } } else { none }
+}
+
+type Step = Int where 1 <= it <= 4
+type Unit = Meters where 0.01 <= it <= 100
+
+// The lengths in plan are seldom whole, so the answer doesn't come from exact parts.
+test "a whole number of millimeters reads as itself" (east: Step, north: Step, unit: Unit) {
+  step_squared = east * east + north * north
+  var legs = List<Leg>()
+  for steps in 1..=40 {
+    for rise in -40..=40 {
+      legs.push(whole_leg(step_squared, steps, rise) else continue)
+    }
+  }
+
+  top = unit * 41
+  for up in legs {
+    for down in legs {
+      if up.rise * down.steps + down.rise * up.steps < 0 { continue }  // The wall doesn't screen.
+      direct = whole_leg(step_squared, up.steps + down.steps, up.rise - down.rise) else continue
+      (x, y) = (unit * east, unit * north)
+      expect over(
+        bund(0, top),
+        Position { at: at(x * -up.steps, y * -up.steps), height: top - unit * up.rise },
+        Position { at: at(x * down.steps, y * down.steps), height: top - unit * down.rise },
+      ) == units.to_fine(unit * (up.length + down.length - direct.length))
+    }
+  }
+}
+
 fn range_in(
   walls: [Barrier],
   square: Square,
