@@ -38,9 +38,12 @@ fn run_between(from: Point, to: Point) -> Run {
   hypotenuse(angstroms(to.x - from.x), angstroms(to.y - from.y))
 }
 
-// The lengths are each rounded down, so a grazing path can come out an angstrom or two short.
+// The lengths are each rounded down, so a difference can come out a few angstroms short. Without
+// this many more, one that's a whole number of millimeters could lose the last of them.
+const allowance = 10
+
 fn rounded(difference: Int) -> PathDifference {
-  PathDifference.units(max(difference, 0) / per_millimeter)
+  PathDifference.units(max(difference + allowance, 0) / per_millimeter)
 }
 
 // The straight line from a source to a listener, with the lengths that all walls share.

@@ -16,7 +16,8 @@ fn over(wall: Barrier, source: Position = crusher, listener: Position = farm) ->
 expect over(bund(5, 4)) == 0.226
 expect over(bund(150, 4)) == 0.018
 expect over(bund(395, 4)) == 0.591
-expect over(bund(200, 2)) == 0  // on the line of sight
+expect over(bund(369, 5.32)) == 0.243  // 2.3 nanometers short of 0.244
+expect over(bund(200, 2)) == 0         // on the line of sight
 expect over(bund(200, 1.99)) is none
 expect over(bund(0, 4)) is none
 expect over(bund(400, 4)) is none

@@ -35,7 +35,7 @@ proof fn higher_top_is_no_shorter(profile: Profile, top: Length, cut: Cut, run: 
   spec beyond = cut.part_beyond(run)
   spec was = profile.excess_over_top(before, beyond)
   claim was <= Profile { ..profile, top }.excess_over_top(before, beyond)
-    or was - excess(run, angstroms(profile.listener - profile.source)) < per_millimeter
+    or was - excess(run, angstroms(profile.listener - profile.source)) + allowance < per_millimeter
 
   (rise, fall) =
     (angstroms(profile.top - profile.source), angstroms(profile.top - profile.listener))
