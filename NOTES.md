@@ -2,7 +2,10 @@
 
 ## Open questions about the spec
 
-None.
+- **Do the 10 minutes for a client that reads nothing have to hold on the slowest sites?** The server only
+  sees what a client's system takes in. If splits come slowly, Linux keeps growing its buffer for them,
+  and such a client looks just like one that's reading. So the time is counted from when the buffers are
+  full. To count it from the last line read, clients would have to acknowledge their splits.
 
 ## Rules that must always hold
 
@@ -15,7 +18,8 @@ None.
    next step.
 6. I'm only told that no schedule exists if none does.
 7. A home's answer doesn't wait for a map to finish, whether the map is mine or someone else's. But
-   replies stay in order, so it does wait behind my own connection's schedule, raise or coarse squares.
+   replies stay in order, so it does wait behind my own connection's schedule, raise or coarse squares,
+   and behind any splits that are already on their way.
 8. A map that's short of memory is refused or ended in so many words, and the squares that I have of it
    still cover it exactly once. I keep my connection and my site.
 9. Adding a wall, or making one taller, never raises a level.
@@ -65,4 +69,5 @@ None.
 - A connection is closed after 30 minutes of silence with no map streaming, if one line takes over a
   minute to arrive, or if it reads nothing of what's waiting for 9 minutes. A blank line isn't silence.
 - A shutdown sends each client an error, which ends any map with no `map_end`. A schedule, a raise or a
-  coarse map has about 3 s to finish first. A client that has stopped reading may be cut off without it.
+  coarse map has about 3 s to finish first. A client that has stopped reading, or that has seconds of
+  calls still queued, may be reset without it.
