@@ -128,6 +128,7 @@ pub proof fn adding_a_source_never_lowers_a_level(
   require before.barriers == after.barriers
   claim level_at(before, listener) <= level_at(after, listener)
 
+  // The new total is the old one plus the added source's dose.
   sum_without(
     after.sources,
     added,

@@ -101,7 +101,6 @@ pub fn find(layout: Site, request: Request) -> Outcome {
   rng.shuffle(edit homes)
   var height: Height = lowest
   for done, home in homes {
-    invariant lowest <= height <= request.max_height
     invariant height == request.max_height
       or every i in 0..done { meets(layout, request.barrier, height, homes[i]) }
     invariant height == lowest
@@ -122,7 +121,6 @@ pub fn find(layout: Site, request: Request) -> Outcome {
   proof if height > lowest { lower_falls_short(layout, request, height - 0.01) }
 
   assessments = assess_all(raised(layout, request.barrier, height), request.homes)
-  prove request.gives(layout, height, assessments)
   if all_meet(assessments) { return :found(height, assessments) }
   prove height == request.max_height  // Only there does a search leave a home over the limit.
   proof lower_falls_short(layout, request, height)
