@@ -50,7 +50,7 @@ fn finish_sending(socket: net.ConnId) {
   Net.shutdown(socket)
   loop {
     still_left = Net.unacked_bytes(socket)
-    if still_left == 0 or Net.peek(socket) is :broken { return }
+    if still_left == 0 or Net.peek(socket) is :broken or listener.is_draining() { return }
     if still_left < left { (left, last_read) = (still_left, Clock.monotonic()) }
     silence = Clock.monotonic() - last_read
     if silence > options.write_timeout { fail listener.EndReason.aborted }
