@@ -1,13 +1,14 @@
 // These tests run the real main on a simulated network and clock.
 import tasks
 import server/scenarios { checkpoint, send_sigterm, wait, write_bytes, write_bytes_until }
+import ./scenes/client { call, call_on, call_until, lines_of_kind, refusal }
 
-fn with_server(scenario: fn()) {
+pub fn with_server(scenario: fn()) {
   scenarios.run(main, settings: ["--listen", "127.0.0.1:8090"], scenario)
 }
 
 // The server has room for this many squares that are waiting to be split.
-fn with_room_for(squares: Size, scenario: fn()) {
+pub fn with_room_for(squares: Size, scenario: fn()) {
   scenarios.run(
     () => {
       with Room = Ledger.new(squares) { serve() }
@@ -16,19 +17,6 @@ fn with_room_for(squares: Size, scenario: fn()) {
     settings: ["--listen", "127.0.0.1:8090"],
     scenario,
   )
-}
-
-// Sends a line on the named connection, which stays open, and returns what arrives within a second.
-fn call(connection: Str, line: Str) -> Text {
-  write_bytes(connection, "{line}\n", 1s).bytes().utf8_lossy().trim()
-}
-
-// Sends a line that should close its connection, and returns the last words.
-fn refusal(line: Str) -> Text {
-  reply = write_bytes("refused", "{line}\n", 1s)
-  expect reply.is_closed()
-  scenarios.close("refused")
-  reply.bytes().utf8_lossy().trim()
 }
 
 const quarry: Text = [
@@ -140,20 +128,10 @@ test "a map starts coarse, and only splits the square that's near the limit" wit
 const large_map =
   `{"call":"map","x":-512,"y":-512,"columns":2,"rows":2,"side":512,"finest":16,"margin":1}`
 
-// Sends some lines, and reads until a reply has this text in it.
-fn call_until(connection: Str, lines: Str, wanted: Str) -> Text {
-  reply = write_bytes_until(connection, lines, 5s, so_far => so_far.bytes().contains(wanted))
-  reply.bytes().utf8_lossy()
-}
-
 // Asks for the map and reads none of it, so the server has to stop partway.
 fn start_large_map(connection: Str) {
   _ = write_bytes_until(connection, "{quarry}\n{large_map}\n", 0s, _ => true)
   wait(1s)
-}
-
-fn lines_of_kind(text: Str, kind: Str) -> List<Text> {
-  text.lines().filter(line => line.contains("\"reply\":\"{kind}\"")).map(line => Text(line))
 }
 
 test "a home is answered in the middle of a map, just as it is without one" with scenarios {
@@ -519,11 +497,6 @@ fn raised_to(height: Str, homes: [Text]) -> Text {
 
 fn no_raise(homes: [Text]) -> Text {
   `{"reply":"no_raise","limit":45.00,"homes":[` + homes.join(",") + "]}"
-}
-
-fn call_on(layout: Str, line: Str) -> Text {
-  _ = call("a", layout)
-  call("a", line)
 }
 
 test "a raise gives the least height, and leaves the site as it was" with scenarios {

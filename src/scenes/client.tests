@@ -1,0 +1,31 @@
+// How a scene's clients send lines and read replies. Each connection has a name.
+import server/scenarios { write_bytes, write_bytes_until }
+
+// Sends a line on the named connection, which stays open, and returns what arrives within a second.
+pub fn call(connection: Str, line: Str) -> Text {
+  write_bytes(connection, "{line}\n", 1s).bytes().utf8_lossy().trim()
+}
+
+// Sends a site and then a line on connection "a", and returns the reply to the line.
+pub fn call_on(layout: Str, line: Str) -> Text {
+  _ = call("a", layout)
+  call("a", line)
+}
+
+// Sends some lines, and reads until a reply has this text in it.
+pub fn call_until(connection: Str, lines: Str, wanted: Str) -> Text {
+  reply = write_bytes_until(connection, lines, 5s, so_far => so_far.bytes().contains(wanted))
+  reply.bytes().utf8_lossy()
+}
+
+// Sends a line that should close its connection, and returns the last words.
+pub fn refusal(line: Str) -> Text {
+  reply = write_bytes("refused", "{line}\n", 1s)
+  expect reply.is_closed()
+  scenarios.close("refused")
+  reply.bytes().utf8_lossy().trim()
+}
+
+pub fn lines_of_kind(text: Str, kind: Str) -> List<Text> {
+  text.lines().filter(line => line.contains("\"reply\":\"{kind}\"")).map(line => Text(line))
+}
