@@ -1,6 +1,9 @@
 // These tests run the real main on a simulated network and clock.
 import tasks
 import server/scenarios { checkpoint, send_sigterm, wait, write_bytes, write_bytes_until }
+import ./scenes/calls {
+  cottage, cottage_call, home_call, large_map, quarry, schedule_call, small_map, stop_call,
+}
 import ./scenes/client { call, call_on, call_until, lines_of_kind, refusal }
 
 pub fn with_server(scenario: fn()) {
@@ -18,88 +21,6 @@ pub fn with_room_for(squares: Size, scenario: fn()) {
     scenario,
   )
 }
-
-const quarry: Text = [
-  `{"call":"site","limit":55,"period":10,"sources":[`,
-  `{"name":"drill","at":{"x":0,"y":100},"power":100,"hours":5},`,
-  `{"name":"crusher","at":{"x":0,"y":0},"power":110,"hours":10}],`,
-  `"barriers":[{"from":{"x":-50,"y":50},"to":{"x":50,"y":50},"height":4}],`,
-  `"losses":{"distance":[{"m":10,"db":28},{"m":100,"db":48},{"m":1000,"db":68}],`,
-  `"barrier":[{"m":2,"db":5},{"m":6,"db":15}]}}`,
-].join("")
-
-const farm = `{"call":"home","name":"farm","at":{"x":0,"y":-100}}`
-
-test "a site is accepted" with scenarios {
-  with_server(() => {
-    expect call("a", quarry) == `{"reply":"site","sources":2,"barriers":1}`
-  })
-}
-
-test "a home gets its level, its verdict and each machine's contribution" with scenarios {
-  with_server(() => {
-    expect call("a", farm) == `{"reply":"error","message":"send a site first"}`
-    _ = call("a", quarry)
-    expect call("a", farm)
-      == [
-        `{"reply":"home","name":"farm","level":62.02,"limit":55.00,"verdict":"exceeds",`,
-        `"contributions":[`,
-        `{"source":"crusher","level":62.00,"distance":100.00,"distance_loss":48.00,`,
-        `"barrier_loss":0.00},`,
-        `{"source":"drill","level":36.77,"distance":200.00,"distance_loss":50.22,`,
-        `"barrier_loss":10.00}]}`,
-      ].join("")
-  })
-}
-
-const farm_map = `{"call":"map","x":-1,"y":-101,"columns":1,"rows":1,"side":2,"finest":2}`
-
-test "every reply uses the site's own limit, period and losses" with scenarios {
-  night = [
-    `{"call":"site","limit":60,"period":1,`,
-    `"sources":[{"name":"pump","at":{"x":0,"y":0},"power":103,"hours":1}],`,
-    `"losses":{"distance":[{"m":200,"db":80}]}}`,
-  ].join("")
-  with_server(() => {
-    _ = call("a", night)
-    expect call("a", farm)
-      == [
-        `{"reply":"home","name":"farm","level":63.00,"limit":60.00,"verdict":"exceeds",`,
-        `"contributions":[{"source":"pump","level":63.00,"distance":100.00,`,
-        `"distance_loss":40.00,"barrier_loss":0.00}]}`,
-      ].join("")
-    expect call("a", farm_map).lines()[0]
-      == [
-        `{"reply":"map","limit":60.00,"squares":[`,
-        `{"square":{"x":-1,"y":-101,"side":2},"level":63.00,"low":62.60,"high":63.40}]}`,
-      ].join("")
-    expect call("a", schedule_call)
-      == [
-        `{"reply":"schedule","limit":60.00,"sources":[{"name":"pump","hours":0.50,"cut":0.50}],`,
-        `"homes":[{"name":"farm","level":59.99,"verdict":"meets"}]}`,
-      ].join("")
-
-    _ = call("a", night.replace(`"hours":1`, `"hours":1,"min_hours":1`))
-    expect call("a", schedule_call)
-      == [
-        `{"reply":"no_schedule","limit":60.00,`,
-        `"homes":[{"name":"farm","level":63.00,"verdict":"exceeds"}]}`,
-      ].join("")
-  })
-}
-
-test "clients that call at once each get answers for their own site" with scenarios {
-  with_server(() => {
-    replies = simulate(only: [], () => tasks.map_index(3, i => {
-      _ = call("client-{i}", quarry.replace(`"power":110`, `"power":11` + "{i}"))
-      call("client-{i}", farm)
-    }))
-
-    for i, reply in replies { expect reply.contains(`"crusher","level":` + "{62 + i}.00") }
-  })
-}
-
-const small_map = `{"call":"map","x":-64,"y":-600,"columns":1,"rows":2,"side":128,"finest":64}`
 
 test "a map starts coarse, and only splits the square that's near the limit" with scenarios {
   with_server(() => {
@@ -124,10 +45,6 @@ test "a map starts coarse, and only splits the square that's near the limit" wit
   })
 }
 
-// It's several times what the network holds.
-const large_map =
-  `{"call":"map","x":-512,"y":-512,"columns":2,"rows":2,"side":512,"finest":16,"margin":1}`
-
 // Asks for the map and reads none of it, so the server has to stop partway.
 fn start_large_map(connection: Str) {
   _ = write_bytes_until(connection, "{quarry}\n{large_map}\n", 0s, _ => true)
@@ -137,11 +54,11 @@ fn start_large_map(connection: Str) {
 test "a home is answered in the middle of a map, just as it is without one" with scenarios {
   with_server(() => {
     _ = call("other", quarry)
-    alone = call("other", farm)
+    alone = call("other", cottage_call)
 
     start_large_map("a")
-    expect call("other", farm) == alone
-    stream = call_until("a", "{farm}\n", "complete")
+    expect call("other", cottage_call) == alone
+    stream = call_until("a", "{cottage_call}\n", "complete")
     expect lines_of_kind(stream, "home") == [alone]
     expect lines_of_kind(stream.cut_text(alone).1 else "", "split").size > 100
   })
@@ -152,7 +69,7 @@ test "a map keeps its site when another is sent, and a home doesn't" with scenar
     undisturbed = call("other", "{quarry}\n{large_map}")
     louder = quarry.replace(`"power":110`, `"power":120`)
     start_large_map("a")
-    stream = call_until("a", "{louder}\n{farm}\n", "complete")
+    stream = call_until("a", "{louder}\n{cottage_call}\n", "complete")
     expect lines_of_kind(stream, "split") == lines_of_kind(undisturbed, "split")
     expect lines_of_kind(stream, "home")[0].contains(`"level":72.01`)
   })
@@ -160,14 +77,13 @@ test "a map keeps its site when another is sent, and a home doesn't" with scenar
 
 test "one map streams at a time, until it's stopped" with scenarios {
   with_server(() => {
-    stop = `{"call":"stop"}`
     start_large_map("a")
-    stream = call("a", "{small_map}\n{stop}")
+    stream = call("a", "{small_map}\n{stop_call}")
     expect lines_of_kind(stream, "error")[0].contains("a map is still streaming")
     squares = 4 + 3 * lines_of_kind(stream, "split").size
     expect stream.ends_with(`{"reply":"map_end","reason":"stopped","squares":` + "{squares}}")
 
-    expect call("a", stop) == `{"reply":"error","message":"no map is streaming"}`
+    expect call("a", stop_call) == `{"reply":"error","message":"no map is streaming"}`
     expect call("a", small_map).ends_with(`"reason":"complete","squares":5}`)
   })
 }
@@ -175,8 +91,8 @@ test "one map streams at a time, until it's stopped" with scenarios {
 test "half of a call doesn't hold up a map" with scenarios {
   with_server(() => {
     start_large_map("a")
-    expect call_until("a", farm[..20], "complete").contains("complete")
-    expect call("a", farm[20..]).contains(`"level":62.02`)
+    expect call_until("a", cottage_call[..20], "complete").contains("complete")
+    expect call("a", cottage_call[20..]).contains(`"level":62.02`)
   })
 }
 
@@ -205,8 +121,8 @@ test "a map that there's no room for is refused, and its client keeps its site" 
     _ = call("a", quarry)
     expect call("a", small_map.replace(`"columns":1`, `"columns":3`))
       == `{"reply":"error","message":"the server is short of memory, so ask for this map later"}`
-    expect call("a", `{"call":"stop"}`).contains("no map is streaming")
-    expect call("a", farm).contains(`"level":62.02`)
+    expect call("a", stop_call).contains("no map is streaming")
+    expect call("a", cottage_call).contains(`"level":62.02`)
     expect call("a", small_map).ends_with(`"reason":"complete","squares":5}`)
   })
 }
@@ -229,7 +145,7 @@ test "a map that outgrows its room ends, and gives the room back" with scenarios
     _ = call("a", quarry)
     stream = call("a", full_map)
     expect ends_for_memory(stream) and lines_of_kind(stream, "split").size > 100
-    expect call("a", farm).contains(`"level":62.02`)
+    expect call("a", cottage_call).contains(`"level":62.02`)
     expect call("b", "{quarry}\n{full_map}").ends_with(stream)
     expect call("a", full_map) == stream
   })
@@ -246,7 +162,7 @@ test "a map's room is free for others, however it ends" with scenarios {
 
     match parting {
       :finishes => expect call_until("a", "", "map_end").contains(full_end)
-      :stops => expect call("a", `{"call":"stop"}`).contains("stopped")
+      :stops => expect call("a", stop_call).contains("stopped")
       :sends_a_bad_line => expect call("a", "hello").contains("error")
       :disconnects => scenarios.close("a")
       :never_reads => wait(9m)
@@ -286,59 +202,10 @@ test "a bad map is refused with the reason" with scenarios {
   })
 }
 
-const schedule_call = `{"call":"schedule","homes":[{"name":"farm","at":{"x":0,"y":-100}}]}`
-
-test "a schedule cuts the loudest machine, and leaves the site as it was" with scenarios {
-  with_server(() => {
-    expect call("a", schedule_call).contains("send a site first")
-    _ = call("a", quarry)
-    expect call("a", schedule_call)
-      == [
-        `{"reply":"schedule","limit":55.00,"sources":[{"name":"drill","hours":5.00,"cut":0.00},`,
-        `{"name":"crusher","hours":1.75,"cut":8.25}],`,
-        `"homes":[{"name":"farm","level":54.51,"verdict":"meets"}]}`,
-      ].join("")
-    expect call("a", farm).contains(`"level":62.02`)
-  })
-}
-
-test "with no schedule, a client is told the quietest that its homes can be" with scenarios {
-  with_server(() => {
-    _ = call("a", quarry.replace(`"hours":10`, `"hours":10,"min_hours":5`))
-    expect call("a", schedule_call)
-      == [
-        `{"reply":"no_schedule","limit":55.00,`,
-        `"homes":[{"name":"farm","level":58.99,"verdict":"exceeds"}]}`,
-      ].join("")
-    expect refusal(`{"call":"schedule","homes":[]}`).contains("needs 1 to 500 homes")
-  })
-}
-
 fn with_height(line: Str, height: Str) -> Text {
   line
     .replace(`"at"`, `"height":` + height + `,"at"`)
     .replace(`"rows"`, `"height":` + height + `,"rows"`)
-}
-
-test "without path losses, heights change nothing" with scenarios {
-  with_server(() => {
-    for line in [quarry[..], farm, schedule_call, small_map] {
-      plain = call("a", line)
-      for height in ["0", "4.5", "10000"] {
-        expect call(height, with_height(line, height)) == plain
-      }
-    }
-  })
-}
-
-test "a height that's out of range closes the connection" with scenarios {
-  with_server(() => {
-    for line in [quarry[..], farm, schedule_call, small_map] {
-      for height in ["-0.01", "10000.01"] {
-        expect refusal(with_height(line, height)).contains("height")
-      }
-    }
-  })
 }
 
 fn wall_at(y: Int, height: Str, west: Int = -300, east: Int = 300) -> Text {
@@ -363,13 +230,10 @@ fn path_site(walls: [Text]) -> Text {
   ].join("").replace("WALLS", walls.join(","))
 }
 
-const far_farm = `{"name":"farm","at":{"x":0,"y":400},"height":1.5}`
-const mill = `{"name":"mill","at":{"x":240,"y":320},"height":1.5}`
-const bedroom = `{"name":"bedroom","at":{"x":0,"y":400},"height":4.5}`
-const barn = `{"name":"barn","at":{"x":9,"y":400}}`
-
-fn home_call(home: Str) -> Text { `{"call":"home",` + home[1..] }
-fn schedule_for(homes: [Str]) -> Text { `{"call":"schedule","homes":[` + homes.join(",") + "]}" }
+const far_farm: Text = `{"name":"farm","at":{"x":0,"y":400},"height":1.5}`
+const mill: Text = `{"name":"mill","at":{"x":240,"y":320},"height":1.5}`
+const bedroom: Text = `{"name":"bedroom","at":{"x":0,"y":400},"height":4.5}`
+const barn: Text = `{"name":"barn","at":{"x":9,"y":400}}`
 
 // The reply for a home that's 400 m from the crusher.
 fn reads(name: Str, level: Str, verdict: Str, loss: Str, difference: Str, barrier: Str) -> Text {
@@ -436,7 +300,7 @@ test "homes, schedules and maps all see over a wall from upstairs" with scenario
     _ = call("a", path_site([wall_at(395, "4")]))
     expect call("a", home_call(bedroom))
       == reads("bedroom", "56.00", "exceeds", "0.00", "null", "null")
-    expect call("a", schedule_for([far_farm, bedroom]))
+    expect call("a", schedule_call([far_farm, bedroom]))
       == [
         `{"reply":"schedule","limit":45.00,"sources":[{"name":"crusher","hours":0.75,"cut":9.25}],`,
         `"homes":[{"name":"farm","level":29.46,"verdict":"meets"},`,
@@ -460,7 +324,7 @@ test "with path losses, a call that lacks a height gets an error, and keeps its 
     usual = farm_behind([wall_at(5, "4")])
     for (line, what) in [
       (home_call(barn), `the home \"barn\"`),
-      (schedule_for([far_farm, barn]), `the home \"barn\"`),
+      (schedule_call([far_farm, barn]), `the home \"barn\"`),
       (raise_for([far_farm, barn]), `the home \"barn\"`),
       (Text(yard_map), "a map"),
     ] {
@@ -481,7 +345,7 @@ test "a site with path losses needs its sources' heights, and no barrier losses"
   })
 }
 
-fn raise_for(homes: [Str], max_height: Str = "8") -> Text {
+fn raise_for(homes: [Text], max_height: Str = "8") -> Text {
   `{"call":"raise","barrier":"bund","max_height":MAX,"homes":[HOMES]}`
     .replace("MAX", max_height)
     .replace("HOMES", homes.join(","))
@@ -577,11 +441,11 @@ test "a path difference of exactly 2 m reads as that, in every call" with scenar
     reply = call_on(layout, home_call(home))
     expect reply.contains(`"level":60.80,"limit":60.80,"verdict":"meets"`)
     expect reply.contains(`"barrier_loss":20.00,"path_difference":2.000`)
-    expect call("a", schedule_for([home])).contains(`"hours":10.00,"cut":0.00`)
+    expect call("a", schedule_call([Text(home)])).contains(`"hours":10.00,"cut":0.00`)
 
     _ = call("a", layout.replace(`"height":12`, `"height":10`))
     for max_height in ["12", "13"] {
-      expect call("a", raise_for([home], max_height)).contains(`"height":12.00`)
+      expect call("a", raise_for([Text(home)], max_height)).contains(`"height":12.00`)
     }
 
     farther = `{"from":{"x":9,"y":11},"to":{"x":11,"y":9},"height":10}`
@@ -705,7 +569,7 @@ test "a schedule counts a screen" with scenarios {
   with_server(() => {
     expect call_on(screened_site(own: screen_of("0.5")), home_call(far_farm))
       .contains(`"name":"farm","level":49.70`)
-    expect call("a", schedule_for([far_farm]))
+    expect call("a", schedule_call([far_farm]))
       == [
         `{"reply":"schedule","limit":45.00,"sources":[{"name":"crusher","hours":3.25,"cut":6.75}],`,
         `"homes":[{"name":"farm","level":44.82,"verdict":"meets"}]}`,
@@ -771,28 +635,6 @@ test "a bad screen is refused with the reason, and closes the connection" with s
   })
 }
 
-test "a bad site is refused with the reason, and closes the connection" with scenarios {
-  with_server(() => {
-    for (good, bad, reason) in [
-      (`"power":110`, `"power":161`, "sources[1].power"),
-      (`"power":110`, `"power":110.001`, "sources[1].power"),
-      (`"power":110`, `"power":110,"pwoer":1`, "pwoer"),
-      (`"y":100`, `"y":10000001`, "sources[0].at.y"),
-      (`"period":10`, `"period":0`, "period"),
-      (`"period":10`, `"period":9.99`, "runs longer than the period"),
-      (`"drill"`, `"crusher"`, "the same name"),
-      (`"hours":5`, `"hours":5,"min_hours":6`, "more min_hours than hours"),
-      (`"m":100,`, `"m":10,`, "m rises"),
-      (`"db":68`, `"db":47`, "db never falls"),
-      (`"x":-50`, `"x":50`, "two different ends"),
-      (`"height":4`, `"height":0`, "a height above 0"),
-      (`{"m":2,"db":5},{"m":6,"db":15}`, "", "no losses for them"),
-    ] {
-      expect refusal(quarry.replace(good, bad)).contains(reason)
-    }
-  })
-}
-
 test "a line that isn't a call closes the connection" with scenarios {
   with_server(() => {
     expect refusal("hello").starts_with(`{"reply":"error",`)
@@ -807,19 +649,19 @@ test "a line that isn't a call closes the connection" with scenarios {
 test "a blank line gets no reply, and doesn't end a map" with scenarios {
   blank = each("", " \t\r")
   with_server(() => {
-    plain = call("plain", "{quarry}\n{farm}\n{large_map}")
+    plain = call("plain", "{quarry}\n{cottage_call}\n{large_map}")
     expect call("a", blank) == ""
-    expect call("a", "{quarry}\n{blank}\n{farm}\n{large_map}\n{blank}") == plain
-    expect call("a", farm).contains(`"level":62.02`)
+    expect call("a", "{quarry}\n{blank}\n{cottage_call}\n{large_map}\n{blank}") == plain
+    expect call("a", cottage_call).contains(`"level":62.02`)
   })
 }
 
 table Line | text: Str {
   site     | quarry
-  home     | farm
+  home     | cottage_call
   map      | small_map
-  stop     | `{"call":"stop"}`
-  schedule | schedule_call
+  stop     | stop_call
+  schedule | schedule_call([cottage])
 }
 
 table Filler | text: Str {
@@ -852,7 +694,7 @@ test "a blank line may be as long as any other, and no longer" with scenarios {
   before = each("", large_map)
   with_server(() => {
     longest = " ".repeat(262_144)
-    expect call("a", "{quarry}\n{before}\n{longest}\n{farm}").contains(`"level":62.02`)
+    expect call("a", "{quarry}\n{before}\n{longest}\n{cottage_call}").contains(`"level":62.02`)
     expect refusal("{quarry}\n{before}\n\n{longest} ").contains("at most 262144 bytes")
   })
 }
@@ -867,7 +709,7 @@ test "a connection is closed after 30 minutes of silence" with scenarios {
   with_server(() => {
     _ = call("a", "{quarry}\n{small_map}")
     wait(29m)
-    expect call("a", farm).contains(`"level":62.02`)
+    expect call("a", cottage_call).contains(`"level":62.02`)
     wait(31m)
     reply = write_bytes("a", "", 1s)
     expect reply.is_closed() and reply.bytes().contains("the connection timed out")
@@ -917,7 +759,7 @@ test "each blank line has its own minute while a map streams, too" with scenario
       expect reply.bytes().contains("split") and not reply.bytes().contains("error")
     }
 
-    expect call_until("a", `{"call":"stop"}` + "\n", "map_end").contains("stopped")
+    expect call_until("a", "{stop_call}\n", "map_end").contains("stopped")
   })
 }
 
