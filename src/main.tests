@@ -4,7 +4,7 @@ import server/scenarios { checkpoint, send_sigterm, wait, write_bytes, write_byt
 import ./scenes/calls {
   cottage, cottage_call, home_call, large_map, quarry, schedule_call, small_map, stop_call,
 }
-import ./scenes/client { call, call_on, call_until, lines_of_kind, refusal }
+import ./scenes/client { call, call_on, call_until, lines_of_kind, refusal, start_large_map }
 
 pub fn with_server(scenario: fn()) {
   scenarios.run(main, settings: ["--listen", "127.0.0.1:8090"], scenario)
@@ -22,89 +22,6 @@ pub fn with_room_for(squares: Size, scenario: fn()) {
   )
 }
 
-test "a map starts coarse, and only splits the square that's near the limit" with scenarios {
-  with_server(() => {
-    expect call("a", small_map).contains("send a site first")
-    _ = call("a", quarry)
-    [coarse, split, end] = call("a", small_map).lines() else panic("there should be three lines")
-    expect coarse
-      == [
-        `{"reply":"map","limit":55.00,"squares":[`,
-        `{"square":{"x":-64,"y":-600,"side":128},"level":52.34,"low":50.84,"high":53.76},`,
-        `{"square":{"x":-64,"y":-472,"side":128},"level":55.18,"low":53.66,"high":56.60}]}`,
-      ].join("")
-    expect split
-      == [
-        `{"reply":"split","square":{"x":-64,"y":-472,"side":128},"into":[`,
-        `{"square":{"x":-64,"y":-472,"side":64},"level":54.44,"low":53.66,"high":55.18},`,
-        `{"square":{"x":0,"y":-472,"side":64},"level":54.44,"low":53.66,"high":55.18},`,
-        `{"square":{"x":-64,"y":-408,"side":64},"level":55.86,"low":55.07,"high":56.60},`,
-        `{"square":{"x":0,"y":-408,"side":64},"level":55.86,"low":55.07,"high":56.60}]}`,
-      ].join("")
-    expect end == `{"reply":"map_end","reason":"complete","squares":5}`
-  })
-}
-
-// Asks for the map and reads none of it, so the server has to stop partway.
-fn start_large_map(connection: Str) {
-  _ = write_bytes_until(connection, "{quarry}\n{large_map}\n", 0s, _ => true)
-  wait(1s)
-}
-
-test "a home is answered in the middle of a map, just as it is without one" with scenarios {
-  with_server(() => {
-    _ = call("other", quarry)
-    alone = call("other", cottage_call)
-
-    start_large_map("a")
-    expect call("other", cottage_call) == alone
-    stream = call_until("a", "{cottage_call}\n", "complete")
-    expect lines_of_kind(stream, "home") == [alone]
-    expect lines_of_kind(stream.cut_text(alone).1 else "", "split").size > 100
-  })
-}
-
-test "a map keeps its site when another is sent, and a home doesn't" with scenarios {
-  with_server(() => {
-    undisturbed = call("other", "{quarry}\n{large_map}")
-    louder = quarry.replace(`"power":110`, `"power":120`)
-    start_large_map("a")
-    stream = call_until("a", "{louder}\n{cottage_call}\n", "complete")
-    expect lines_of_kind(stream, "split") == lines_of_kind(undisturbed, "split")
-    expect lines_of_kind(stream, "home")[0].contains(`"level":72.01`)
-  })
-}
-
-test "one map streams at a time, until it's stopped" with scenarios {
-  with_server(() => {
-    start_large_map("a")
-    stream = call("a", "{small_map}\n{stop_call}")
-    expect lines_of_kind(stream, "error")[0].contains("a map is still streaming")
-    squares = 4 + 3 * lines_of_kind(stream, "split").size
-    expect stream.ends_with(`{"reply":"map_end","reason":"stopped","squares":` + "{squares}}")
-
-    expect call("a", stop_call) == `{"reply":"error","message":"no map is streaming"}`
-    expect call("a", small_map).ends_with(`"reason":"complete","squares":5}`)
-  })
-}
-
-test "half of a call doesn't hold up a map" with scenarios {
-  with_server(() => {
-    start_large_map("a")
-    expect call_until("a", cottage_call[..20], "complete").contains("complete")
-    expect call("a", cottage_call[20..]).contains(`"level":62.02`)
-  })
-}
-
-test "clients that stream at once each get the whole map" with scenarios {
-  with_server(() => {
-    alone = call("alone", "{quarry}\n{small_map}")
-    streams =
-      simulate(only: [], () => tasks.map_index(3, i => call("client-{i}", "{quarry}\n{small_map}")))
-    expect streams.all(stream => stream == alone)
-  })
-}
-
 test "a shutdown ends a map between lines, and doesn't call it complete" with scenarios {
   with_server(() => {
     start_large_map("a")
@@ -113,92 +30,6 @@ test "a shutdown ends a map between lines, and doesn't call it complete" with sc
       "]}\n" + `{"reply":"error","message":"the server is shutting down"}` + "\n"
     )
     expect lines_of_kind(stream, "map_end").is_empty()
-  })
-}
-
-test "a map that there's no room for is refused, and its client keeps its site" with scenarios {
-  with_room_for(4, () => {
-    _ = call("a", quarry)
-    expect call("a", small_map.replace(`"columns":1`, `"columns":3`))
-      == `{"reply":"error","message":"the server is short of memory, so ask for this map later"}`
-    expect call("a", stop_call).contains("no map is streaming")
-    expect call("a", cottage_call).contains(`"level":62.02`)
-    expect call("a", small_map).ends_with(`"reason":"complete","squares":5}`)
-  })
-}
-
-// All of its squares are split, so it needs room for 2,048.
-const full_map =
-  `{"call":"map","x":-512,"y":-512,"columns":2,"rows":2,"side":512,"finest":16,"margin":160}`
-
-const endless_map: Text = full_map.replace(`"finest":16`, `"finest":1`)
-
-const full_end = `{"reply":"map_end","reason":"complete","squares":4096}`
-
-fn ends_for_memory(stream: Str) -> Bool {
-  squares = 4 + 3 * lines_of_kind(stream, "split").size
-  stream.ends_with(`{"reply":"map_end","reason":"memory","squares":` + "{squares}}")
-}
-
-test "a map that outgrows its room ends, and gives the room back" with scenarios {
-  with_room_for(1024, () => {
-    _ = call("a", quarry)
-    stream = call("a", full_map)
-    expect ends_for_memory(stream) and lines_of_kind(stream, "split").size > 100
-    expect call("a", cottage_call).contains(`"level":62.02`)
-    expect call("b", "{quarry}\n{full_map}").ends_with(stream)
-    expect call("a", full_map) == stream
-  })
-}
-
-type Parting = finishes | stops | sends_a_bad_line | disconnects | never_reads
-
-test "a map's room is free for others, however it ends" with scenarios {
-  parting = each(Parting.all)
-  with_room_for(2048, () => {
-    _ = write_bytes_until("a", "{quarry}\n{full_map}\n", 0s, _ => true)
-    wait(1s)
-    expect ends_for_memory(call("b", "{quarry}\n{full_map}"))
-
-    match parting {
-      :finishes => expect call_until("a", "", "map_end").contains(full_end)
-      :stops => expect call("a", stop_call).contains("stopped")
-      :sends_a_bad_line => expect call("a", "hello").contains("error")
-      :disconnects => scenarios.close("a")
-      :never_reads => wait(9m)
-    }
-
-    wait(1s)
-    expect call("b", full_map).ends_with(full_end)
-  })
-}
-
-test "of maps that compete for room, one is whole and the rest are told" with scenarios {
-  plan = full_map.replace(`"finest":16`, `"finest":128`)
-  end = full_end.replace("4096", "64")
-  with_room_for(64, () => {
-    streams =
-      simulate(only: [], () => tasks.map_index(3, i => call("client-{i}", "{quarry}\n{plan}")))
-    expect streams.any(stream => stream.ends_with(end))
-    for stream in streams {
-      expect stream.ends_with(end) or ends_for_memory(stream) or stream.contains("short of memory")
-    }
-  })
-}
-
-test "a bad map is refused with the reason" with scenarios {
-  with_server(() => {
-    for (good, bad, reason) in [
-      (`"finest":64`, `"finest":48`, "a power of two"),
-      (`"finest":64`, `"finest":256`, "a power of two"),
-      (`"side":128`, `"side":192`, "a power of two"),
-      (`"finest":64`, `"finest":0`, "finest"),
-      (`"columns":1`, `"columns":33`, "columns"),
-      (`"x":-64`, `"x":9999873`, "reaches past"),
-      (`"rows":2`, `"rows":2,"max_squares":1`, "more coarse squares than max_squares"),
-    ] {
-      expect refusal(small_map.replace(good, bad)).contains(reason)
-    }
   })
 }
 
@@ -333,6 +164,9 @@ test "with path losses, a call that lacks a height gets an error, and keeps its 
     }
   })
 }
+
+const endless_map =
+  `{"call":"map","x":-512,"y":-512,"columns":2,"rows":2,"side":512,"finest":1,"margin":160}`
 
 test "a site with path losses needs its sources' heights, and no barrier losses" with scenarios {
   layout = path_site([wall_at(5, "4")])

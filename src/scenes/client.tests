@@ -1,5 +1,6 @@
 // How a scene's clients send lines and read replies. Each connection has a name.
-import server/scenarios { write_bytes, write_bytes_until }
+import server/scenarios { wait, write_bytes, write_bytes_until }
+import ./calls { large_map, quarry }
 
 // Sends a line on the named connection, which stays open, and returns what arrives within a second.
 pub fn call(connection: Str, line: Str) -> Text {
@@ -24,6 +25,12 @@ pub fn refusal(line: Str) -> Text {
   expect reply.is_closed()
   scenarios.close("refused")
   reply.bytes().utf8_lossy().trim()
+}
+
+// Asks for the map and reads none of it, so the server has to stop partway.
+pub fn start_large_map(connection: Str) {
+  _ = write_bytes_until(connection, "{quarry}\n{large_map}\n", 0s, _ => true)
+  wait(1s)
 }
 
 pub fn lines_of_kind(text: Str, kind: Str) -> List<Text> {
