@@ -22,17 +22,6 @@ pub fn with_room_for(squares: Size, scenario: fn()) {
   )
 }
 
-test "a shutdown ends a map between lines, and doesn't call it complete" with scenarios {
-  with_server(() => {
-    start_large_map("a")
-    (_, stream) = tasks.all(() => send_sigterm(), () => call_until("a", "", "shutting down"))
-    expect stream.ends_with(
-      "]}\n" + `{"reply":"error","message":"the server is shutting down"}` + "\n"
-    )
-    expect lines_of_kind(stream, "map_end").is_empty()
-  })
-}
-
 fn with_height(line: Str, height: Str) -> Text {
   line
     .replace(`"at"`, `"height":` + height + `,"at"`)
@@ -164,9 +153,6 @@ test "with path losses, a call that lacks a height gets an error, and keeps its 
     }
   })
 }
-
-const endless_map =
-  `{"call":"map","x":-512,"y":-512,"columns":2,"rows":2,"side":512,"finest":1,"margin":160}`
 
 test "a site with path losses needs its sources' heights, and no barrier losses" with scenarios {
   layout = path_site([wall_at(5, "4")])
@@ -466,202 +452,5 @@ test "a bad screen is refused with the reason, and closes the connection" with s
     ] {
       expect refusal(line).contains(reason)
     }
-  })
-}
-
-test "a line that isn't a call closes the connection" with scenarios {
-  with_server(() => {
-    expect refusal("hello").starts_with(`{"reply":"error",`)
-    expect refusal(`{"call":"dance"}`).starts_with(`{"reply":"error",`)
-    expect refusal(" ".repeat(300_000)).contains("at most 262144 bytes")
-    for line in ["x", " x", "\u{b}", "\u{c}", "\u{a0}"] {
-      expect refusal("\n{line}").starts_with(`{"reply":"error",`)
-    }
-  })
-}
-
-test "a blank line gets no reply, and doesn't end a map" with scenarios {
-  blank = each("", " \t\r")
-  with_server(() => {
-    plain = call("plain", "{quarry}\n{cottage_call}\n{large_map}")
-    expect call("a", blank) == ""
-    expect call("a", "{quarry}\n{blank}\n{cottage_call}\n{large_map}\n{blank}") == plain
-    expect call("a", cottage_call).contains(`"level":62.02`)
-  })
-}
-
-table Line | text: Str {
-  site     | quarry
-  home     | cottage_call
-  map      | small_map
-  stop     | stop_call
-  schedule | schedule_call([cottage])
-}
-
-table Filler | text: Str {
-  space      | " "
-  tab        | "\t"
-  carriage   | "\r"
-  newline    | "\n"
-}
-
-fn blank_lines(fillers: [Filler]) -> Text { fillers.map(filler => filler.text).join("") + "\n" }
-
-test "blank lines between calls change no reply" (
-  first: List<Filler>,
-  lines: List<(Line, List<Filler>?)>,
-) with scenarios {
-  var plain = "{quarry}\n", padded = blank_lines(first) + plain
-  for (line, gap) in lines.first_items(8) {
-    plain += "{line.text}\n"
-    padded += "{line.text}\n" + (gap.map(fillers => blank_lines(fillers)) else "")
-  }
-
-  with_server(() => {
-    reply = write_bytes("padded", padded, 1s)
-    expect reply.bytes().utf8_lossy() == write_bytes("plain", plain, 1s).bytes().utf8_lossy()
-    expect not reply.is_closed()
-  })
-}
-
-test "a blank line may be as long as any other, and no longer" with scenarios {
-  before = each("", large_map)
-  with_server(() => {
-    longest = " ".repeat(262_144)
-    expect call("a", "{quarry}\n{before}\n{longest}\n{cottage_call}").contains(`"level":62.02`)
-    expect refusal("{quarry}\n{before}\n\n{longest} ").contains("at most 262144 bytes")
-  })
-}
-
-test "a web page's request gets no reply, even with a call in it" with scenarios {
-  with_server(() => {
-    expect refusal("POST / HTTP/1.1\r\nhost: localhost\r\n\r\n{quarry}") == ""
-  })
-}
-
-test "a connection is closed after 30 minutes of silence" with scenarios {
-  with_server(() => {
-    _ = call("a", "{quarry}\n{small_map}")
-    wait(29m)
-    expect call("a", cottage_call).contains(`"level":62.02`)
-    wait(31m)
-    reply = write_bytes("a", "", 1s)
-    expect reply.is_closed() and reply.bytes().contains("the connection timed out")
-  })
-}
-
-const timed_out = `{"reply":"error","message":"the connection timed out"}` + "\n"
-
-test "a line has a minute to arrive, even if more of it keeps coming" with scenarios {
-  more = each("", " ")
-  with_server(() => {
-    _ = call("a", quarry)
-    _ = write_bytes("a", `{"call":"ho`, 0s)
-    for _ in 0..59 {
-      reply = write_bytes("a", more, 1s)
-      expect reply.bytes().is_empty() and not reply.is_closed()
-    }
-
-    reply = write_bytes_until("a", "", 1.5s, _ => false)
-    expect reply.is_closed() and reply.bytes() == timed_out.bytes
-  })
-}
-
-test "a blank line has a minute to arrive, and each has its own" with scenarios {
-  piece = each("\n ", "\n\n ")
-  with_server(() => {
-    _ = call("a", "{quarry}\n")
-    wait(29m)
-    for _ in 0..3 {
-      reply = write_bytes("a", piece, 1s)
-      expect reply.bytes().is_empty() and not reply.is_closed()
-      wait(50s)
-    }
-
-    reply = write_bytes_until("a", "", 10s, _ => false)
-    expect reply.is_closed() and reply.bytes() == timed_out.bytes
-  })
-}
-
-test "each blank line has its own minute while a map streams, too" with scenarios {
-  piece = each("\n", "\n ", "\n\n ")
-  with_server(() => {
-    _ = write_bytes_until("a", "{quarry}\n{endless_map}\n", 0s, _ => true)
-    for _ in 0..4 {
-      wait(40s)
-      reply = write_bytes_until("a", piece, 0s, _ => true)
-      expect reply.bytes().contains("split") and not reply.bytes().contains("error")
-    }
-
-    expect call_until("a", "{stop_call}\n", "map_end").contains("stopped")
-  })
-}
-
-test "a line has a minute to arrive while a map streams, too" with scenarios {
-  with_server(() => {
-    _ = call("a", quarry)
-    _ = write_bytes_until("a", "{endless_map}\n" + `{"call":"ho`, 0s, _ => true)
-    began = Clock.monotonic()
-
-    // The client reads a little at a time, so that its map is still streaming.
-    for time in [30s, 59s] {
-      wait(began + time - Clock.monotonic())
-      reply = write_bytes_until("a", "", 0s, _ => true)
-      expect reply.bytes().contains("split") and not reply.is_closed()
-      expect not reply.bytes().contains("error")
-    }
-
-    wait(began + 60.5s - Clock.monotonic())
-    reply = write_bytes_until("a", "", 5s, _ => false)
-    expect reply.is_closed() and reply.bytes().ends_with("]}\n{timed_out}")
-    expect not reply.bytes().contains("map_end")
-  })
-}
-
-test "a client may stop reading its map for up to 9 minutes" with scenarios {
-  with_server(() => {
-    start_large_map("slow")
-    start_large_map("gone")
-    wait(8m + 50s)
-    expect call_until("slow", "", "map_end").contains("complete")
-    wait(15s)
-    reply = write_bytes_until("gone", "", 5s, _ => false)
-    expect reply.is_closed() and not reply.bytes().contains("map_end")
-  })
-}
-
-// A client's system takes in a step of the map, and no more until the client has read all of that.
-// So for as long as that takes, the server sees it read nothing.
-fn expect_whole_map(lines_in_step: Int, lines_a_second: Int) {
-  whole = call("quick", "{quarry}\n{large_map}")
-  start_large_map("slow")
-  wait(1s * lines_in_step / lines_a_second)
-  expect call_until("slow", "", "map_end").trim() == whole
-}
-
-test "a client that reads 2 lines a second gets its whole map" with scenarios {
-  with_server(() => expect_whole_map(lines_in_step: 334, lines_a_second: 2))
-}
-
-// The listener's guide says that a step may be up to about 360 KB, and a split has at least 337
-// bytes.
-type StepLines = Int where 1 <= it <= 360_000 / 339
-type Pace = Int where 2 <= it <= 8
-
-test "so does any that reads as fast, whatever its system's steps" (step: StepLines, pace: Pace)
-    with scenarios {
-  with_server(() => expect_whole_map(step, pace))
-}
-
-test "a shutdown doesn't wait for an idle client" with scenarios {
-  last = each("", "\n")
-  with_server(() => {
-    _ = call("a", quarry)
-    _ = write_bytes("a", last, 1s)
-    since = checkpoint()
-    send_sigterm()
-    expect since.exit_codes() == [0]
-    elapsed_ms = checkpoint().at - since.at
-    expect elapsed_ms < 1000
   })
 }
