@@ -76,94 +76,10 @@ fn reads(name: Str, level: Str, verdict: Str, loss: Str, difference: Str, barrie
   ].join("")
 }
 
-test "with path losses, it matters where a wall stands, and not where the datum is" with scenarios {
-  with_server(() => {
-    for (y, home, reply) in [
-      (5, far_farm, reads("farm", "44.43", "meets", "11.57", "0.226", "0")),
-      (150, far_farm, reads("farm", "50.10", "exceeds", "5.90", "0.018", "0")),
-      (395, far_farm, reads("farm", "40.70", "meets", "15.30", "0.591", "0")),
-      (5, mill, reads("mill", "44.95", "meets", "11.05", "0.184", "0")),
-    ] {
-      _ = call("a", path_site([wall_at(y, "4")]))
-      expect call("a", home_call(home)) == reply
-      _ = call("a", path_site([wall_at(y, "104")]).replace("2.5", "102.5"))
-      expect call("a", home_call(home).replace("1.5", "101.5")) == reply
-    }
-  })
-}
-
 // Sends a site with these walls, and returns the farm's reply.
 fn farm_behind(walls: [Text]) -> Text { call_on(path_site(walls), home_call(far_farm)) }
 
-test "a wall screens if its top reaches the line of sight" with scenarios {
-  with_server(() => {
-    expect farm_behind([wall_at(200, "2")])
-      == reads("farm", "51.00", "exceeds", "5.00", "0.000", "0")
-    expect farm_behind([wall_at(200, "1.99")])
-      == reads("farm", "56.00", "exceeds", "0.00", "null", "null")
-  })
-}
-
-test "a contribution says which wall counts" with scenarios {
-  with_server(() => {
-    expect farm_behind([wall_at(200, "6"), wall_at(5, "4")])
-      == reads("farm", "44.43", "meets", "11.57", "0.226", "1")
-    expect farm_behind([wall_at(5, "4", east: 0), wall_at(5, "4", west: 0)])
-      == reads("farm", "44.43", "meets", "11.57", "0.226", "0")
-  })
-}
-
 const yard_map = `{"call":"map","x":-8,"y":392,"columns":1,"rows":1,"side":16,"finest":16}`
-
-test "homes, schedules and maps all see over a wall from upstairs" with scenarios {
-  with_server(() => {
-    _ = call("a", path_site([wall_at(395, "4")]))
-    expect call("a", home_call(bedroom))
-      == reads("bedroom", "56.00", "exceeds", "0.00", "null", "null")
-    expect call("a", schedule_call([far_farm, bedroom]))
-      == [
-        `{"reply":"schedule","limit":45.00,"sources":[{"name":"crusher","hours":0.75,"cut":9.25}],`,
-        `"homes":[{"name":"farm","level":29.46,"verdict":"meets"},`,
-        `{"name":"bedroom","level":44.76,"verdict":"meets"}]}`,
-      ].join("")
-    expect call("a", home_call(far_farm.replace("400", "395.01"))).contains(`"level":36.20`)
-    expect call("a", with_height(yard_map, "1.5"))
-      .contains(`"level":40.70,"low":35.90,"high":56.32`)
-    expect call("a", with_height(yard_map, "4.5"))
-      .contains(`"level":56.00,"low":55.90,"high":56.32`)
-  })
-}
-
-fn needs_height(what: Str) -> Text {
-  `{"reply":"error","message":"` + what + ` needs a height, since the site has path losses"}`
-}
-
-test "with path losses, a call that lacks a height gets an error, and keeps its connection"
-    with scenarios {
-  with_server(() => {
-    usual = farm_behind([wall_at(5, "4")])
-    for (line, what) in [
-      (home_call(barn), `the home \"barn\"`),
-      (schedule_call([far_farm, barn]), `the home \"barn\"`),
-      (raise_for([far_farm, barn]), `the home \"barn\"`),
-      (Text(yard_map), "a map"),
-    ] {
-      expect call("a", line) == needs_height(what)
-      expect call("a", home_call(far_farm)) == usual
-    }
-  })
-}
-
-test "a site with path losses needs its sources' heights, and no barrier losses" with scenarios {
-  layout = path_site([wall_at(5, "4")])
-  with_server(() => {
-    expect refusal(layout.replace(path_rows, "{path_rows},{barrier_rows}")).contains("rows in both")
-    expect refusal(layout.replace(`"height":2.5,`, "")).contains("a source with no height")
-    expect call("a", layout.replace(`"path"`, `"barrier":[],"path"`)).contains(`"reply":"site"`)
-    expect call("a", quarry.replace(`"barrier":`, `"path":[],"barrier":`))
-      .contains(`"reply":"site"`)
-  })
-}
 
 fn raise_for(homes: [Text], max_height: Str = "8") -> Text {
   `{"call":"raise","barrier":"bund","max_height":MAX,"homes":[HOMES]}`
@@ -250,28 +166,6 @@ test "a raise that's out of range closes the connection" with scenarios {
     expect refusal(raise_for([far_farm], "10000.01")).contains("max_height")
     expect refusal(raise_for([far_farm], "-0.01")).contains("max_height")
     expect refusal(raise_for([far_farm]).replace("bund", "")).contains("barrier")
-  })
-}
-
-test "a path difference of exactly 2 m reads as that, in every call" with scenarios {
-  wall = `{"name":"bund","from":{"x":7,"y":9},"to":{"x":9,"y":7},"height":12}`
-  layout = path_site([Text(wall)]).replace(`"limit":45`, `"limit":60.8`).replace("2.5", "8")
-  home = `{"name":"h","at":{"x":30,"y":30},"height":1}`
-  with_server(() => {
-    reply = call_on(layout, home_call(home))
-    expect reply.contains(`"level":60.80,"limit":60.80,"verdict":"meets"`)
-    expect reply.contains(`"barrier_loss":20.00,"path_difference":2.000`)
-    expect call("a", schedule_call([Text(home)])).contains(`"hours":10.00,"cut":0.00`)
-
-    _ = call("a", layout.replace(`"height":12`, `"height":10`))
-    for max_height in ["12", "13"] {
-      expect call("a", raise_for([Text(home)], max_height)).contains(`"height":12.00`)
-    }
-
-    farther = `{"from":{"x":9,"y":11},"to":{"x":11,"y":9},"height":10}`
-    _ = call("a", layout.replace(`"height":8`, `"height":5`).replace(wall, farther))
-    other = call("a", home_call(`{"name":"h","at":{"x":24,"y":24},"height":3}`))
-    expect other.contains(`"h","level":62.68`) and other.contains(`"path_difference":2.000`)
   })
 }
 

@@ -1,6 +1,6 @@
 // How a scene's clients send lines and read replies. Each connection has a name.
 import server/scenarios { wait, write_bytes, write_bytes_until }
-import ./calls { large_map, quarry }
+import ./calls { farm, home_call, large_map, path_site, quarry }
 
 // Sends a line on the named connection, which stays open, and returns what arrives within a second.
 pub fn call(connection: Str, line: Str) -> Text {
@@ -12,6 +12,9 @@ pub fn call_on(layout: Str, line: Str) -> Text {
   _ = call("a", layout)
   call("a", line)
 }
+
+// Sends a site with these walls, and returns the farm's reply.
+pub fn farm_behind(walls: [Text]) -> Text { call_on(path_site(walls), home_call(farm)) }
 
 // Sends some lines, and reads until a reply has this text in it.
 pub fn call_until(connection: Str, lines: Str, wanted: Str) -> Text {
