@@ -84,6 +84,11 @@ pub fn with_barrier_rows(layout: Str) -> Text {
   with_field(without_field(layout, "losses.path"), "losses.barrier", barrier_rows)
 }
 
+// It's 5 m north of its machine, and 20 m long.
+pub fn screen(above: Str? = none, height: Str? = none) -> Text {
+  object([("from", point(-10, 5)), ("to", point(10, 5)), ("above", above), ("height", height)])
+}
+
 // Both are 400 m from the crusher.
 pub const farm: Text = home("farm", 0, 400, height: "1.5")
 pub const mill: Text = home("mill", 240, 320, height: "1.5")
