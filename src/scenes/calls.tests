@@ -58,7 +58,7 @@ pub fn machine(name: Str, power: Int, x: Int = 0) -> Text {
   ])
 }
 
-pub const crusher: Text = machine("crusher", 116)
+pub const crusher: Text = machine("crusher", power: 116)
 
 pub fn wall_at(y: Int, height: Str, west: Int = -300, east: Int = 300) -> Text {
   object([("name", `"bund"`), ("from", point(west, y)), ("to", point(east, y)), ("height", height)])

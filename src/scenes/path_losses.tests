@@ -3,7 +3,7 @@ import server/scenarios
 import ../main { with_server }
 import ./calls {
   barrier_rows, crusher, farm, home, home_call, mill, path_site, quarry, raise_call, schedule_call,
-  wall_at, yard_map,
+  wall_at, with_barrier_rows, yard_map,
 }
 import ./client { call, call_on, farm_behind, refusal }
 import ./fields { with_field, without_field }
@@ -94,6 +94,24 @@ test "a site with path losses needs its sources' heights, and no barrier losses"
     expect refusal(without_field(layout, "sources[0].height")).contains("a source with no height")
     expect call("a", with_field(layout, "losses.barrier", "[]")).contains(`"reply":"site"`)
     expect call("a", with_field(quarry, "losses.path", "[]")).contains(`"reply":"site"`)
+  })
+}
+
+test "a null height is a missing one" with scenarios {
+  no_height = with_field(path_site(), "sources[0].height", "null")
+  with_server(() => {
+    _ = call("a", path_site())
+    for line in [without_field(home_call(farm), "height"), yard_map] {
+      missing = call("a", line)
+      expect missing.contains("needs a height")
+      expect call("a", with_field(line, "height", "null")) == missing
+      expect call("a", home_call(farm)) == unscreened.line()
+    }
+
+    expect refusal(no_height).contains("has path losses, and a source with no height")
+    expect call("a", with_barrier_rows(no_height)) == `{"reply":"site","sources":1,"barriers":0}`
+    expect call("a", with_field(home_call(farm), "height", "null"))
+      == Report { level: "56.00", verdict: "exceeds", barrier_loss: "0.00" }.line()
   })
 }
 

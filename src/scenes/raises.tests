@@ -1,7 +1,9 @@
 // Asking how tall a wall has to be.
 import server/scenarios
 import ../main { with_server }
-import ./calls { farm, home_call, mill, path_site, raise_call, wall_at, with_barrier_rows }
+import ./calls {
+  farm, home, home_call, machine, mill, path_site, raise_call, wall_at, with_barrier_rows,
+}
 import ./client { call, call_on, farm_behind, refusal }
 import ./fields { with_field, without_field }
 import ./replies { assessed, error_line, no_raise, raised_to }
@@ -52,6 +54,15 @@ test "a raise lifts each lower piece that has the name, and no other" with scena
       == raised_to("5.08", [assessed("farm", "44.99"), assessed("mill", "41.75")])
     expect call_on(path_site([west, with_field(east, "name", `"fence"`)]), line)
       == no_raise([assessed("farm", "40.02"), assessed("mill", "50.70", "exceeds")])
+  })
+}
+
+test "a wall's pieces needn't touch, and a source may share its name" with scenarios {
+  unnamed = with_field(wall_at(100, "1"), "name", "null")
+  layout = path_site([wall_at(20, "3"), wall_at(-10, "3"), unnamed], [machine("bund", power: 116)])
+  with_server(() => {
+    expect call_on(layout, raise_call([farm, home("inn", 0, -400, height: "1.5")]))
+      == raised_to("5.08", [assessed("farm", "44.99"), assessed("inn", "42.98")])
   })
 }
 

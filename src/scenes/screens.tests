@@ -2,8 +2,8 @@
 import server/scenarios
 import ../main { with_server }
 import ./calls {
-  crusher, farm, home_call, mill, path_site, point, raise_call, schedule_call, screen, wall_at,
-  with_barrier_rows, yard_map,
+  crusher, farm, home_call, machine, mill, path_site, point, raise_call, schedule_call, screen,
+  wall_at, with_barrier_rows, yard_map,
 }
 import ./client { call, call_on, refusal }
 import ./fields { with_field, without_field }
@@ -130,6 +130,34 @@ test "a schedule counts a screen" with scenarios {
       == [
         `{"reply":"schedule","limit":45.00,"sources":[{"name":"crusher","hours":3.25,"cut":6.75}],`,
         `"homes":[{"name":"farm","level":44.82,"verdict":"meets"}]}`,
+      ].join("")
+  })
+}
+
+test "one reply can have a screen that counts and a wall that does" with scenarios {
+  sources = [
+    with_field(crusher, "screen", usual_screen),
+    machine("loader", power: 106, x: 2),
+    with_field(machine("pump", power: 100, x: -2), "screen", screen(above: "-1")),
+  ]
+
+  with_server(() => {
+    expect call_on(path_site([wall_at(-20, "6"), wall_at(150, "4")], sources), home_call(farm))
+      == [
+        `{"reply":"home","name":"farm","level":46.08,"limit":45.00,"verdict":"exceeds",`,
+        `"contributions":[`,
+        `{"source":"crusher","level":44.43,"distance":400.00,"distance_loss":60.00,`,
+        `"barrier_loss":11.57,"path_difference":0.226,"barrier":null},`,
+        `{"source":"loader","level":40.10,"distance":400.00,"distance_loss":60.00,`,
+        `"barrier_loss":5.90,"path_difference":0.018,"barrier":1},`,
+        `{"source":"pump","level":34.10,"distance":400.00,"distance_loss":60.00,`,
+        `"barrier_loss":5.90,"path_difference":0.018,"barrier":1}]}`,
+      ].join("")
+    expect call("a", schedule_call([farm]))
+      == [
+        `{"reply":"schedule","limit":45.00,"sources":[{"name":"crusher","hours":6.75,"cut":3.25},`,
+        `{"name":"loader","hours":10.00,"cut":0.00},{"name":"pump","hours":10.00,"cut":0.00}],`,
+        `"homes":[{"name":"farm","level":44.99,"verdict":"meets"}]}`,
       ].join("")
   })
 }
