@@ -3,49 +3,11 @@ part proofs/barriers
 
 import json { Json }
 import ./site { Name }
-import ./units { Displacement, Height, Length, Meters, Point, Position }
+import ./units { Length, Meters, Point, Position }
 
 // A straight wall. A bent one is several of these that share their ends, and any name.
 pub data Barrier is Json { from: Point, to: Point, height: Length, name: Name? = none }
   where from != to, "needs two different ends", height > 0, "needs a height above 0"
-
-// It reaches from any machine's height to any barrier's.
-pub type Above = Meters where -10_000 <= it <= 1_000_000
-
-// A barrier that moves with a machine. Its ends are measured from the machine.
-pub data Screen is Json {
-  from: Displacement,
-  to: Displacement,
-  height: Length? = none,  // how tall it is, where losses go by that
-  above: Above? = none,    // how far its top is above the machine, where they go by path difference
-}
-  where from != to, "needs two different ends",
-    height != some(0), "needs a height above 0",
-    (height is none) != (above is none),
-    "needs just one of `above`, for path losses, and `height`, for barrier losses"
-
-pub fn Screen.fits_at(self, machine: Point) -> Bool {
-  machine.can_move_by(@from) and machine.can_move_by(@to)
-}
-
-// Returns the height of a barrier in its place.
-fn Screen.top_at(self, machine: Height) -> Meters {
-  if @above is some(above) { machine + above } else { @height else panic("it has one of the two") }
-}
-
-pub fn Screen.has_top_in_range(self, machine: Height) -> Bool {
-  Length.of(@top_at(machine)) is some(top) and top > 0
-}
-
-pub fn Screen.placed_at(self, machine: Position) -> Barrier {
-  require @fits_at(machine.at), @has_top_in_range(machine.height)
-
-  Barrier {
-    from: machine.at.moved_by(@from),
-    to: machine.at.moved_by(@to),
-    height: @top_at(machine.height),
-  }
-}
 
 // Whether it stands in the same place, and is at least as tall.
 pub spec fn Barrier.covers(self, other: Barrier) -> Bool {

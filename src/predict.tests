@@ -1,6 +1,6 @@
-import ./barriers { Screen }
 import ./losses { Row }
 import ./samples { Sketch, Spot, at, on_ground, screen_top, site_of, with_screen_listed }
+import ./screens { Screen, Top }
 import ./units { Displacement }
 
 fn verdict_for(power: Level) -> Verdict {
@@ -130,8 +130,12 @@ test "adding a screen, or making one taller, never raises a level" (sketch: Sket
     screen = source.screen else continue
     var sources = layout.sources
     for more in [0.01, 1, 1_000_000 - screen_top(source)] {
-      (height, above) = (screen.height.map(was => was + more), screen.above.map(was => was + more))
-      sources[i] = Source { ..source, screen: Screen { ..screen, height, above } }
+      top: Top = match screen.top {
+        :height(was) => :height(was + more)
+        :above(was) => :above(was + more)
+      }
+
+      sources[i] = Source { ..source, screen: Screen { ..screen, top } }
       expect level_at(Site { ..layout, sources }, listener) <= level
     }
 
@@ -145,7 +149,7 @@ test "a quiet machine's screen doesn't lower the level from a loud one behind it
   screen = Screen {
     from: Displacement { x: -10, y: 5 },
     to: Displacement { x: 10, y: 5 },
-    height: 4,
+    top: :height(4),
   }
 
   pump = Source { name: "pump", at: at(1, 0), power: 80, hours: 10, screen }

@@ -1,7 +1,8 @@
 // Sites for the tests to share.
 import random
-import ./barriers { Barrier, Screen }
+import ./barriers { Barrier }
 import ./losses { Losses, Row }
+import ./screens { Screen }
 import ./site { Level, Period, Site, Source }
 import ./units { Decibels, Displacement, Height, Hours, Meters, Point, Position }
 
@@ -77,14 +78,16 @@ fn Sketch.screen(self, wall: Wall, machine: Height) -> Screen? {
   Screen {
     from: Displacement { x: from.x, y: from.y },
     to: Displacement { x: to.x, y: to.y },
-    height: if @is_by_path { none } else { barrier.height },
-    above: if @is_by_path { barrier.height - machine } else { none },
+    top: if @is_by_path { :above(barrier.height - machine) } else { :height(barrier.height) },
   }
 }
 
 pub fn screen_top(source: Source) -> Meters {
   screen = source.screen else panic("it needs a screen")
-  screen.height else (source.position().height + (screen.above else panic("it has no height")))
+  match screen.top {
+    :height(height) => height
+    :above(above) => source.position().height + above
+  }
 }
 
 // The site with this source alone, and its screen listed as the last barrier, as a client used to.

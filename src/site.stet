@@ -1,8 +1,9 @@
 // A proposed layout, as a client describes it. These types refuse anything out of range as it's
 // read.
 import json { Json }
-import ./barriers { Barrier, Screen }
+import ./barriers { Barrier }
 import ./losses { Losses }
+import ./screens { Screen }
 import ./units { Decibels, Height, Hours, Meters, Point, Position }
 
 pub const max_sources = 200
@@ -24,7 +25,7 @@ pub data Source is Json {
 }
   where min_hours <= hours, "has more min_hours than hours",
     screen is not some(own) or own.fits_at(at), "has a screen that reaches past 10,000 km",
-    screen is not some(own) or own.has_top_in_range(height_or_any(height)),
+    screen is not some(own) or own.top.is_in_range(height_or_any(height)),
     "has a screen whose top isn't at a height above 0 and at most 1,000,000"
 
 pub data Site is Json {
@@ -43,9 +44,9 @@ pub data Site is Json {
     "has path losses, and a source with no height",
     sources.all(source => source.hours <= period), "has a source that runs longer than the period",
     has_distinct_names(sources), "has two sources with the same name",
-    not losses.is_by_path() or sources.all(source => source.screen?.height is none),
+    not losses.is_by_path() or screens_suit(sources, losses),
     "has path losses, so a screen needs `above` in place of `height`",
-    losses.is_by_path() or sources.all(source => source.screen?.above is none),
+    losses.is_by_path() or screens_suit(sources, losses),
     "has barrier losses, so a screen needs `height` in place of `above`"
 
 pub data Home is Json { name: Name, at: Point, height: Height? = none }
@@ -63,13 +64,7 @@ pub fn Home.position(self) -> Position { Position { at: @at, height: height_or_a
 // Whether it's the same machine, but that it may have gained a screen, or a taller one.
 pub spec fn Source.is_no_less_screened(self, other: Source) -> Bool {
   self == Source { ..other, screen: @screen }
-    and if other.screen is some(low) {
-      @screen is some(tall)
-        and tall.from == low.from
-        and tall.to == low.to
-        and (if low.height is some(was) { tall.height is some(now) and now >= was } else { true })
-        and (if low.above is some(was) { tall.above is some(now) and now >= was } else { true })
-    }
+    and if other.screen is some(low) { @screen is some(tall) and tall.covers(low) }
 }
 
 // Whether it's the same machine, but this much higher.
@@ -94,6 +89,10 @@ pub fn Source.walls(self, listed: [Barrier]) -> List<Barrier> {
   var walls = listed.map(wall => Barrier { from: wall.from, to: wall.to, height: wall.height })
   walls.push(screen.placed_at(@position()))
   walls
+}
+
+fn screens_suit(sources: [Source], site_losses: Losses) -> Bool {
+  sources.all(source => source.screen is not some(own) or own.top.suits(site_losses))
 }
 
 fn has_distinct_names(sources: [Source]) -> Bool {

@@ -1,5 +1,6 @@
-import ./barriers { Barrier, Screen }
+import ./barriers { Barrier }
 import ./samples { Sketch, Spot, at, site_of, with_screen_listed }
+import ./screens { Screen }
 import ./units { Displacement, Meters }
 
 const crusher: Source = Source { name: "crusher", at: at(0, 0), power: 110, hours: 10 }
@@ -26,7 +27,7 @@ test "a screen and a wall that meet hide a square together" {
   screen = Screen {
     from: Displacement { x: -50, y: 50 },
     to: Displacement { x: 0, y: 50 },
-    height: 4,
+    top: :height(4),
   }
 
   wall = Barrier { from: at(0, 50), to: at(50, 50), height: 4 }
