@@ -84,8 +84,9 @@ pub spec fn is_at_most(less: PathDifference?, more: PathDifference?) -> Bool {
   if less is some(small) { more is some(large) and small <= large } else { true }
 }
 
-// The wall that counts, by its position in the list.
-pub data Detour { barrier: Size, difference: PathDifference }
+// The wall that counts, by its position among those that were searched. For a machine's walls that
+// may be past the end of the listed barriers, and then it's the machine's screen.
+pub data Detour { wall: Size, difference: PathDifference }
 
 // Returns the first of the walls with the greatest path difference, or none if no wall screens.
 pub fn longest_detour(walls: [Barrier], source: Position, listener: Position) -> Detour? {
@@ -94,19 +95,19 @@ pub fn longest_detour(walls: [Barrier], source: Position, listener: Position) ->
   }
 
   claim if result is some(detour) {
-    detour.barrier < walls.size
-      and difference_over(walls[detour.barrier], source, listener) == detour.difference
-      and every i in 0..detour.barrier {
+    detour.wall < walls.size
+      and difference_over(walls[detour.wall], source, listener) == detour.difference
+      and every i in 0..detour.wall {
         not is_at_most(detour.difference, difference_over(walls[i], source, listener))
       }
   }
 
   line = Sightline.new(source, listener)
   var best: Detour? = none
-  for barrier, wall in walls {
+  for i, wall in walls {
     difference = line.difference_over(wall) else continue
     if best is some(detour) and detour.difference >= difference { continue }
-    best = Detour { barrier, difference }
+    best = Detour { wall: i, difference }
   }
 
   best

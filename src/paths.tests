@@ -23,9 +23,9 @@ expect over(bund(0, 4)) is none
 expect over(bund(400, 4)) is none
 
 test "the greatest path difference counts, and of equals the first" {
-  expect longest_detour([bund(200, 6), bund(5, 4)], crusher, farm)?.barrier == 1
-  expect longest_detour([bund(5, 4), bund(200, 6)], crusher, farm)?.barrier == 0
-  expect longest_detour([bund(200, 1), bund(200, 2), bund(200, 2.1)], crusher, farm)?.barrier == 1
+  expect longest_detour([bund(200, 6), bund(5, 4)], crusher, farm)?.wall == 1
+  expect longest_detour([bund(5, 4), bund(200, 6)], crusher, farm)?.wall == 0
+  expect longest_detour([bund(200, 1), bund(200, 2), bund(200, 2.1)], crusher, farm)?.wall == 1
 }
 
 test "a path can span the world" {

@@ -3,6 +3,7 @@ import ./barriers { Barrier, screening_height }
 import ./energy { Dose }
 import ./losses { Loss, Losses, loss_at }
 import ./paths { PathDifference, Detour, longest_detour }
+import ./screens { position_in_list }
 import ./site { Home, Level, Name, Site, Source }
 import ./units { Decibels, Meters, Position, to_fine }
 
@@ -27,12 +28,7 @@ pub fn Route.new(
 }
 
 pub fn route(site_losses: Losses, listed: [Barrier], source: Source, to: Position) -> Route {
-  // Only a source that has a screen pays for a copy of the list.
-  if source.screen is none {
-    return route_past(site_losses, listed, source.position(), to)
-  }
-
-  route_past(site_losses, source.walls(listed), source.position(), to)
+  route_past(site_losses, source.walls(listed).all(), source.position(), to)
 }
 
 pub fn route_past(site_losses: Losses, walls: [Barrier], from: Position, to: Position) -> Route {
@@ -166,7 +162,7 @@ proof fn more_wall_gives_less_dose(before: Site, after: Site, source: Source, li
   claim dose_at(after.losses, after.barriers, source, listener)
     <= dose_at(before.losses, before.barriers, source, listener)
 
-  (less, more) = (source.walls(before.barriers), source.walls(after.barriers))
+  (less, more) = (source.walls(before.barriers).all(), source.walls(after.barriers).all())
   more_wall_loses_no_less(after.losses, less, more, source.position(), listener)
   more_loss_gives_less_dose(
     source,
@@ -232,7 +228,7 @@ proof fn more_screen_gives_less_dose(
   claim dose_at(layout.losses, layout.barriers, after, listener)
     <= dose_at(layout.losses, layout.barriers, before, listener)
 
-  (less, more) = (before.walls(layout.barriers), after.walls(layout.barriers))
+  (less, more) = (before.walls(layout.barriers).all(), after.walls(layout.barriers).all())
   more_wall_loses_no_less(layout.losses, less, more, before.position(), listener)
   more_loss_gives_less_dose(
     before,
@@ -307,8 +303,8 @@ proof fn datum_changes_no_dose(
     == dose_at(before.losses, before.barriers, source, listener)
 
   paths.datum_changes_no_detour(
-    source.walls(before.barriers),
-    moved.walls(after.barriers),
+    source.walls(before.barriers).all(),
+    moved.walls(after.barriers).all(),
     lift,
     (source.position(), listener),
     (moved.position(), lifted),
@@ -415,8 +411,8 @@ pub fn contributions(layout: Site, listener: Position) -> List<Contribution> {
   is_by_path = layout.losses.is_by_path()
   parts = layout.sources.map(source => {
     way = route(layout.losses, layout.barriers, source, listener)
-    listed = if way.detour is some(detour) and detour.barrier < layout.barriers.size {
-      some(detour.barrier)
+    listed = if way.detour is some(detour) {
+      position_in_list(layout.barriers, detour.wall)
     } else {
       none
     }

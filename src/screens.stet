@@ -85,3 +85,46 @@ pub spec fn Screen.covers(self, other: Screen) -> Bool {
     :above(was) => @top is :above(now) and now >= was
   }
 }
+
+// The walls that may screen one machine: the listed barriers, and then its own screen. Other
+// machines' screens don't count, or adding a source could lower a level.
+pub type Walls = listed([Barrier]) | with_screen(List<Barrier>)
+
+pub fn Walls.new(listed: [Barrier], screen: Screen?, machine: Position) -> Walls {
+  from listed
+  require if screen is some(own) {
+    own.fits_at(machine.at) and own.top.is_in_range(machine.height)
+  }
+
+  claim result.all().size == listed.size + if screen is none { 0 } else { 1 }
+  claim every i, wall in listed {
+    result.all()[i].covers(wall) and wall.covers(result.all()[i])
+  }
+
+  claim if screen is some(own) {
+    result.all()[listed.size] == own.placed_at(machine)
+  } else {
+    result.all() == listed
+  }
+
+  // Only a machine that has a screen pays for a copy of the list.
+  own = screen else return :listed(listed)
+
+  // Names don't screen anything, and copying them would take longer than the geometry does.
+  var walls = listed.map(wall => Barrier { from: wall.from, to: wall.to, height: wall.height })
+  walls.push(own.placed_at(machine))
+  :with_screen(walls)
+}
+
+pub fn Walls.all(self) -> [Barrier] {
+  match self {
+    :listed(walls) => walls
+    :with_screen(walls) => walls
+  }
+}
+
+// Given a wall's position in `Walls.all`, returns its position among the listed barriers. Returns
+// none if it's past their end, since that wall is the screen.
+pub fn position_in_list(listed: [Barrier], wall: Size) -> Size? {
+  if wall < listed.size { wall } else { none }
+}

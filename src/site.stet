@@ -3,7 +3,7 @@
 import json { Json }
 import ./barriers { Barrier }
 import ./losses { Losses }
-import ./screens { Screen }
+import ./screens { Screen, Walls }
 import ./units { Decibels, Height, Hours, Meters, Point, Position }
 
 pub const max_sources = 200
@@ -72,24 +72,7 @@ pub spec fn Source.is_lifted(self, other: Source, lift: Meters) -> Bool {
   self == Source { ..other, height: @height } and @position().is_lifted(other.position(), lift)
 }
 
-// Returns the listed barriers, and then its own screen. Other machines' screens don't count, or
-// adding a source could lower a level.
-pub fn Source.walls(self, listed: [Barrier]) -> List<Barrier> {
-  claim result.size == listed.size + if @screen is none { 0 } else { 1 }
-  claim every i, wall in listed { result[i].covers(wall) and wall.covers(result[i]) }
-  claim if @screen is some(own) {
-    result[listed.size] == own.placed_at(@position())
-  } else {
-    result == listed
-  }
-
-  screen = @screen else return listed
-
-  // Names don't screen anything, and copying them would take longer than the geometry does.
-  var walls = listed.map(wall => Barrier { from: wall.from, to: wall.to, height: wall.height })
-  walls.push(screen.placed_at(@position()))
-  walls
-}
+pub fn Source.walls(self, listed: [Barrier]) -> Walls { Walls.new(listed, @screen, @position()) }
 
 fn screens_suit(sources: [Source], site_losses: Losses) -> Bool {
   sources.all(source => source.screen is not some(own) or own.top.suits(site_losses))

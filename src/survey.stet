@@ -75,20 +75,9 @@ pub fn read_square(layout: Site, square: Square, height: Height) -> Reading {
 fn route_range(layout: Site, source: Source, square: Square, height: Height) -> (Route, Route) {
   nearest = source.at.distance_to(square.nearest_to(source.at))
   farthest = source.at.distance_to(square.farthest_from(source.at))
-
-  // As for one route, only a source that has a screen pays for a copy of the list.
-  (least, greatest) = if source.screen is none {
-    barrier_loss_range(layout.losses, layout.barriers, source.position(), square, height)
-  } else {
-    barrier_loss_range(
-      layout.losses,
-      source.walls(layout.barriers),
-      source.position(),
-      square,
-      height,
-    )
-  }
-
+  walls = source.walls(layout.barriers)
+  (least, greatest) =
+    barrier_loss_range(layout.losses, walls.all(), source.position(), square, height)
   (Route.new(layout.losses, nearest, least), Route.new(layout.losses, farthest, greatest))
 }
 
@@ -154,7 +143,7 @@ proof fn dose_is_in_range(layout: Site, source: Source, square: Square, listener
   curve = layout.losses.distance
   barrier_loss_is_in_range(
     layout.losses,
-    source.walls(layout.barriers),
+    source.walls(layout.barriers).all(),
     source.position(),
     square,
     listener,

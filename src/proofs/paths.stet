@@ -88,8 +88,8 @@ pub proof fn more_wall_screens_no_less(
   )
 
   if longest_detour(less, source, listener) is some(detour)
-      and more.first_where(wall => wall.covers(less[detour.barrier])) is some(tall) {
-    taller_wall_screens_no_less(source, listener, less[detour.barrier], tall)
+      and more.first_where(wall => wall.covers(less[detour.wall])) is some(tall) {
+    taller_wall_screens_no_less(source, listener, less[detour.wall], tall)
   }
 }
 
