@@ -30,6 +30,10 @@ pub spec fn are_lifted(lifted: [Barrier], walls: [Barrier], lift: Meters) -> Boo
   }
 }
 
+// A proof's lists may be of any size, but the code that a lemma is about can only be given one that
+// Stet could hold. It rules out no real site.
+pub spec fn fit_in_a_list(walls: [Barrier]) -> Bool { walls.size <= Size.max_items() }
+
 // Twice the area of the triangle, which is negative if it runs clockwise.
 spec fn sweep(eye: Point, a: Point, b: Point) -> Int {
   opaque

@@ -1,5 +1,6 @@
 // Converts between decibels and energy. Sounds are added as whole numbers of energy, so a total is
 // exact and doesn't depend on the order of its parts.
+import ./site { max_level, max_sources }
 import ./units { Decibels, Hours }
 
 // The scale has a step for each hundredth of a decibel. Its top leaves room for the most sources
@@ -87,11 +88,11 @@ pub proof fn louder_is_more_energy(quieter: Decibels, louder: Decibels) {
   claim at_level(quieter) <= at_level(louder)
 }
 
-const has_headroom: Bool = 200 * at_level(160) <= at_level(loudest)
+const has_headroom: Bool = max_sources * at_level(max_level) <= at_level(loudest)
 
 // The most sources that a site can have, all at the greatest power, are still on the scale.
 pub proof fn loudest_site_fits(total: i128, period: Hours) {
-  require 0 < period <= 24, total <= 200 * dose(at_level(160), period)
+  require 0 < period <= 24, total <= max_sources * dose(at_level(max_level), period)
   claim is_on_scale(total, period)
 
   prove has_headroom

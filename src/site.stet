@@ -8,9 +8,10 @@ import ./units { Decibels, Height, Hours, Meters, Point, Position }
 
 pub const max_sources = 200
 pub const max_barriers = 500
+pub const max_level: Decibels = 160
 
 pub type Name = Text where 1 <= it.size <= 100
-pub type Level = Decibels where 0 <= it <= 160
+pub type Level = Decibels where 0 <= it <= max_level
 pub type WorkingHours = Hours where 0 <= it <= 24
 pub type Period = Hours where 0 < it <= 24
 

@@ -81,7 +81,7 @@ pub proof fn more_wall_screens_no_less(
   source: Position,
   listener: Position,
 ) {
-  require barriers.cover_all(more, less), less.size <= 1 << 48, more.size <= 1 << 48
+  require barriers.cover_all(more, less), barriers.fit_in_a_list(less), barriers.fit_in_a_list(more)
   claim is_at_most(
     longest_detour(less, source, listener)?.difference,
     longest_detour(more, source, listener)?.difference,
@@ -101,7 +101,7 @@ pub proof fn datum_changes_no_detour(
   path: (Position, Position),
   moved: (Position, Position),
 ) {
-  require barriers.are_lifted(lifted, walls, lift), walls.size <= 1 << 48
+  require barriers.are_lifted(lifted, walls, lift), barriers.fit_in_a_list(walls)
   require moved.0.is_lifted(path.0, lift), moved.1.is_lifted(path.1, lift)
   claim longest_detour(lifted, moved.0, moved.1)?.difference
     == longest_detour(walls, path.0, path.1)?.difference
@@ -211,7 +211,7 @@ pub proof fn difference_is_in_range(
   square: Square,
   listener: Position,
 ) {
-  require square.holds(listener.at), walls.size <= 1 << 48
+  require square.holds(listener.at), barriers.fit_in_a_list(walls)
 
   spec difference = longest_detour(walls, source, listener)?.difference
   claim is_at_most(least_difference(walls, source, square, listener.height), difference)

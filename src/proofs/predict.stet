@@ -7,15 +7,41 @@ pub proof fn more_loss_gives_less_dose(source: Source, clear: Route, lossy: Rout
   claim lossy.dose_from(source) <= clear.dose_from(source)
 }
 
+// If each source gives no more than its counterpart, nor do they all together.
+proof fn doses_add_up(
+  site_losses: Losses,
+  walls: [Barrier],
+  quieter: [Source],
+  louder: [Source],
+  listener: Position,
+) {
+  require quieter.size == louder.size, walls.size <= site.max_barriers
+  require every i, source in louder {
+    dose_at(site_losses, walls, quieter[i], listener)
+      <= dose_at(site_losses, walls, source, listener)
+  }
+
+  claim quieter.sum(source => dose_at(site_losses, walls, source, listener))
+    <= louder.sum(source => dose_at(site_losses, walls, source, listener))
+
+  if louder.size > 0 {
+    last = louder.size - 1
+    doses_add_up(site_losses, walls, quieter[..last], louder[..last], listener)
+  }
+}
+
 pub proof fn total_is_on_scale(layout: Site, listener: Position) {
   claim energy.is_on_scale(total_dose(layout, listener), layout.period)
 
-  most = energy.dose(energy.at_level(160), layout.period)
+  most = energy.dose(energy.at_level(site.max_level), layout.period)
   prove every source in layout.sources {
     dose_at(layout.losses, layout.barriers, source, listener) <= most
   } by {
     way = route(layout.losses, layout.barriers, source, listener)
-    energy.louder_is_more_energy(source.power - way.distance_loss - way.barrier_loss, 160)
+    energy.louder_is_more_energy(
+      source.power - way.distance_loss - way.barrier_loss,
+      site.max_level,
+    )
   }
 
   doses = layout.sources.map(source => dose_at(layout.losses, layout.barriers, source, listener))
@@ -91,7 +117,7 @@ proof fn more_wall_loses_no_less(
   from: Position,
   to: Position,
 ) {
-  require barriers.cover_all(more, less), less.size <= 1 << 48, more.size <= 1 << 48
+  require barriers.cover_all(more, less), barriers.fit_in_a_list(less), barriers.fit_in_a_list(more)
   claim route_past(site_losses, less, from, to).barrier_loss
     <= route_past(site_losses, more, from, to).barrier_loss
 
@@ -148,28 +174,6 @@ proof fn more_screen_gives_less_dose(
     route(layout.losses, layout.barriers, before, listener),
     route(layout.losses, layout.barriers, after, listener),
   )
-}
-
-proof fn doses_add_up(
-  site_losses: Losses,
-  walls: [Barrier],
-  quieter: [Source],
-  louder: [Source],
-  listener: Position,
-) {
-  require quieter.size == louder.size, walls.size <= site.max_barriers
-  require every i, source in louder {
-    dose_at(site_losses, walls, quieter[i], listener)
-      <= dose_at(site_losses, walls, source, listener)
-  }
-
-  claim quieter.sum(source => dose_at(site_losses, walls, source, listener))
-    <= louder.sum(source => dose_at(site_losses, walls, source, listener))
-
-  if louder.size > 0 {
-    last = louder.size - 1
-    doses_add_up(site_losses, walls, quieter[..last], louder[..last], listener)
-  }
 }
 
 // Nothing has a height of its own that's left behind when the sources, the listed barriers and the
@@ -240,31 +244,15 @@ pub proof fn shorter_hours_never_raise_a_level(shorter: Site, longer: Site, list
   require shorter.barriers == longer.barriers
   claim level_at(shorter, listener) <= level_at(longer, listener)
 
-  shorter_hours_give_less_dose(
-    longer.losses, longer.barriers, shorter.sources, longer.sources, listener,
-  )
+  prove every i, source in longer.sources {
+    dose_at(longer.losses, longer.barriers, shorter.sources[i], listener)
+      <= dose_at(longer.losses, longer.barriers, source, listener)
+  }
+
+  doses_add_up(longer.losses, longer.barriers, shorter.sources, longer.sources, listener)
   energy.more_dose_is_never_quieter(
     total_dose(shorter, listener),
     total_dose(longer, listener),
     longer.period,
   )
-}
-
-proof fn shorter_hours_give_less_dose(
-  site_losses: Losses,
-  walls: [Barrier],
-  shorter: [Source],
-  longer: [Source],
-  listener: Position,
-) {
-  require run_no_longer(shorter, longer), walls.size <= site.max_barriers
-  claim shorter.sum(source => dose_at(site_losses, walls, source, listener))
-    <= longer.sum(source => dose_at(site_losses, walls, source, listener))
-
-  if longer.size > 0 {
-    last = longer.size - 1
-    shorter_hours_give_less_dose(site_losses, walls, shorter[..last], longer[..last], listener)
-    prove dose_at(site_losses, walls, shorter[last], listener)
-      <= dose_at(site_losses, walls, longer[last], listener)
-  }
 }
