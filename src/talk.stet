@@ -2,6 +2,7 @@
 import net
 import tasks
 import server/listener
+import ./lines
 import ./noise_map { Batch, Split }
 import ./protocol { max_line_size, problem }
 import ./session { Session }
@@ -78,16 +79,8 @@ fn converse(edit connection: listener.Connection) {
       stream(edit connection, edit client, batch)
     } else {
       connection.idle_timeout = options.idle_timeout
-      skip_blank_lines(edit connection)
-      line = connection.read_line(max_line_size) catch :closed {
-        last_line(edit connection) else fail listener.EndReason.closed
-      }
-
-      if is_blank(line) {
-        end_blank_line(edit connection)
-      } else {
-        answer_line(edit connection, edit client, line)
-      }
+      line = lines.next_call(edit connection)
+      answer_line(edit connection, edit client, line)
     }
   }
 }
@@ -161,54 +154,11 @@ fn answer_until(
     invariant identical(client.map, old client.map)
     invariant listener.Connection.send never failed and is_all_flushed()
 
-    line = (line_before(edit connection, ready, watch) catch :closed { last_line(edit connection) })
-      else return
-    if is_blank(line) {
-      end_blank_line(edit connection)
-    } else {
-      answer_line(edit connection, edit client, line)
-    }
-
+    line = lines.next_call_before(edit connection, ready, watch) else return
+    answer_line(edit connection, edit client, line)
     if not client.is_streaming() { return tasks.cancel_siblings() }
     if watch.was_woken() { return }  // A flood of calls doesn't hold up the map.
   }
-}
-
-// Returns none once the batch is ready, unless all of a line has arrived.
-fn line_before(
-  edit connection: listener.Connection,
-  ready: tasks.Notify,
-  watch: tasks.Watch,
-) -> List<u8>? {
-  // read_line_or doesn't read the socket when its test is already true, and nor does a wait of 0s.
-  // A line that's overdue is only noticed by a wait of at least 1ms, which a batch may not last.
-  pause = if connection.buffered_size() == 0 { 50us } else { 1ms }
-  _ = connection.wait_for_more_input_or(ready, pause, () => false)
-  skip_blank_lines(edit connection)
-  connection.read_line_or(max_line_size, ready, () => watch.was_woken())
-}
-
-const blank = ascii_set(" \t\r\n")
-
-fn is_blank(line: [u8]) -> Bool { line.skip(0, blank) == line.size }
-
-fn end_blank_line(edit connection: listener.Connection) {
-  connection.mark_idle()  // The next line has its own time to arrive.
-  _ = tasks.sleep(50us)   // Otherwise a flood of them would keep the core for 1 ms at a time.
-}
-
-// Drops the blank lines that have already arrived. If they were read one at a time, each would give
-// a map a turn, and the call behind them would be answered later than without them.
-fn skip_blank_lines(edit connection: listener.Connection) {
-  ahead = connection.buffered().first_items(max_line_size)  // A longer line is left to be refused.
-  end = ahead[..ahead.skip(0, blank)].find_last('\n') else return
-  connection.skip(end + 1)
-  connection.mark_idle()
-}
-
-// A client may close just its sending side, as a script does, with no newline after its last call.
-fn last_line(edit connection: listener.Connection) -> List<u8>? {
-  if connection.buffered_size() == 0 { none } else { connection.read_some(max_line_size) }
 }
 
 // Sending waits for a client that reads slowly, so a map is never worked out far ahead of it.
@@ -236,8 +186,8 @@ fn send_splits(
   send_now(edit connection, protocol.lines(client.sharpen(splits)))
 }
 
-fn send_now(edit connection: listener.Connection, lines: Str) {
-  connection.send(lines)
+fn send_now(edit connection: listener.Connection, text: Str) {
+  connection.send(text)
   connection.flush()
   connection.mark_idle()  // Between replies, a shutdown can say goodbye, and needn't wait.
 }
