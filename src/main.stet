@@ -6,6 +6,8 @@ import cli
 import net
 import tasks
 import server/listener
+import ./closing
+import ./limits
 import ./raise
 import ./room { Ledger, Room }
 import ./schedule
@@ -31,14 +33,14 @@ fn serve() {
   Options { listen: address } = cli.read<Options>("noise-maps")
 
   // Unless it's given a number, the listener lets in a few more than fit, from new addresses.
-  max_connections = talk.options.effective_max_connections()
+  max_connections = limits.listening.effective_max_connections()
   has_listened = listener.serve(
     address.host,
     address.port,
-    listener.Options { ..talk.options, max_connections },
+    listener.Options { ..limits.listening, max_connections },
     port => Console.line("listening on {address.line_with_port(port)}"),
     connection => talk.handle_connection(edit connection),
-    talk.send_goodbye,
+    closing.send_goodbye,
   )
   if not has_listened { tasks.quit(1) }
 }

@@ -1,7 +1,7 @@
 // The memory that all maps share. A map asks for room before it grows, because the runtime's own
 // answer to a shortage is to reset the connection.
-import runtime
 import tasks { Notify }
+import ./limits
 
 // A square that's waiting to be split takes 24 bytes. The rest is for the smaller queues that a map
 // has outgrown, which aren't freed at once, and to spare.
@@ -48,12 +48,7 @@ pub type Ledger { capacity: Size, used: Size = 0, shares: Map<Notify, Size> = Ma
 
 pub fn Ledger.new(capacity: Size) -> Ledger { Ledger { capacity } }
 
-// The listener allows half of the memory for connections, and the runtime starts to stop tasks at
-// three quarters. Maps get the quarter in between.
-pub fn Ledger.for_process() -> Ledger {
-  limit = runtime.read(:memory_limit) else Size.max_items()
-  Ledger.new(limit / 4 / square_bytes)
-}
+pub fn Ledger.for_process() -> Ledger { Ledger.new(limits.memory_for_maps() / square_bytes) }
 
 // Sets the size of a share, unless that wouldn't fit.
 fn Ledger.hold(edit self, id: Notify, squares: Size) -> Bool {

@@ -1,29 +1,12 @@
 // Handles one connection: it reads each call, and sends the replies.
-import net
 import tasks
 import server/listener
+import ./closing
+import ./limits
 import ./lines
 import ./noise_map { Batch, Split }
-import ./protocol { max_line_size, problem }
+import ./protocol { problem }
 import ./session { Session }
-
-pub const options: listener.Options = listener.Options {
-  idle_timeout: 30m,  // A consultant may study one answer for a while before the next call.
-  request_read_timeout: 60s,
-
-  // A client's system reports its reading in steps of up to about 360 KB, and at 2 lines a second
-  // one of those takes nearly this long.
-  write_timeout: 9m,
-  shutdown_timeout: 4s,
-  files_per_connection: 0,
-
-  // The heaviest calls take up to about 3.7 MB, without their map's room. test/heavy.py tries them.
-  memory_per_connection: 4 << 20,
-  evict_when_full: :never,
-
-  // The slowest coarse map takes about 30 s, on a helper thread.
-  limits: tasks.Limits { cpu: :per_slice(5m), memory: 64 << 20 },
-}
 
 // A line that isn't a call closes the connection. Otherwise the calls behind a refused site would
 // be answered for the site before it.
@@ -35,27 +18,10 @@ pub fn handle_connection(edit connection: listener.Connection) {
       BadLine(bad) => connection.send(problem(bad.message).line())
       session.Canceled(_) => fail listener.EndReason.draining  // Only a shutdown cancels work.
       listener.EndReason(reason) => {
-        if reason is :closed { finish_sending(connection.socket) }
+        if reason is :closed { closing.finish_sending(connection.socket) }
         fail reason
       }
     }
-  }
-}
-
-// A client that has closed its sending side may still be reading. Once the socket is closed, the
-// system only waits a few minutes for it, so this waits as long as a write would.
-fn finish_sending(socket: net.ConnId) {
-  var left = Net.unacked_bytes(socket), last_read = Clock.monotonic()
-  if left == 0 { return }
-
-  Net.shutdown(socket)
-  loop {
-    still_left = Net.unacked_bytes(socket)
-    if still_left == 0 or Net.peek(socket) is :broken or listener.is_draining() { return }
-    if still_left < left { (left, last_read) = (still_left, Clock.monotonic()) }
-    silence = Clock.monotonic() - last_read
-    if silence > options.write_timeout { fail listener.EndReason.aborted }
-    if tasks.sleep(1ms + silence / 1000) is not :woke { return }
   }
 }
 
@@ -78,7 +44,7 @@ fn converse(edit connection: listener.Connection) {
     if client.next_batch() is some(batch) {
       stream(edit connection, edit client, batch)
     } else {
-      connection.idle_timeout = options.idle_timeout
+      connection.idle_timeout = limits.listening.idle_timeout
       line = lines.next_call(edit connection)
       answer_line(edit connection, edit client, line)
     }
@@ -190,28 +156,4 @@ fn send_now(edit connection: listener.Connection, text: Str) {
   connection.send(text)
   connection.flush()
   connection.mark_idle()  // Between replies, a shutdown can say goodbye, and needn't wait.
-}
-
-// The listener calls this whenever a connection ends, unless handle_connection returned normally.
-pub fn send_goodbye(socket: net.Conn, reason: listener.EndReason) {
-  message: Text = match reason {
-    :full => "the server is full"
-    :draining => "the server is shutting down"
-    :idle => "the connection timed out"
-    :too_long => "a line can have at most {max_line_size} bytes"
-    :stopped(_) | :closed | :aborted => return
-  }
-
-  _ = Net.write(socket, problem(message).line())
-  if reason is :full { discard_calls(socket) }
-}
-
-// A client that's turned away may not have sent its first call yet. If the socket were closed by
-// then, the client would be reset as it sent, and might never read why.
-fn discard_calls(socket: net.Conn) {
-  Net.shutdown(socket)
-  var input = List<u8>()
-  tasks.limit_waits(500ms, () => {
-    while Net.read(socket, edit input, 16 << 10) is :ok(_) { input.clear() }
-  })
 }
