@@ -66,10 +66,12 @@ pub fn Barrier.is_in_the_way(self, source: Point, listener: Point) -> Bool {
   @separates(source, listener) and turn(source, listener, @from) * turn(source, listener, @to) <= 0
 }
 
-// A distance from a wall's line, times the wall's length.
-pub type Offset = Int where it >= 0
+// A distance from a wall's line, times the wall's length, which keeps it a whole number.
+pub type ScaledDistance = Int where it >= 0
 
-pub fn Barrier.offset(self, point: Point) -> Offset { twice_area(@from, @to, point).abs() }
+pub fn Barrier.scaled_distance_to(self, point: Point) -> ScaledDistance {
+  twice_area(@from, @to, point).abs()
+}
 
 // Returns the height of the tallest wall in the way, or 0 if the view is clear.
 pub fn screening_height(walls: [Barrier], source: Point, listener: Point) -> Length {
@@ -127,8 +129,13 @@ pub fn Barrier.may_screen(self, source: Point, corners: [Point; 4]) -> Bool {
     and corners.any(corner => turn(source, left, corner) <= 0)
 }
 
-// Returns the least and the greatest offset of the part of the square that's beyond the wall.
-pub fn Barrier.offsets_beyond(self, source: Point, corners: [Point; 4]) -> (Offset, Offset) {
+// Returns the least and the greatest scaled distance of the part of the square that's beyond the
+// wall.
+pub fn Barrier.scaled_distances_beyond(
+  self,
+  source: Point,
+  corners: [Point; 4],
+) -> (ScaledDistance, ScaledDistance) {
   (a, b) = (twice_area(@from, @to, corners[0]), twice_area(@from, @to, corners[1]))
   (c, d) = (twice_area(@from, @to, corners[2]), twice_area(@from, @to, corners[3]))
   (low, high) = (min(min(a, b), min(c, d)), max(max(a, b), max(c, d)))

@@ -3,7 +3,7 @@
 import ./site { max_level, max_sources }
 import ./units { Decibels, Hours }
 
-// The scale has a step for each hundredth of a decibel. Its top leaves room for the most sources
+// The scale has an entry for each hundredth of a decibel. Its top leaves room for the most sources
 // that a site can have, all at the greatest power.
 const quietest: Decibels = -60
 const loudest: Decibels = 190
@@ -11,37 +11,37 @@ const loudest: Decibels = 190
 // 2^104 is over 10^31, which is the top of the scale.
 pub type Energy = i128 where 0 < it <= 1 << 104
 
-const step_count = (loudest - quietest).units + 1
+const scale_size = (loudest - quietest).units + 1
 
-type Scale { steps: List<Energy> } where steps.size == step_count, steps.is_sorted()
+type Scale { energies: List<Energy> } where energies.size == scale_size, energies.is_sorted()
 
-// The energy of each step, which is a million at the bottom and ten times more for each 10 dB.
-const scale: Scale = Scale { steps: List.filled_by(step_count, step => step_energy(step)) }
+// The energy of each entry, which is a million at the bottom and ten times more for each 10 dB.
+const scale: Scale = Scale { energies: List.filled_by(scale_size, index => energy_for(index)) }
 
-fn step_energy(step: Int) -> Energy {
+fn energy_for(index: Int) -> Energy {
   digits =
-    F64(10).pow(6.0 + F64(step % 1000) / 1000.0).round().to_int() else panic("it has 7 digits")
+    F64(10).pow(6.0 + F64(index % 1000) / 1000.0).round().to_int() else panic("it has 7 digits")
   var energy = i128(digits)
-  for _ in 0..step / 1000 { energy *= 10 }
+  for _ in 0..index / 1000 { energy *= 10 }
   energy
 }
 
 // A place on the scale. It stands for an energy in an eighth of the memory.
-pub type Step = u16 where it < step_count
+pub type Index = u16 where it < scale_size
 
 // A sound that's below the scale counts as its bottom, which is too faint to change any level.
-pub fn step_of(level: Decibels) -> Step {
+pub fn index_of(level: Decibels) -> Index {
   require level <= loudest
 
   if level < quietest { 0 } else { u16((level - quietest).units) }
 }
 
-pub fn at_step(step: Step) -> Energy { scale.steps[step] }
+pub fn at_index(index: Index) -> Energy { scale.energies[index] }
 
 pub fn at_level(level: Decibels) -> Energy {
   require level <= loudest
 
-  at_step(step_of(level))
+  at_index(index_of(level))
 }
 
 // An energy times the hundredths of an hour that it lasts.
@@ -64,16 +64,18 @@ pub fn average_level(total: i128, period: Hours) -> Decibels {
     }
   }
 
-  step = scale.first_step_to_reach(total, period)
-  Decibels.units(max(step + quietest.units, 0))
+  index = scale.first_to_reach(total, period)
+  Decibels.units(max(index + quietest.units, 0))
 }
 
-fn Scale.first_step_to_reach(self, total: i128, period: Hours) -> Int {
+fn Scale.first_to_reach(self, total: i128, period: Hours) -> Int {
   require 0 < period <= 24
-  claim 0 <= result <= step_count
-  claim every step in 0..step_count { (result <= step) == (total <= dose(@steps[step], period)) }
+  claim 0 <= result <= scale_size
+  claim every index in 0..scale_size {
+    (result <= index) == (total <= dose(@energies[index], period))
+  }
 
-  @steps.partition_point(energy => dose(energy, period) < total)
+  @energies.partition_point(energy => dose(energy, period) < total)
 }
 
 pub proof fn more_dose_is_never_quieter(less: i128, more: i128, period: Hours) {

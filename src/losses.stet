@@ -42,12 +42,12 @@ pub fn loss_at(curve: Curve, length: FineMeters) -> Loss {
 }
 
 // A height of 0 means that no wall is in the way.
-pub fn Losses.behind_wall(self, height: Length) -> Loss {
+pub fn Losses.from_barrier_rows(self, height: Length) -> Loss {
   if height == 0 { 0 } else { loss_at(@barrier, to_fine(height)) }
 }
 
 // None means that no wall screens.
-pub fn Losses.over_wall(self, difference: PathDifference?) -> Loss {
+pub fn Losses.from_path_rows(self, difference: PathDifference?) -> Loss {
   loss_at(@path, difference else return 0)
 }
 
@@ -60,7 +60,7 @@ pub proof fn longer_never_loses_less(curve: Curve, shorter: FineMeters, longer: 
 
 pub proof fn taller_never_loses_less(site_losses: Losses, low: Length, tall: Length) {
   require low <= tall
-  claim site_losses.behind_wall(low) <= site_losses.behind_wall(tall)
+  claim site_losses.from_barrier_rows(low) <= site_losses.from_barrier_rows(tall)
 
   longer_never_loses_less(site_losses.barrier, to_fine(low), to_fine(tall))
 }
@@ -71,7 +71,7 @@ pub proof fn longer_path_never_loses_less(
   more: PathDifference?,
 ) {
   require paths.is_at_most(less, more)
-  claim site_losses.over_wall(less) <= site_losses.over_wall(more)
+  claim site_losses.from_path_rows(less) <= site_losses.from_path_rows(more)
 
   if less is some(short) and more is some(long) {
     longer_never_loses_less(site_losses.path, short, long)

@@ -126,44 +126,46 @@ pub spec fn Split.applied_to(self, shown: [Reading]) -> [Reading] {
   shown.without(at) + @into
 }
 
-// The current squares. Only the client keeps their levels.
+// The current squares. The server only keeps those that are waiting to be split, largest first, and
+// only the client keeps their levels.
 type Frontier {
-  pending: ProofOnly<List<Reading>> = proof_only([]),  // those still to be split, largest first
-  settled: ProofOnly<List<Reading>> = proof_only([]),  // the rest
-  queue: Deque<Square> = Deque(),                      // where the pending ones are
+  waiting: Deque<Square> = Deque(),
+  waiting_readings: ProofOnly<List<Reading>> = proof_only([]),
+  settled_readings: ProofOnly<List<Reading>> = proof_only([]),  // those that need no split
 }
-  claim @queue.size == @pending.size, every i in 0..@queue.size { @queue[i] == @pending[i].square }
+  claim @waiting.size == @waiting_readings.size,
+    every i in 0..@waiting.size { @waiting[i] == @waiting_readings[i].square }
 
-spec fn Frontier.all(self) -> [Reading] { @settled + @pending }
+spec fn Frontier.all(self) -> [Reading] { @settled_readings + @waiting_readings }
 
 // Detail is added wherever it's needed, and nowhere else.
 spec fn Frontier.is_sorted_out(self, plan: Plan, limit: Level) -> Bool {
-  @pending.all(reading => plan.needs_detail(reading, limit))
-    and @settled.all(reading => not plan.needs_detail(reading, limit))
+  @waiting_readings.all(reading => plan.needs_detail(reading, limit))
+    and @settled_readings.all(reading => not plan.needs_detail(reading, limit))
 }
 
 fn Frontier.add(edit self, readings: [Reading], plan: Plan, limit: Level) {
   claim is_permutation(@all(), (old self).all() + readings)
   claim if (old self).is_sorted_out(plan, limit) { @is_sorted_out(plan, limit) }
-  claim @pending.size <= old @pending.size + readings.size
+  claim @waiting_readings.size <= old @waiting_readings.size + readings.size
 
   for at, reading in readings {
     invariant is_permutation(@all(), (old self).all() + readings[..at])
 
     if plan.needs_detail(reading, limit) {
-      @queue.push_back(reading.square)
-      @pending = proof_only(@pending + [reading])
+      @waiting.push_back(reading.square)
+      @waiting_readings = proof_only(@waiting_readings + [reading])
     } else {
-      @settled = proof_only(@settled + [reading])
+      @settled_readings = proof_only(@settled_readings + [reading])
     }
   }
 }
 
 fn Frontier.remove_first(edit self) {
-  require @queue.size > 0
+  require @waiting.size > 0
 
-  @queue.pop_front()
-  @pending = proof_only(@pending[1..])
+  @waiting.pop_front()
+  @waiting_readings = proof_only(@waiting_readings[1..])
 }
 
 pub type NoiseMap {
@@ -202,7 +204,7 @@ pub spec fn Batch.is_for(self, map: NoiseMap) -> Bool {
 pub fn NoiseMap.next_batch(self, count: Size) -> Batch {
   claim result.is_for(self)
 
-  squares = List.filled_by(min(count, @splits_ready()), i => @current.queue[i])
+  squares = List.filled_by(min(count, @splits_ready()), i => @current.waiting[i])
   Batch { layout: @layout, height: @plan.listener_height(), squares }
 }
 
@@ -223,20 +225,20 @@ pub fn NoiseMap.batch_size(self) -> Size {
 }
 
 // These are the only squares that the server keeps.
-pub fn NoiseMap.waiting_count(self) -> Size { @current.queue.size }
+pub fn NoiseMap.waiting_count(self) -> Size { @current.waiting.size }
 
 fn NoiseMap.splits_ready(self) -> Int {
-  min(@current.queue.size, (@plan.max_squares - @square_count) / 3)
+  min(@current.waiting.size, (@plan.max_squares - @square_count) / 3)
 }
 
 pub fn NoiseMap.apply(edit self, split: Split) {
-  require @current.queue.size > 0, @current.queue[0] == split.square
+  require @current.waiting.size > 0, @current.waiting[0] == split.square
   proved require split.is_true_of(@layout, @plan.listener_height())
   claim @layout == old @layout, @plan == old @plan, @shown == split.applied_to(old @shown)
   claim @waiting_count() <= (old self).waiting_count() + 3
 
   spec before = @shown
-  spec parent = @current.pending[0]
+  spec parent = @current.waiting_readings[0]
   proof splitting_keeps_the_map(before, parent, split, @layout, @plan)
   @current.remove_first()
   @current.add(split.into, @plan, @layout.limit)
@@ -254,7 +256,7 @@ pub fn NoiseMap.ending(self) -> Ending? {
   claim if result is some(:complete) { hides_nothing_near(@shown, @layout, @plan) }
   claim if result is some(:max_squares) { @shown.size + 3 > @plan.max_squares }
 
-  if @current.queue.is_empty() {
+  if @current.waiting.is_empty() {
     :complete
   } else if @splits_ready() == 0 {
     :max_squares

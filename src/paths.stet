@@ -1,7 +1,7 @@
 // Works out how much farther sound has to go over a wall than straight through it.
 part proofs/paths
 
-import ./barriers { Barrier, Offset }
+import ./barriers { Barrier, ScaledDistance }
 import ./squares { Square }
 import ./triangles { Rise, Run, angstroms, excess, hypotenuse, per_millimeter }
 import ./units { FineMeters, Height, Length, Meters, Point, Position }
@@ -9,7 +9,7 @@ import ./units { FineMeters, Height, Length, Meters, Point, Position }
 pub type PathDifference = FineMeters where it >= 0
 
 // Where a wall cuts the line from a source to a listener, as the ratio of their distances from it.
-data Cut { before: Offset, beyond: Offset } where before > 0
+data Cut { before: ScaledDistance, beyond: ScaledDistance } where before > 0
 
 // Returns the part of a run that's on the source's side of the wall.
 fn Cut.part_before(self, run: Run) -> Run {
@@ -69,7 +69,11 @@ fn Sightline.difference_over(self, wall: Barrier) -> PathDifference? {
 
   if not wall.is_in_the_way(@source.at, @listener.at) { return none }
 
-  cut = Cut { before: wall.offset(@source.at), beyond: wall.offset(@listener.at) }
+  cut = Cut {
+    before: wall.scaled_distance_to(@source.at),
+    beyond: wall.scaled_distance_to(@listener.at),
+  }
+
   profile = @profile(wall)
   if not profile.is_blocked(cut) { return none }
   rounded(profile.excess_over_top(cut.part_before(@run), cut.part_beyond(@run)) - @excess)
@@ -128,9 +132,9 @@ fn Fan.new(source: Position, square: Square, height: Height) -> Fan {
 // Returns the earliest and the latest that the wall could cut any of the lines, or none if the
 // source stands on its line.
 fn Fan.cuts(self, wall: Barrier) -> (Cut, Cut)? {
-  before = wall.offset(@shortest.source.at)
+  before = wall.scaled_distance_to(@shortest.source.at)
   if before == 0 { return none }
-  (least, greatest) = wall.offsets_beyond(@shortest.source.at, @corners)
+  (least, greatest) = wall.scaled_distances_beyond(@shortest.source.at, @corners)
   (Cut { before, beyond: greatest }, Cut { before, beyond: least })
 }
 

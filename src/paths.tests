@@ -99,38 +99,44 @@ fn anywhere(edit rng: random.Rng, centimeters: Int) -> Position {
   Position { at: at(x, y), height: Meters.units(rng.between(0, min(centimeters, 1_000_000))) }
 }
 
-// A slope that's a whole number of units long, over some steps in plan.
-data Leg { steps: Int, rise: Int, length: Int }
+// A slope that's a whole number of units long, over some strides in plan.
+data Leg { strides: Int, rise: Int, length: Int }
 
-fn whole_leg(step_squared: Int, steps: Int, rise: Int) -> Leg? {
-  square = step_squared * steps * steps + rise * rise
+fn whole_leg(stride_squared: Int, strides: Int, rise: Int) -> Leg? {
+  square = stride_squared * strides * strides + rise * rise
   length = square.isqrt()
-  if length * length == square { Leg { steps, rise, length } } else { none }
+  if length * length == square { Leg { strides, rise, length } } else { none }
 }
 
-type Step = Int where 1 <= it <= 4
+type StrideLength = Int where 1 <= it <= 4
 type Unit = Meters where 0.01 <= it <= 100
 
 // The lengths in plan are seldom whole, so the answer doesn't come from exact parts.
-test "a whole number of millimeters reads as itself" (east: Step, north: Step, unit: Unit) {
-  step_squared = east * east + north * north
+test "a whole number of millimeters reads as itself" (
+  east: StrideLength,
+  north: StrideLength,
+  unit: Unit,
+) {
+  stride_squared = east * east + north * north
   var legs = List<Leg>()
-  for steps in 1..=40 {
+  for strides in 1..=40 {
     for rise in -40..=40 {
-      legs.push(whole_leg(step_squared, steps, rise) else continue)
+      legs.push(whole_leg(stride_squared, strides, rise) else continue)
     }
   }
 
   top = unit * 41
   for up in legs {
     for down in legs {
-      if up.rise * down.steps + down.rise * up.steps < 0 { continue }  // The wall doesn't screen.
-      direct = whole_leg(step_squared, up.steps + down.steps, up.rise - down.rise) else continue
+      // The wall doesn't screen.
+      if up.rise * down.strides + down.rise * up.strides < 0 { continue }
+      direct =
+        whole_leg(stride_squared, up.strides + down.strides, up.rise - down.rise) else continue
       (x, y) = (unit * east, unit * north)
       expect over(
         bund(0, top),
-        Position { at: at(x * -up.steps, y * -up.steps), height: top - unit * up.rise },
-        Position { at: at(x * down.steps, y * down.steps), height: top - unit * down.rise },
+        Position { at: at(x * -up.strides, y * -up.strides), height: top - unit * up.rise },
+        Position { at: at(x * down.strides, y * down.strides), height: top - unit * down.rise },
       ) == units.to_fine(unit * (up.length + down.length - direct.length))
     }
   }

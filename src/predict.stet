@@ -37,12 +37,12 @@ pub fn route_past(site_losses: Losses, walls: [Barrier], from: Position, to: Pos
   distance = from.at.distance_to(to.at)
   if site_losses.is_by_path() {
     detour = longest_detour(walls, from, to)
-    Route.new(site_losses, distance, site_losses.over_wall(detour?.difference), detour)
+    Route.new(site_losses, distance, site_losses.from_path_rows(detour?.difference), detour)
   } else {
     Route.new(
       site_losses,
       distance,
-      site_losses.behind_wall(screening_height(walls, from.at, to.at)),
+      site_losses.from_barrier_rows(screening_height(walls, from.at, to.at)),
     )
   }
 }
@@ -61,9 +61,9 @@ pub fn dose_at(site_losses: Losses, walls: [Barrier], source: Source, listener: 
 }
 
 // Returns the energy that reaches the listener from each source while it's running.
-pub fn running_energies(layout: Site, listener: Position) -> List<energy.Step> {
+pub fn running_energies(layout: Site, listener: Position) -> List<energy.Index> {
   layout.sources.map(source => {
-    energy.step_of(route(layout.losses, layout.barriers, source, listener).level_from(source))
+    energy.index_of(route(layout.losses, layout.barriers, source, listener).level_from(source))
   })
 }
 

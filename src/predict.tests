@@ -1,7 +1,7 @@
 import ./losses { Row }
 import ./samples { Sketch, Spot, at, on_ground, screen_top, site_of, with_screen_listed }
 import ./screens { Screen, Top }
-import ./units { Displacement }
+import ./units { Offset }
 
 fn verdict_for(power: Level) -> Verdict {
   layout = site_of([Source { name: "crusher", at: at(0, 0), power, hours: 10 }])
@@ -146,11 +146,7 @@ test "adding a screen, or making one taller, never raises a level" (sketch: Sket
 
 test "a quiet machine's screen doesn't lower the level from a loud one behind it" {
   crusher = Source { name: "crusher", at: at(0, 0), power: 116, hours: 10 }
-  screen = Screen {
-    from: Displacement { x: -10, y: 5 },
-    to: Displacement { x: 10, y: 5 },
-    top: :height(4),
-  }
+  screen = Screen { from: Offset { x: -10, y: 5 }, to: Offset { x: 10, y: 5 }, top: :height(4) }
 
   pump = Source { name: "pump", at: at(1, 0), power: 80, hours: 10, screen }
   farm = on_ground(0, 100)

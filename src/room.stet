@@ -3,11 +3,11 @@
 import tasks { Notify }
 import ./limits
 
-// A square that's waiting to be split takes 24 bytes. The rest is for the smaller queues that a map
-// has outgrown, which aren't freed at once, and to spare.
+// A square that's waiting to be split takes 24 bytes. The rest is for the smaller buffers that a
+// map has outgrown, which aren't freed at once, and to spare.
 const square_bytes = 60
 
-// A map's queue doubles whenever it's full, so that's how it's given room.
+// A map's buffer of waiting squares doubles whenever it's full, so that's how it's given room.
 fn places_for(squares: Size) -> Size {
   claim result >= squares
 
@@ -27,7 +27,7 @@ pub fn take_share(squares: Size) -> Share? {
   if share.grow_to(squares) { share } else { none }
 }
 
-// Returns false if there's no room for that many. A share never shrinks, since its queue doesn't.
+// Returns false if there's no room for that many. A share never shrinks, since its buffer doesn't.
 pub fn Share.grow_to(edit self, squares: Size) -> Bool {
   claim result == (@squares >= squares), @squares >= old @squares
   claim if @squares > old @squares { Room.hold(@id, @squares) returned true }

@@ -4,11 +4,11 @@ import ./barriers { Barrier }
 import ./losses { Losses, Row }
 import ./screens { Screen }
 import ./site { Level, Period, Site, Source }
-import ./units { Decibels, Displacement, Height, Hours, Meters, Point, Position }
+import ./units { Decibels, Height, Hours, Meters, Offset, Point, Position }
 
 // A small grid, so that generated things often coincide or line up.
-pub type Step = Int where -8 <= it <= 8
-pub data Spot { east: Step, north: Step }
+pub type GridIndex = Int where -8 <= it <= 8
+pub data Spot { east: GridIndex, north: GridIndex }
 
 pub fn Spot.point(self) -> Point { Point { x: Meters(@east * 20), y: Meters(@north * 20) } }
 
@@ -76,8 +76,8 @@ fn Sketch.screen(self, wall: Wall, machine: Height) -> Screen? {
   barrier = try wall.barrier()
   (from, to) = (@place(wall.from), @place(wall.to))
   Screen {
-    from: Displacement { x: from.x, y: from.y },
-    to: Displacement { x: to.x, y: to.y },
+    from: Offset { x: from.x, y: from.y },
+    to: Offset { x: to.x, y: to.y },
     top: if @is_by_path { :above(barrier.height - machine) } else { :height(barrier.height) },
   }
 }

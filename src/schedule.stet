@@ -109,8 +109,8 @@ fn with_hours(layout: Site, hours: [WorkingHours]) -> Site {
 
 // What one home hears.
 type Listener {
-  energies: List<energy.Step>,  // from each source, while it runs
-  dose: i128,                   // from all of them, with the hours that are being tried
+  energies: List<energy.Index>,  // from each source, while it runs
+  dose: i128,                    // from all of them, with the hours that are being tried
 }
 
 type Trial { hours: List<WorkingHours>, listeners: List<Listener>, allowed_dose: i128 }
@@ -128,7 +128,7 @@ fn Trial.new(layout: Site, homes: [Home]) -> Trial {
 fn Trial.set_hours(edit self, source: Size, hours: WorkingHours) {
   change = (hours - @hours[source]).units
   for edit listener in @listeners {
-    listener.dose += energy.at_step(listener.energies[source]) * change
+    listener.dose += energy.at_index(listener.energies[source]) * change
   }
 
   @hours[source] = hours
@@ -144,7 +144,7 @@ fn Trial.worst_home(self) -> Size? {
 fn Trial.loudest_to_cut(self, home: Size, sources: [Source]) -> Size? {
   var loudest: Size? = none, greatest: i128 = 0
   for i, source in sources {
-    dose = energy.dose(energy.at_step(@listeners[home].energies[i]), @hours[i])
+    dose = energy.dose(energy.at_index(@listeners[home].energies[i]), @hours[i])
     if @hours[i] > source.min_hours and dose > greatest {
       loudest = i
       greatest = dose

@@ -76,9 +76,9 @@ type MiddlingPeriod = Hours where 1 < it < 8
 type LongPeriod = Hours where 8 <= it <= 24
 
 // A period of each kind is drawn as often as the others, and says which step it should get.
-type Span = short(ShortPeriod) | middling(MiddlingPeriod) | long(LongPeriod)
+type DrawnPeriod = short(ShortPeriod) | middling(MiddlingPeriod) | long(LongPeriod)
 
-fn Span.period_and_step(self) -> (Period, Hours) {
+fn DrawnPeriod.period_and_step(self) -> (Period, Hours) {
   match self {
     :short(period) => (period, 0.01)
     :middling(period) => (period, 0.05)
@@ -88,10 +88,10 @@ fn Span.period_and_step(self) -> (Period, Hours) {
 
 test "a schedule meets the limit, and no machine has room for its next step" (
   sketch: Sketch,
-  span: Span,
+  drawn: DrawnPeriod,
   spots: List<Spot>,
 ) {
-  (period, stride) = span.period_and_step()
+  (period, stride) = drawn.period_and_step()
   layout = Sketch { ..sketch, period }.site()
   homes =
     spots.first_items(6).map(spot => Home { name: "home", at: spot.point(), height: sketch.height })
@@ -159,10 +159,10 @@ fn choices(source: Source, stride: Hours) -> List<WorkingHours> {
 
 test "the search cuts the loudest contributor at the worst home" (
   sketch: Sketch,
-  span: Span,
+  drawn: DrawnPeriod,
   spots: [Spot; 3],
 ) {
-  (period, stride) = span.period_and_step()
+  (period, stride) = drawn.period_and_step()
   layout = Sketch { ..sketch, period, machines: sketch.machines.first_items(4) }.site()
   homes = spots.map(spot => Home { name: "home", at: spot.point(), height: sketch.height })
   :found(changed, _) = find(layout, homes) else return
@@ -172,8 +172,8 @@ test "the search cuts the loudest contributor at the worst home" (
 type Excess = Decibels where 0 <= it <= 30
 
 // This one knows nothing of steps.
-test "a machine is never cut by much more than it has to be" (span: Span, excess: Excess) {
-  period = span.period_and_step().0
+test "a machine is never cut by much more than it has to be" (drawn: DrawnPeriod, excess: Excess) {
+  period = drawn.period_and_step().0
   layout = Site {
     ..site_of([]),
     period,

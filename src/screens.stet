@@ -3,7 +3,7 @@
 import json { Json }
 import ./barriers { Barrier }
 import ./losses { Losses }
-import ./units { Displacement, Height, Length, Meters, Point, Position }
+import ./units { Height, Length, Meters, Offset, Point, Position }
 
 // It reaches from any machine's height to any barrier's.
 pub type Above = Meters where -10_000 <= it <= 1_000_000
@@ -33,12 +33,12 @@ pub fn Top.suits(self, site_losses: Losses) -> Bool {
 }
 
 // A barrier that moves with a machine. Its ends are measured from the machine.
-pub data Screen { from: Displacement, to: Displacement, top: Top } where from != to
+pub data Screen { from: Offset, to: Offset, top: Top } where from != to
 
 // A client sends the top as one of two fields.
 pub data SentScreen is Json {
-  from: Displacement,
-  to: Displacement,
+  from: Offset,
+  to: Offset,
   height: Length? = none,
   above: Above? = none,
 } where from != to, "needs two different ends", height != some(0), "needs a height above 0"

@@ -304,7 +304,7 @@ pub fn Session.sharpen(edit self, take splits: List<Split>) -> List<Reply> {
   edit map = @map else return []
   edit share = @share else panic("a map has a share")
 
-  // A split takes one square off the queue, and puts at most four on.
+  // A split replaces one waiting square with at most four.
   if not share.grow_to(map.waiting_count() + 3 * splits.size) { return [@end_map(:memory)] }
 
   spec was = map

@@ -91,12 +91,12 @@ fn barrier_loss_range(
   if site_losses.is_by_path() {
     least = paths.least_difference(walls, source, square, height)
     greatest = paths.greatest_difference(walls, source, square, height)
-    (site_losses.over_wall(least), site_losses.over_wall(greatest))
+    (site_losses.from_path_rows(least), site_losses.from_path_rows(greatest))
   } else {
     corners = square.corners()
     lowest = barriers.least_screening(walls, source.at, corners)
     tallest = barriers.greatest_screening(walls, source.at, corners)
-    (site_losses.behind_wall(lowest), site_losses.behind_wall(tallest))
+    (site_losses.from_barrier_rows(lowest), site_losses.from_barrier_rows(tallest))
   }
 }
 

@@ -1,7 +1,7 @@
 import ./barriers { Barrier }
 import ./samples { Sketch, Spot, at, site_of, with_screen_listed }
 import ./screens { Screen }
-import ./units { Displacement, Meters }
+import ./units { Meters, Offset }
 
 const crusher: Source = Source { name: "crusher", at: at(0, 0), power: 110, hours: 10 }
 
@@ -24,11 +24,7 @@ test "a square that's all in a shadow, or all outside it, has a narrow range" {
 }
 
 test "a screen and a wall that meet hide a square together" {
-  screen = Screen {
-    from: Displacement { x: -50, y: 50 },
-    to: Displacement { x: 0, y: 50 },
-    top: :height(4),
-  }
+  screen = Screen { from: Offset { x: -50, y: 50 }, to: Offset { x: 0, y: 50 }, top: :height(4) }
 
   wall = Barrier { from: at(0, 50), to: at(50, 50), height: 4 }
   layout = site_of([Source { ..crusher, screen }], [wall])
@@ -41,11 +37,15 @@ test "near means within the margin, on either side of the limit" {
   expect not reading.is_near(48.99, 1) and not reading.is_near(53.01, 1)
 }
 
-type Span = Int where 1 <= it <= 40
+type SideInFives = Int where 1 <= it <= 40  // a square's side, in units of 5 m
 
-test "every point of a square is within its range" (sketch: Sketch, corner: Spot, span: Span) {
+test "every point of a square is within its range" (
+  sketch: Sketch,
+  corner: Spot,
+  fives: SideInFives,
+) {
   layout = sketch.site()
-  square = Square { x: corner.east * 20, y: corner.north * 20, side: span * 5 }
+  square = Square { x: corner.east * 20, y: corner.north * 20, side: fives * 5 }
   reading = read_square(layout, square, sketch.height)
   for i in 0..=10 {
     for j in 0..=10 {
@@ -60,10 +60,10 @@ test "every point of a square is within its range" (sketch: Sketch, corner: Spot
 test "in the open, a machine's range is just that of the square's points" (
   sketch: Sketch,
   corner: Spot,
-  span: Span,
+  fives: SideInFives,
 ) {
   whole = sketch.site()
-  square = Square { x: corner.east * 20, y: corner.north * 20, side: span * 5 }
+  square = Square { x: corner.east * 20, y: corner.north * 20, side: fives * 5 }
   for source in whole.sources {
     layout = Site { ..whole, sources: [Source { ..source, screen: none }], barriers: [] }
     points = [square.nearest_to(source.at)] + square.corners().map(point => point)
@@ -76,10 +76,10 @@ test "in the open, a machine's range is just that of the square's points" (
 test "a screen gives a square the range that a barrier would" (
   sketch: Sketch,
   corner: Spot,
-  span: Span,
+  fives: SideInFives,
 ) {
   layout = sketch.site()
-  square = Square { x: corner.east * 20, y: corner.north * 20, side: span * 5 }
+  square = Square { x: corner.east * 20, y: corner.north * 20, side: fives * 5 }
   for source in layout.sources {
     expect levels(Site { ..layout, sources: [source] }, square, sketch.height)
       == levels(with_screen_listed(layout, source), square, sketch.height)

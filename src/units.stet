@@ -19,18 +19,18 @@ pub type Coordinate = Meters where -10_000_000 <= it <= 10_000_000
 pub data Point is Json { x: Coordinate, y: Coordinate }
 
 // It reaches from any coordinate to any other.
-pub type Span = Meters where -20_000_000 <= it <= 20_000_000
+pub type AxisOffset = Meters where -20_000_000 <= it <= 20_000_000
 
-pub data Displacement is Json { x: Span, y: Span }
+pub data Offset is Json { x: AxisOffset, y: AxisOffset }
 
-pub fn Point.can_move_by(self, step: Displacement) -> Bool {
-  Coordinate.of(@x + step.x) is not none and Coordinate.of(@y + step.y) is not none
+pub fn Point.can_move_by(self, offset: Offset) -> Bool {
+  Coordinate.of(@x + offset.x) is not none and Coordinate.of(@y + offset.y) is not none
 }
 
-pub fn Point.moved_by(self, step: Displacement) -> Point {
-  require @can_move_by(step)
+pub fn Point.moved_by(self, offset: Offset) -> Point {
+  require @can_move_by(offset)
 
-  Point { x: @x + step.x, y: @y + step.y }
+  Point { x: @x + offset.x, y: @y + offset.y }
 }
 
 // It's above a datum that the client chooses.

@@ -31,11 +31,16 @@ pub proof fn no_shadow_is_missed(wall: Barrier, source: Point, corners: [Point; 
   corners_are_extreme(source, left, corners, point)
 }
 
-pub proof fn offset_is_in_range(wall: Barrier, source: Point, corners: [Point; 4], point: Point) {
+pub proof fn scaled_distance_is_in_range(
+  wall: Barrier,
+  source: Point,
+  corners: [Point; 4],
+  point: Point,
+) {
   require is_within(point, corners), wall.is_in_the_way(source, point)
-  claim wall.offsets_beyond(source, corners).0
-    <= wall.offset(point)
-    <= wall.offsets_beyond(source, corners).1
+  claim wall.scaled_distances_beyond(source, corners).0
+    <= wall.scaled_distance_to(point)
+    <= wall.scaled_distances_beyond(source, corners).1
 
   corners_are_extreme(wall.from, wall.to, corners, point)
 }

@@ -70,7 +70,11 @@ proof fn taller_wall_screens_no_less(
 
   line = Sightline.new(source, listener)
   if line.difference_over(low) is not none and low.height < tall.height {
-    cut = Cut { before: low.offset(source.at), beyond: low.offset(listener.at) }
+    cut = Cut {
+      before: low.scaled_distance_to(source.at),
+      beyond: low.scaled_distance_to(listener.at),
+    }
+
     higher_top_is_no_shorter(line.profile(low), tall.height, cut, line.run)
   }
 }
@@ -183,11 +187,15 @@ proof fn wall_is_in_range(wall: Barrier, source: Position, square: Square, liste
   claim is_at_most(difference_over(wall, source, listener), fan.greatest_over(wall))
 
   line = Sightline.new(source, listener)
-  cut = Cut { before: wall.offset(source.at), beyond: wall.offset(listener.at) }
+  cut = Cut {
+    before: wall.scaled_distance_to(source.at),
+    beyond: wall.scaled_distance_to(listener.at),
+  }
+
   slope = angstroms(listener.height - source.height)
   prove barriers.is_within(listener.at, fan.corners)
   barriers.no_shadow_is_missed(wall, source.at, fan.corners, listener.at)
-  barriers.offset_is_in_range(wall, source.at, fan.corners, listener.at)
+  barriers.scaled_distance_is_in_range(wall, source.at, fan.corners, listener.at)
   run_is_in_range(square, source.at, listener.at)
   triangles.excess_shrinks(fan.shortest.run, line.run, slope)
   triangles.excess_shrinks(line.run, fan.longest.run, slope)
