@@ -1,17 +1,9 @@
 #!/usr/bin/env python3
 """Tries blank lines on the built server."""
 import json
-import socket
 import threading
 
-from clients import HOME, PORT, QUARRY, QUARRY_MAP, SAMPLE, Client, expect_quick_homes, run, running_server
-
-
-def replies_to(text):
-    with socket.create_connection(("127.0.0.1", PORT), timeout=120) as connection:
-        connection.sendall(text)
-        connection.shutdown(socket.SHUT_WR)
-        return connection.makefile().readlines()
+from clients import HOME, QUARRY, QUARRY_MAP, SAMPLE, Client, expect_quick_homes, replies_to, run, running_server
 
 
 def blank_lines_change_none_of_the_samples_replies():

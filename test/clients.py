@@ -78,6 +78,10 @@ def raise_for(homes):
     return {"call": "raise", "barrier": WALL, "max_height": 10_000, "homes": homes}
 
 
+def schedule_for(homes):
+    return {"call": "schedule", "homes": homes}
+
+
 def grid(across, side, finest, **more):
     corner = -across * side // 2
     area = {"x": corner, "y": corner, "columns": across, "rows": across}
@@ -89,8 +93,14 @@ STOP = {"call": "stop"}
 GOODBYE = {"reply": "error", "message": "the server is shutting down"}
 FULL = {"reply": "error", "message": "the server is full"}
 MOST_HOMES = [{"name": str(i).ljust(100, "x"), "at": on_circle(i, 500, 300)} for i in range(500)]
+MOST_PATH_HOMES = [{**home, "height": 1.5} for home in MOST_HOMES]  # Path losses need heights.
+LARGEST_SITE = with_screens(by_path(site(200, 500)))
 SLOWEST_COARSE_MAP = grid(32, 64, 64, y=1000)
 ENDLESS_MAP = grid(1, 2048, 1, y=1000, margin=160)  # It takes many minutes on the slowest site.
+
+
+def as_lines(*calls):
+    return b"".join(json.dumps(call).encode() + b"\n" for call in calls)
 
 
 class Client:
@@ -101,7 +111,7 @@ class Client:
             self.call(layout, "site")
 
     def send(self, *calls):
-        self.socket.sendall(b"".join(json.dumps(call).encode() + b"\n" for call in calls))
+        self.socket.sendall(as_lines(*calls))
 
     def read(self):
         return json.loads(self.lines.readline())
@@ -131,6 +141,15 @@ class Client:
             current |= quarters
         assert reply["squares"] == len(current), reply
         return reply
+
+
+def replies_to(text, pause=0, timeout=120):
+    """Sends all of the text on a new connection, and returns every line that comes back."""
+    with socket.create_connection(("127.0.0.1", PORT), timeout=timeout) as connection:
+        time.sleep(pause)
+        connection.sendall(text)
+        connection.shutdown(socket.SHUT_WR)
+        return connection.makefile().readlines()
 
 
 def expect_quick_homes(who, client):

@@ -6,25 +6,13 @@ import threading
 import time
 
 from clients import (
-    FULL, MOST_HOMES, PORT, QUARRY, QUARRY_MAP, Client, at_once, by_path, expect_all_served, grid, run,
-    running_server, site, with_screens,
+    FULL, LARGEST_SITE, MOST_PATH_HOMES, QUARRY, QUARRY_MAP, Client, as_lines, at_once, expect_all_served,
+    grid, replies_to, run, running_server, schedule_for, site,
 )
 
-LARGEST_SITE = with_screens(by_path(site(200, 500)))
-HOMES = [{**home, "height": 1.5} for home in MOST_HOMES]
-SCHEDULE = {"call": "schedule", "homes": HOMES}
 
-
-def line(call):
-    return json.dumps(call).encode() + b"\n"
-
-
-def replies_to(text, pause=0):
-    with socket.create_connection(("127.0.0.1", PORT), timeout=300) as connection:
-        time.sleep(pause)
-        connection.sendall(text)
-        connection.shutdown(socket.SHUT_WR)
-        return [json.loads(reply) for reply in connection.makefile()]
+def parsed_replies_to(text, pause=0):
+    return [json.loads(line) for line in replies_to(text, pause, timeout=300)]
 
 
 def hold_room(client, is_done):
@@ -35,8 +23,9 @@ def hold_room(client, is_done):
 
 
 def each_of_a_crowd_is_served_or_told_that_the_server_is_full():
-    calls = [LARGEST_SITE, grid(4, 64, 1, height=1.5, max_squares=100, margin=160), LARGEST_SITE, SCHEDULE]
-    text = b"".join(map(line, calls))
+    small_map = grid(4, 64, 1, height=1.5, max_squares=100, margin=160)
+    calls = [LARGEST_SITE, small_map, LARGEST_SITE, schedule_for(MOST_PATH_HOMES)]
+    text = as_lines(*calls)
     for megabytes, crowd, at_least in [(16, 7, 1), (32, 15, 3), (64, 31, 7)]:
         with running_server(STET_MEMORY=f"{megabytes}M"):
             holder, is_done = Client(site(3, 8)), threading.Event()
@@ -45,7 +34,7 @@ def each_of_a_crowd_is_served_or_told_that_the_server_is_full():
                 holder.lines.readline()
             reader = threading.Thread(target=hold_room, args=(holder, is_done), daemon=True)
             reader.start()
-            served = [each for each in at_once(replies_to, [text] * crowd) if each != [FULL]]
+            served = [each for each in at_once(parsed_replies_to, [text] * crowd) if each != [FULL]]
             is_done.set()
             reader.join()
             holder.call(site(3, 8), "site")
@@ -65,10 +54,10 @@ def a_client_is_let_in_for_each_8_mb_and_keeps_its_place():
 
 
 def a_client_that_is_turned_away_has_time_to_send():
-    text = line(LARGEST_SITE) * 4
+    text = as_lines(LARGEST_SITE) * 4
     with running_server(STET_MEMORY="16M"):
         clients = [Client(QUARRY) for _ in range(2)]
-        assert replies_to(text, pause=0.1) == [FULL]
+        assert parsed_replies_to(text, pause=0.1) == [FULL]
         for client in clients:
             client.call(QUARRY, "site")
 

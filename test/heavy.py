@@ -6,13 +6,11 @@ import socket
 import threading
 
 from clients import (
-    FULL, MOST_HOMES, Client, at_once, by_path, expect_all_served, grid, raise_for, run, running_server, site,
-    with_screens,
+    FULL, LARGEST_SITE, MOST_PATH_HOMES, Client, at_once, expect_all_served, grid, raise_for, run,
+    running_server, schedule_for, site,
 )
 
 LONGEST_LINE = 1 << 18
-HOMES = [{**home, "height": 1.5} for home in MOST_HOMES]
-LARGEST_SITE = with_screens(by_path(site(200, 500)))
 
 
 def with_escapes(things):
@@ -23,9 +21,9 @@ def with_escapes(things):
 HEAVY_CALLS = [
     LARGEST_SITE,
     {**LARGEST_SITE, "sources": with_escapes(LARGEST_SITE["sources"])},
-    {"call": "home", **HOMES[0]},
-    {"call": "schedule", "homes": with_escapes(HOMES)},
-    raise_for(with_escapes(HOMES)),
+    {"call": "home", **MOST_PATH_HOMES[0]},
+    schedule_for(with_escapes(MOST_PATH_HOMES)),
+    raise_for(with_escapes(MOST_PATH_HOMES)),
 ]
 BAD_LINES = [
     b'{"call":"schedule","homes":[' + b'{"name":"a","at":{"x":0,"y":0}},' * 8000 + b"0]}",
@@ -62,7 +60,7 @@ def send_and_close(client, lines):
 
 def make_heavy_calls(client, rng):
     replies = list(start_large_map(client, rng.choice([32_000, 32_000, 64_000])))
-    calls = [LARGEST_SITE, {"call": "schedule", "homes": HOMES}, *rng.choices(HEAVY_CALLS, k=3)]
+    calls = [LARGEST_SITE, schedule_for(MOST_PATH_HOMES), *rng.choices(HEAVY_CALLS, k=3)]
     lines = [json.dumps(call).encode() for call in calls]
     is_bad = rng.random() < 0.5
     threading.Thread(target=send_and_close, args=(client, lines + is_bad * [rng.choice(BAD_LINES)])).start()

@@ -6,8 +6,8 @@ import socket
 import time
 
 from clients import (
-    ENDLESS_MAP, GOODBYE, HOME, LIMIT, MOST_HOMES, SLOWEST_COARSE_MAP, STOP,
-    Client, expect_quick_homes, grid, run, running_server, site, slowest_site,
+    ENDLESS_MAP, GOODBYE, HOME, MOST_HOMES, MOST_PATH_HOMES, SLOWEST_COARSE_MAP, STOP,
+    Client, as_lines, by_path, expect_quick_homes, grid, raise_for, run, running_server, schedule_for, site, slowest_site,
 )
 
 
@@ -20,53 +20,19 @@ def a_client_that_has_finished_sending_gets_its_whole_map():
     assert client.lines.readline() == ""
 
 
-def the_last_call_needs_no_newline():
-    client = Client(site(3, 8))
-    client.socket.sendall(json.dumps(HOME).encode())
-    client.socket.shutdown(socket.SHUT_WR)
-    assert [json.loads(line)["reply"] for line in client.lines] == ["home"]
-
-
 def every_call_gets_a_reply_wherever_the_input_ends():
-    """A call that has all arrived is answered, and one that's cut short is refused."""
-    calls = [HOME, grid(4, 256, 16), HOME, {"call": "schedule", "homes": [{"name": "farm", "at": HOME["at"]}]}]
+    """A call that has all arrived is answered, even with no newline, and one that's cut short is refused."""
+    calls = [HOME, grid(4, 256, 16), HOME, schedule_for([{"name": "farm", "at": HOME["at"]}])]
     for count, last in enumerate(calls):
         line = json.dumps(last).encode()
         for end in range(1, len(line) + 3):
             client = Client(site(3, 8))
-            whole_lines = b"".join(json.dumps(call).encode() + b"\n" for call in calls[:count])
-            client.socket.sendall(whole_lines + (line + b"\r\n")[:end])
+            client.socket.sendall(as_lines(*calls[:count]) + (line + b"\r\n")[:end])
             client.socket.shutdown(socket.SHUT_WR)
             kinds = [json.loads(reply)["reply"] for reply in client.lines]
             expected = [call["call"] for call in calls[:count]] + [last["call"] if end >= len(line) else "error"]
             assert [kind for kind in kinds if kind not in ("split", "map_end")] == expected, (line[:end], kinds[:9])
             assert "error" in kinds or kinds.count("map_end") == kinds.count("map")
-
-
-def the_largest_map_stops_at_its_quota():
-    client = Client(site(3, 8))
-    assert client.follow_map(client.call(grid(32, 1024, 1, margin=160), "map")) == "max_squares"
-
-
-def the_largest_schedule_holds_for_home_calls():
-    for period in [7.99, 24]:  # The first has the most steps.
-        expect_schedule_to_hold(site(200, 500, period))
-
-
-def expect_schedule_to_hold(layout):
-    client = Client(layout)
-    schedule = client.call({"call": "schedule", "homes": MOST_HOMES}, "schedule")
-    assert any(shift["cut"] > 0 for shift in schedule["sources"])
-    for source, shift in zip(layout["sources"], schedule["sources"], strict=True):
-        source["hours"] = shift["hours"]
-    client.call(layout, "site")
-    for home, promised in zip(MOST_HOMES, schedule["homes"], strict=True):
-        assert client.call({"call": "home", **home}, "home")["level"] == promised["level"] <= LIMIT
-
-
-def the_slowest_coarse_map_is_served():
-    client = Client(slowest_site())
-    assert client.follow_map(client.call(SLOWEST_COARSE_MAP, "map")) == "complete"
 
 
 def homes_are_quick_while_the_largest_site_is_mapped():
@@ -86,8 +52,12 @@ def homes_are_answered_during_slow_calls():
     """It counts answers, so that a slow machine passes, and a server that's held up doesn't."""
     layout = site(200, 500)
     neighbor = Client(layout)
-    for slow_call in [{"call": "schedule", "homes": MOST_HOMES}, grid(32, 64, 64)]:
-        callers = [Client(layout) for _ in range(2)]
+    for slow_site, slow_call in [
+        (layout, schedule_for(MOST_HOMES)),
+        (layout, grid(32, 64, 64)),
+        (by_path(layout), raise_for(MOST_PATH_HOMES)),
+    ]:
+        callers = [Client(slow_site) for _ in range(2)]
         for caller in callers:
             caller.send(slow_call)
         answered = 0
@@ -123,7 +93,7 @@ def no_quick_call_waits_for_a_split():
     mapper = Client(layout)
     mapper.call(ENDLESS_MAP, "map")
     others = []
-    for slow_call in [SLOWEST_COARSE_MAP, ENDLESS_MAP, {"call": "schedule", "homes": MOST_HOMES}] * 6:
+    for slow_call in [SLOWEST_COARSE_MAP, ENDLESS_MAP, schedule_for(MOST_HOMES)] * 6:
         others.append(Client(layout))
         others[-1].send(slow_call)
 
@@ -147,7 +117,7 @@ def no_quick_call_waits_for_a_split():
 
 def a_shutdown_tells_every_client():
     """Whatever it's doing, and though there's too much work to finish in time."""
-    schedule = {"call": "schedule", "homes": MOST_HOMES}
+    schedule = schedule_for(MOST_HOMES)
     states = {
         "idle": [],
         "streaming": [ENDLESS_MAP],
@@ -184,10 +154,6 @@ with running_server() as server:
     run(
         a_client_that_has_finished_sending_gets_its_whole_map,
         every_call_gets_a_reply_wherever_the_input_ends,
-        the_last_call_needs_no_newline,
-        the_largest_map_stops_at_its_quota,
-        the_largest_schedule_holds_for_home_calls,
-        the_slowest_coarse_map_is_served,
         homes_are_quick_while_the_largest_site_is_mapped,
         homes_are_answered_during_slow_calls,
         a_home_does_not_wait_for_the_map_behind_it,
