@@ -26,7 +26,7 @@ def a_client_that_reads_2_lines_a_second_gets_its_map():
     assert read_slowly(client, 590)["squares"] == 13_755
 
 
-def so_does_one_that_slows_down():
+def a_client_that_slows_to_2_lines_a_second_gets_its_map():
     """Its system's buffer has grown by then, so it's seen to read in larger steps."""
     client = Client(site(3, 8))
     client.send(grid(32, 1024, 1, margin=160))
@@ -35,7 +35,7 @@ def so_does_one_that_slows_down():
     assert read_slowly(client, 590)["squares"] == 250_000
 
 
-def so_does_one_that_has_finished_sending():
+def a_slow_reader_that_has_finished_sending_gets_its_map():
     """The rest of its map is on its way at once, and it's seen to read nothing for 8 minutes."""
     client = Client(QUARRY)
     client.send({**QUARRY_MAP, "max_squares": 2400})
@@ -51,7 +51,7 @@ def a_client_that_reads_nothing_is_cut_off():
     expect_hangup(client)
 
 
-def so_is_one_that_has_finished_sending():
+def a_client_that_has_finished_sending_and_reads_nothing_is_cut_off():
     client = Client(QUARRY)
     client.send({**QUARRY_MAP, "max_squares": 2400})
     client.socket.shutdown(socket.SHUT_WR)
@@ -66,10 +66,10 @@ def expect_hangup(client):
 
 checks = [
     a_client_that_reads_2_lines_a_second_gets_its_map,
-    so_does_one_that_slows_down,
-    so_does_one_that_has_finished_sending,
+    a_client_that_slows_to_2_lines_a_second_gets_its_map,
+    a_slow_reader_that_has_finished_sending_gets_its_map,
     a_client_that_reads_nothing_is_cut_off,
-    so_is_one_that_has_finished_sending,
+    a_client_that_has_finished_sending_and_reads_nothing_is_cut_off,
 ]
 with running_server(), ThreadPoolExecutor(len(checks)) as threads:
     list(threads.map(run, checks))

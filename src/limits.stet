@@ -5,7 +5,7 @@ import server/listener
 
 // The server lets in one client for each 8 MB. The listener only fills half of the memory with
 // connections, so that's 4 MB for each, of which the heaviest calls take up to about 3.7 MB without
-// their map's room. test/heavy.py tries them.
+// their map's room. test/call_memory.py tries them.
 const memory_per_client = 8 << 20
 
 // Connections have the first half of the memory, and the runtime starts to stop tasks at three

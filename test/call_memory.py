@@ -1,5 +1,5 @@
 #!/usr/bin/env python3
-"""Fills a built server that has little memory, and has every client draw from the heaviest calls."""
+"""Checks that a client that's let in has the memory for any call, by filling a server with the heaviest."""
 import json
 import random
 import socket

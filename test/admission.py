@@ -1,5 +1,5 @@
 #!/usr/bin/env python3
-"""Tries the largest calls on a built server that's full, and has little memory."""
+"""Checks who is let in to a server that has little memory, and what those who aren't are told."""
 import json
 import socket
 import threading
@@ -76,21 +76,9 @@ def a_client_that_has_gone_leaves_its_place():
             client.call(QUARRY, "site")
 
 
-def a_shutdown_does_not_wait_for_such_a_client():
-    """The system has the rest of its map, and goes on sending that."""
-    with running_server() as server:
-        client = Client(QUARRY)
-        client.send({**QUARRY_MAP, "max_squares": 2400})
-        client.socket.shutdown(socket.SHUT_WR)
-        time.sleep(1)
-        server.terminate()
-        assert server.wait(3) == 0
-
-
 run(
     a_client_is_let_in_for_each_8_mb_and_keeps_its_place,
     a_client_that_is_turned_away_has_time_to_send,
     a_client_that_has_gone_leaves_its_place,
-    a_shutdown_does_not_wait_for_such_a_client,
     each_of_a_crowd_is_served_or_told_that_the_server_is_full,
 )

@@ -1,5 +1,5 @@
 #!/usr/bin/env python3
-"""Tries maps on a built server that's short of memory."""
+"""Checks that maps share their room in memory, and are told when it runs short."""
 import random
 import time
 
