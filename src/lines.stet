@@ -46,13 +46,13 @@ fn first_call(
   var is_flood = false
   loop {
     line = try (read_line(edit connection) catch :closed { last_line(edit connection) })
-    if not is_blank(line) { return line }
 
-    // Any that have arrived behind it go too, which is much quicker than reading each.
+    // A line takes with it the blank ones that have arrived behind it, since reading each is slow.
     connection.skip(blank_lines_size(connection.buffered()))
+    if not is_blank(line) { return line }
     connection.mark_idle()  // The next line has its own time to arrive.
 
-    // If they keep coming, they would keep the core for 1 ms at a time.
+    // Without a pause, a flood of blank lines would keep the core for 1 ms at a time.
     if is_flood { _ = tasks.sleep(50us) }
     is_flood = true
     if is_time_up() and not connection.buffered().has('\n') { return none }

@@ -90,9 +90,9 @@ pub spec fn Screen.covers(self, other: Screen) -> Bool {
 // machines' screens don't count, or adding a source could lower a level.
 pub type Walls = listed([Barrier]) | with_screen(List<Barrier>)
 
-pub fn Walls.new(listed: [Barrier], screen: Screen?, machine: Position) -> Walls {
+pub inline fn Walls.new(listed: [Barrier], screen: Screen?, machine: Position) -> Walls {
   from listed
-  require if screen is some(own) {
+  proved require if screen is some(own) {
     own.fits_at(machine.at) and own.top.is_in_range(machine.height)
   }
 
@@ -116,7 +116,7 @@ pub fn Walls.new(listed: [Barrier], screen: Screen?, machine: Position) -> Walls
   :with_screen(walls)
 }
 
-pub fn Walls.all(self) -> [Barrier] {
+pub inline fn Walls.all(self) -> [Barrier] {
   match self {
     :listed(walls) => walls
     :with_screen(walls) => walls

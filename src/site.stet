@@ -73,7 +73,9 @@ pub spec fn Source.is_lifted(self, other: Source, lift: Meters) -> Bool {
   self == Source { ..other, height: @height } and @position().is_lifted(other.position(), lift)
 }
 
-pub fn Source.walls(self, listed: [Barrier]) -> Walls { Walls.new(listed, @screen, @position()) }
+pub inline fn Source.walls(self, listed: [Barrier]) -> Walls {
+  Walls.new(listed, @screen, @position())
+}
 
 fn screens_suit(sources: [Source], site_losses: Losses) -> Bool {
   sources.all(source => source.screen is not some(own) or own.top.suits(site_losses))
